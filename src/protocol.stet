@@ -1,0 +1,42 @@
+// Parses a line into a request.
+import unicode
+import ./refusal { Refusal }
+
+const max_name_chars = 20
+
+pub type Request = host(name: Text)
+
+pub fn parse(line: [u8]) -> Request fails Refusal {
+  text = (line.utf8() else fail Refusal.unprintable).replace("\t", " ")
+
+  // Other players' terminals show this text, so it mustn't move their cursors or forge a line.
+  if text.char_list().any(c => c.is_unsafe_to_print()) { fail Refusal.unprintable }
+
+  (verb, rest) = first_word(text)
+  match verb.lower_ascii() {
+    "host" => :host(parse_name(rest))
+    else => fail Refusal.unknown_command
+  }
+}
+
+// Returns the first word and what follows it, both trimmed.
+fn first_word(text: Str) -> (Str, Str) {
+  (first, rest) = unicode.trim(text).cut(' ')
+  (first, unicode.trim(rest else ""))
+}
+
+fn parse_name(text: Str) -> Text fails Refusal {
+  chars = text.char_list()
+  first = chars.first() else fail Refusal.bad_name
+  if chars.size > max_name_chars or not unicode.is_letter(first) or not chars.all(is_name_char) {
+    fail Refusal.bad_name
+  }
+
+  text
+}
+
+fn is_name_char(c: Char) -> Bool {
+  if unicode.is_default_ignorable(c) { return false }  // An invisible one could fake a name.
+  is_mark = unicode.category(c) is :nonspacing_mark | :spacing_mark
+  unicode.is_letter(c) or unicode.is_digit(c) or is_mark or c is '-' | '\'' | '’'
+}
