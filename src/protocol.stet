@@ -4,7 +4,24 @@ import ./refusal { Refusal }
 
 const max_name_chars = 20
 
-pub type Request = host(name: Text)
+pub type Request =
+  | blank
+  | help
+  | quit
+  | host(name: Text)
+  | join(code: Text, name: Text)
+  | play(Command)
+
+// What a player can do once they're in a party.
+pub type Command = look
+
+pub const help = """
+  ok: The commands are:
+  host NAME           open a party, and get its code
+  join CODE NAME      join a party
+  look                see who's here, and what to do next
+  quit                hang up
+  """
 
 pub fn parse(line: [u8]) -> Request fails Refusal {
   text = (line.utf8() else fail Refusal.unprintable).replace("\t", " ")
@@ -13,8 +30,16 @@ pub fn parse(line: [u8]) -> Request fails Refusal {
   if text.char_list().any(c => c.is_unsafe_to_print()) { fail Refusal.unprintable }
 
   (verb, rest) = first_word(text)
-  match verb.lower_ascii() {
-    "host" => :host(parse_name(rest))
+  match (verb.lower_ascii(), rest) {
+    ("", _) => :blank
+    ("help", _) => :help
+    ("quit", "") => :quit
+    ("host", _) => :host(parse_name(rest))
+    ("join", _) => {
+      (code, name) = first_word(rest)
+      :join(code.upper_ascii(), parse_name(name))
+    }
+    ("look", "") => :play(:look)
     else => fail Refusal.unknown_command
   }
 }

@@ -1,5 +1,6 @@
 expect parse("  HOST \t Zoë ") == :host("Zoë")
 expect parse("host Great-aunt-O'Neill") == :host("Great-aunt-O'Neill")
+expect parse("join bcdfgh Bob") == :join("BCDFGH", "Bob")
 expect parse("dance") fails :unknown_command
 
 test "a name is one short, visible word" {

@@ -1,34 +1,70 @@
-// Handles one connection: it reads each line, parses it, and sends the reply.
+// Handles one connection: it carries out each line, and sends the client its mail.
 import net
 import shared_state
 import tasks
 import server/listener
 import ./hub { Shared }
+import ./mail { SessionId, on_the_wire }
 import ./protocol
+import ./refusal { Refusal }
 
-const max_line_size = 2048
+const max_line_size = 4096
 
 pub const options: listener.Options = listener.Options {
   shutdown_timeout: 4s,
+  idle_timeout: 5m,
+  read_timeout: 5m,
   files_per_connection: 0,
   limits: tasks.Limits { cpu: :per_slice(10s), memory: 32 << 20 },
 }
 
-pub fn handle_connection(edit connection: listener.Connection) {
-  loop {
-    connection.mark_idle()
-    line = connection.read_line(max_line_size)
+const greeting =
+  "hello: This is Family Story Whispers. Type: host NAME, or: join CODE NAME, or: help"
 
-    // A bad line closes the connection, since the client may be speaking some other protocol.
-    code = host(line) catch refusal { return connection.send("sorry: {refusal.explain()}\n") }
-    connection.send("ok: Your party's code is {code}.\n")
+// However the connection ends, even in a panic, its Session is dropped, and that runs the cleanup.
+unique type Session { id: SessionId } cleanup disconnect(id)
+
+fn disconnect(id: SessionId) {
+  shared_state.change(Shared, (state, tx) => state.disconnect(edit tx, id))
+}
+
+pub fn handle_connection(edit connection: listener.Connection) {
+  session = Session { id: shared_state.change(Shared, (state, _) => state.connect()) }
+  connection.send(on_the_wire(greeting))
+  loop {
+    outbox = shared_state.change(Shared, (state, _) => state.take_outbox(session.id))
+    connection.send(outbox.text)
+    if outbox.is_last { return }
+
+    // A player may only listen for a long time. TCP keepalive drops a dead connection.
+    is_player = shared_state.read(Shared, state => state.is_in_party(session.id))
+    if is_player { connection.idle_timeout = forever }
+
+    connection.mark_idle()
+    serve_line(edit connection, session.id) catch Refusal(refusal) {
+      connection.send(on_the_wire("sorry: {refusal.explain()}"))
+
+      // A stranger who sends something other than commands may be speaking another protocol.
+      if not is_player and refusal is :unknown_command | :unprintable | :line_too_long {
+        return connection.send(on_the_wire("bye: Connect again to start over."))
+      }
+    }
   }
 }
 
-fn host(line: [u8]) -> Text {
-  match protocol.parse(line) {
-    :host(name) => shared_state.change(Shared, (state, _) => state.host(name))
+// Carries out the client's next line, or returns as soon as the client has mail.
+fn serve_line(edit connection: listener.Connection, id: SessionId) {
+  line = connection.read_line_or(
+    max_line_size,
+    hub.mail_arrived(id),
+    () => shared_state.read(Shared, state => state.has_mail(id)),
+  ) catch :too_long {
+    connection.skip_line()
+    fail Refusal.line_too_long
   }
+
+  request = protocol.parse(line else return)
+  shared_state.change(Shared, (state, tx) => state.handle(edit tx, id, request))
 }
 
 // The listener calls this whenever a connection ends, unless handle_connection returned normally.

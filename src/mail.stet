@@ -1,0 +1,27 @@
+// What a change to a party has to tell its players. The hub delivers it.
+
+// Names one connection, and is never used again.
+pub type SessionId = distinct Int
+
+// If `is_last` is set, the connection ends after this letter.
+pub data Letter { to: SessionId, text: Text, is_last: Bool = false }
+
+pub type Mail { pub readonly letters: List<Letter> = [] }
+
+pub fn Mail.new() -> Mail { Mail {} }
+
+pub fn Mail.send(edit self, to: SessionId, message: Str) {
+  @letters.push(Letter { to, text: on_the_wire(message) })
+}
+
+pub fn Mail.send_last(edit self, to: SessionId, message: Str) {
+  @letters.push(Letter { to, text: on_the_wire(message), is_last: true })
+}
+
+// A message's later lines are indented, so that a player's words never pass for a new message.
+pub fn on_the_wire(message: Str) -> Text {
+  lines = message.lines().map(line => line.trim_end())
+  lines.join("\n  ") + "\n"
+}
+
+expect on_the_wire("turn: Retell this.\nbye: now  ") == "turn: Retell this.\n  bye: now\n"
