@@ -11,6 +11,11 @@ pub type Refusal =
   | already_in_party
   | name_taken
   | party_full
+  | too_many_words(count: Int, most: Int)
+  | too_few_words(count: Int, fewest: Int)
+  | not_in_story(word: Text)
+  | not_three_words
+  | nothing_to_retell
 
 pub fn Refusal.explain(self) -> Text {
   match self {
@@ -24,5 +29,11 @@ pub fn Refusal.explain(self) -> Text {
     :already_in_party => "You're in a party already."
     :name_taken => "Someone at that party has that name."
     :party_full => "That party is full."
+    :too_many_words(count, most) => "That's {count} words, and the limit is {most}. Try again."
+    :too_few_words(count, fewest) =>
+      "That's {count.with_noun("word", "words")}, and it needs at least {fewest}. Try again."
+    :not_in_story(word) => "\"{word}\" isn't in your story."
+    :not_three_words => "Mark exactly three different words."
+    :nothing_to_retell => "You have no story to retell just now."
   }
 }

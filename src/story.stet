@@ -1,0 +1,131 @@
+// One story on its way from teller to teller. Its words and heirlooms are private to this module,
+// so the rest of the program can only learn them from `task` and `tale`.
+import ./refusal { Refusal }
+import ./words { Telling }
+
+pub const heirloom_count = 3
+pub const max_retellers = 4
+
+// Even the last retelling has room for all the heirlooms, and each one before it has to be longer.
+const min_words = heirloom_count
+pub const min_story_words = min_words + max_retellers
+pub const max_story_words = 100
+
+// A player's place at the table, for the length of one game.
+pub type Seat = Size
+
+// ## Before the game
+
+// A player's anecdote. `heirlooms` has the keys of the marked words, and is empty until then.
+pub type Entry { telling: Telling, heirlooms: List<Text> = [] }
+  claim @telling.words.size >= min_story_words
+
+pub fn Entry.new(text: Str) -> Entry fails Refusal {
+  telling = Telling(text)
+  check_length(telling, min_story_words, max_story_words)
+  Entry { telling }
+}
+
+pub fn Entry.mark(edit self, text: Str) fails Refusal {
+  var keys = List<Text>()
+  marked = words.split(text)
+  for word in marked {
+    if not @telling.has(word.key) { fail Refusal.not_in_story(word.text) }
+    keys.push_unique(word.key)
+  }
+
+  if marked.size != heirloom_count or keys.size != heirloom_count { fail Refusal.not_three_words }
+  @heirlooms = keys
+}
+
+pub fn Entry.is_marked(self) -> Bool { @heirlooms.size == heirloom_count }
+
+fn check_length(telling: Telling, fewest: Int, most: Int) fails Refusal {
+  count = telling.words.size
+  if count > most { fail Refusal.too_many_words(count, most) }
+  if count < fewest { fail Refusal.too_few_words(count, fewest) }
+}
+
+// ## During the game
+
+// `route` has the author and then each reteller. `tellings[i]` is by `route[i]`, so the rest of the
+// route is still to come.
+pub type Story { pub readonly route: List<Seat>, tellings: List<Telling>, heirlooms: List<Text> }
+  claim 1 <= @tellings.size <= @route.size <= 1 + max_retellers
+  // **Nobody retells their own story, or the same one twice.**
+  claim every i in 0..@route.size {
+    every j in 0..i { @route[i] != @route[j] }
+  }
+  // **Each version is shorter than the one before.**
+  claim every i in 1..@tellings.size { @tellings[i].words.size < @tellings[i - 1].words.size }
+  // However brief a reteller is, enough words are left for everyone after them.
+  claim @tellings[@tellings.size - 1].words.size >= min_words + @route.size - @tellings.size
+
+// All that a reteller gets to see.
+pub data Task { received: Telling, fewest: Int, most: Int }
+
+pub fn Story.new(entry: Entry, route: [Seat]) -> Story {
+  proved require 1 <= route.size <= 1 + max_retellers
+  proved require every i in 0..route.size {
+    every j in 0..i { route[i] != route[j] }
+  }
+
+  Story { route: copy route, tellings: [entry.telling], heirlooms: entry.heirlooms }
+}
+
+// How many versions there are so far, counting the original.
+pub fn Story.times_told(self) -> Size { @tellings.size }
+
+pub fn Story.next_teller(self) -> Seat? { @route.get(@tellings.size) }
+
+pub fn Story.task(self, seat: Seat) -> Task? {
+  // **Only the next teller sees a story, and only its latest version.**
+  claim (result is not none) == (@route.get(@tellings.size) == seat)
+  claim if result is some(task) { task.received == @tellings[@tellings.size - 1] }
+
+  // Some length is always allowed, and every allowed length is shorter than what was received.
+  claim if result is some(task) { 1 <= task.fewest <= task.most < task.received.words.size }
+
+  if @next_teller() != seat { return none }
+  received = @tellings[@tellings.size - 1]
+  later_tellers = @route.size - @tellings.size - 1
+  Task { received, fewest: min_words + later_tellers, most: word_limit(received.words.size) }
+}
+
+// A third of the words go, until so few are left that they go one at a time. The limit doesn't
+// depend on the route, so a repair can't tighten it while someone is typing.
+fn word_limit(received: Size) -> Int {
+  min(received - 1, max(received * 2 / 3, min_story_words - 1))
+}
+
+pub fn Story.retell(edit self, seat: Seat, telling: Telling) fails Refusal {
+  // **A retelling is taken exactly when it fits the limits that its teller was shown.**
+  claim succeeds
+    == ((old self).task(seat) is some(task) and task.fewest <= telling.words.size <= task.most)
+  claim if succeeds {
+    identical(self, Story { ..old self, tellings: old @tellings + [telling] })
+  } else {
+    identical(self, old self)
+  }
+
+  task = @task(seat) else fail Refusal.nothing_to_retell
+  check_length(telling, task.fewest, task.most)
+  @tellings.push(telling)
+}
+
+// ## After the game
+
+// A finished story, with nothing hidden. `tellings[i]` is by `tellers[i]`, and the first is the
+// original.
+pub data Tale { tellers: List<Seat>, tellings: List<Telling>, heirlooms: List<Text> }
+  where 1 <= tellers.size == tellings.size
+
+pub fn Story.tale(self) -> Tale? {
+  claim (result is not none) == (@tellings.size == @route.size)
+  claim if result is some(tale) {
+    tale.tellers == @route and tale.tellings == @tellings and tale.heirlooms == @heirlooms
+  }
+
+  if @next_teller() is not none { return none }
+  Tale { tellers: @route, tellings: @tellings, heirlooms: @heirlooms }
+}

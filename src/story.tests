@@ -1,0 +1,45 @@
+const goat = "Grandpa once traded our only goat for a leaky canoe on Tuesday"
+
+fn goat_story() -> Story {
+  var entry = Entry(goat)
+  entry.mark("goat canoe tuesday")
+  Story(entry, [0, 2, 1])
+}
+
+expect [100, 40, 12, 9, 8, 7, 6, 4].map(size => word_limit(size)) == [66, 26, 8, 6, 6, 6, 5, 3]
+
+test "a story has 7 to 100 words" {
+  expect Entry("ha ".repeat(6)) fails :too_few_words(6, 7)
+  expect Entry("ha ".repeat(101)) fails :too_many_words(101, 100)
+  expect not Entry("ha ".repeat(each(7, 100))).is_marked()
+}
+
+test "heirlooms are three different words of the story" {
+  var entry = Entry(goat)
+  expect entry.mark("goat canoe Friday") fails :not_in_story("Friday")
+  wrong = each("", "goat canoe", "goat GOAT canoe", "goat goat canoe our", "goat canoe our on")
+  expect entry.mark(wrong) fails :not_three_words
+  expect not entry.is_marked()
+
+  entry.mark("Goat, canoe, tuesday!")
+  expect entry.heirlooms == ["goat", "canoe", "tuesday"]
+}
+
+test "an overlong retelling is sent back, and a shorter one moves the story on" {
+  var story = goat_story()
+  expect story.task(2) == Task { received: Telling(goat), fewest: 4, most: 8 }
+  expect story.task(each(0, 1)) is none
+  expect story.retell(1, Telling("It is not my turn")) fails :nothing_to_retell
+  expect story.retell(
+    2,
+    Telling("Grandpa traded our only goat for a leaky-canoe"),
+  ) fails :too_many_words(9, 8)
+  expect story.retell(2, Telling("Goat for canoe")) fails :too_few_words(3, 4)
+
+  story.retell(2, Telling("Grandpa traded a goat"))
+  expect story.task(1) == Task { received: Telling("Grandpa traded a goat"), fewest: 3, most: 3 }
+  expect story.tale() is none
+
+  story.retell(1, Telling("Grandpa's goat left"))
+  expect story.tale()?.tellers == [0, 2, 1]
+}
