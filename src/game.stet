@@ -1,0 +1,61 @@
+// All the stories of one game. There are no rounds: a story moves on as soon as it's retold.
+import ./refusal { Refusal }
+import ./routes
+import ./story { Entry, Seat, Story, Tale, Task }
+import ./words { Telling }
+
+// `stories` is a queue. A player works on the first story that waits for them, and a story that
+// changes hands goes to the back, so it never displaces one that somebody is reading.
+pub type Game { stories: List<Story> }
+
+// The entry at each index is by the player in that seat.
+pub fn Game.new(entries: [Entry]) -> Game {
+  var stories = List<Story>()
+  for author, entry in entries {
+    stories.push(Story(entry, routes.plan(author, entries.size)))
+  }
+
+  Game { stories }
+}
+
+fn Game.find_story_for(self, seat: Seat) -> Size? {
+  @stories.find_where(story => story.next_teller() == seat)
+}
+
+pub fn Game.task(self, seat: Seat) -> Task? {
+  // **A player is shown a story exactly when one waits for them,** and only as it allows.
+  claim (result is none) == @stories.all(story => story.next_teller() != seat)
+  claim if result is not none { @stories.any(story => story.task(seat) == result) }
+
+  @stories[try @find_story_for(seat)].task(seat)
+}
+
+pub fn Game.retell(edit self, seat: Seat, telling: Telling) fails Refusal {
+  claim succeeds
+    == ((old self).task(seat) is some(task) and task.fewest <= telling.words.size <= task.most)
+  claim if fails { identical(self, old self) }
+
+  at = @find_story_for(seat) else fail Refusal.nothing_to_retell
+  var story = @stories[at]
+  story.retell(seat, telling)
+  _ = @stories.remove(at)
+  @stories.push(story)
+}
+
+// How many retellings this player has yet to write.
+pub fn Game.tasks_left(self, seat: Seat) -> Size {
+  @stories.count(story => story.route[story.times_told()..].has(seat))
+}
+
+// Returns every story in full, once there's nothing left to retell.
+pub fn Game.tales(self) -> List<Tale>? {
+  // **Nothing is revealed while any story is still on its way.**
+  claim (result is not none) == @stories.all(story => story.next_teller() is none)
+  claim if result is some(tales) {
+    tales.size == @stories.size and every i in 0..tales.size { @stories[i].tale() == tales[i] }
+  }
+
+  var tales = List<Tale>()
+  for story in @stories { tales.push(try story.tale()) }
+  tales
+}

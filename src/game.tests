@@ -1,0 +1,101 @@
+// Every word of a version is the same label, which says whose story it is and who told it last. So
+// a test can tell from a task alone what the player was shown.
+fn label(author: Int, teller: Int) -> Text { "s{author}t{teller}" }
+
+fn author_of(task: Task) -> Int {
+  task.received.words[0].text[1..].cut('t').0.to_int() else panic("not a label")
+}
+
+fn new_game(players: Size) -> Game {
+  Game(List.filled_by(players, seat => Entry("{label(seat, seat)} ".repeat(20))))
+}
+
+// What the players have seen and written, as they'd remember it themselves.
+data Memory {
+  holding: Map<Int, Task> = Map(),        // by seat
+  seen: Set<(Int, Int)> = Set(),          // (seat, author)
+  written: Map<Int, List<Text>> = Map(),  // each story's retellings, by its author
+}
+
+// Has everyone look at their task, and checks what they see.
+fn Memory.look(edit self, game: Game, players: Size) {
+  for seat in 0..players {
+    if @holding.get(seat) is some(held) {
+      expect game.task(seat)?.received == held.received
+      expect game.task(seat)?.most == held.most
+      continue
+    }
+
+    task = game.task(seat) else continue
+    author = author_of(task)
+    expect author != seat
+    expect @seen.add((seat, author))
+    original = "{label(author, author)} ".repeat(20)
+    expect task.received.text == (@written.get(author)?.last() else original)
+    @holding[seat] = task
+  }
+
+  expect (game.tales() is none) == not @holding.is_empty()
+}
+
+// The player writes this many words, if they have a story.
+fn Memory.write(edit self, edit game: Game, seat: Size, count: Int) {
+  task = game.task(seat) else return
+  text = "{label(author_of(task), seat)} ".repeat(count)
+  game.retell(seat, Telling(text)) catch _ {
+    expect count < task.fewest or count > task.most
+    return
+  }
+
+  expect count < task.received.words.size
+  @written.get_or_insert(author_of(task), []).push(text)
+  @holding.swap_remove(seat)
+}
+
+// Plays on to the end, as briefly as the rules allow, and checks that every version was kept.
+fn Memory.finish(edit self, edit game: Game, players: Size) -> List<Tale> {
+  @look(game, players)
+  while @holding.keys().first() is some(seat) {
+    @write(edit game, seat, @holding[seat].fewest)
+    @look(game, players)
+  }
+
+  tales = game.tales() else panic("nobody has a story, yet the game isn't over")
+  expect tales.map(tale => Int(tale.tellers[0])).sorted() == List.filled_by(players, seat => seat)
+  for tale in tales {
+    expect tale.tellings[1..].map(telling => telling.text)
+      == (@written.get(tale.tellers[0]) else [])
+    for at, teller in tale.tellers {
+      expect tale.tellings[at].words[0].text == label(tale.tellers[0], teller)
+    }
+  }
+
+  tales
+}
+
+type Players = Int where 2 <= it <= 8
+type Count = Int where 0 <= it <= 21
+type Step = write(seat: u8, count: Count)
+
+test "in any order of play, each player sees only what they should" (
+  players: Players,
+  steps: List<Step>,
+) {
+  var game = new_game(players), memory = Memory {}
+  for step in steps {
+    memory.look(game, players)
+    match step {
+      :write(seat, count) => memory.write(edit game, Int(seat) % players, count)
+    }
+  }
+
+  _ = memory.finish(edit game, players)
+}
+
+test "every story has four retellers, or everyone else in a small party" {
+  players = each(2, 3, 5, 6, 32)
+  var game = new_game(players), memory = Memory {}
+  expect game.tasks_left(0) == min(players - 1, 4)
+  expect memory.finish(edit game, players).all(tale => tale.tellers.size == min(players, 5))
+  expect game.tasks_left(0) == 0
+}
