@@ -22,6 +22,125 @@ fn word_after(text: Str, label: Str) -> Text {
 
 fn host(name: Str) -> Text { word_after(say(name, "host {name}"), "code is ") }
 
+// What one player types. No two of these share a word, so a test can tell who was shown what.
+data Relative { name: Text, story: Text, heirlooms: Text }
+
+const family: List<Relative> = [
+  Relative {
+    name: "Ann",
+    story: "Grandpa traded our only goat for one leaky canoe early Tuesday morning.",
+    heirlooms: "goat canoe Tuesday",
+  },
+  Relative {
+    name: "Bob",
+    story: "Mum hid burnt turkey inside Uncle Joe's piano until Easter came around.",
+    heirlooms: "turkey piano Easter",
+  },
+  Relative {
+    name: "Cy",
+    story: "Nana once raced twelve nuns across Dublin riding somebody else's stolen tricycle.",
+    heirlooms: "nuns Dublin tricycle",
+  },
+]
+
+// Gets the family ready to start, and returns the party's code.
+fn gather() -> Text {
+  code = host("Ann")
+  for relative in family {
+    if relative.name != "Ann" { _ = say(relative.name, "join {code} {relative.name}") }
+    _ = say(relative.name, "story {relative.story}")
+    expect say(relative.name, "mark {relative.heirlooms}").contains("ok: Your heirlooms")
+  }
+
+  hush()
+  code
+}
+
+// Reads and drops what has arrived for the family.
+fn hush() {
+  for relative in family { _ = hear(relative.name) }
+}
+
+// Returns the story in the last prompt of `text`.
+fn story_in(text: Str) -> Text? {
+  lines = text.lines()
+  lines[try lines.find_last_where(line => line.starts_with("turn: Retell")) + 1].trim()
+}
+
+fn first_words(text: Str, count: Size) -> Text { text.words().list().first_items(count).join(" ") }
+
+test "a game starts once everyone has a story and three heirlooms" with scenarios {
+  with_server(() => {
+    code = host("Ann")
+    expect say("Ann", "mark a b c") == "sorry: Tell your story first. Type: story TEXT\n"
+    expect say("Ann", "story Too short")
+      == "sorry: That's 2 words, and it needs at least 7. Try again.\n"
+    _ = say("Ann", "story {family[0].story}")
+    expect say("Ann", "mark goat canoe piano") == "sorry: \"piano\" isn't in your story.\n"
+    _ = say("Ann", "mark goat canoe tuesday")
+    expect say("Ann", "start") == "sorry: It takes at least two to play.\n"
+
+    _ = say("Bob", "join {code} Bob")
+    _ = say("Bob", "story {family[2].story}")
+    expect say("Bob", "mark nuns nana dublin").contains("If that's everyone, type: start")
+    _ = say("Bob", "story {family[1].story}")  // A new story needs new heirlooms.
+    expect say("Bob", "start") == "sorry: Not everyone is ready. Still to finish: Bob.\n"
+    _ = say("Bob", "mark turkey piano easter")
+    expect story_in(say("Bob", "start")) == family[0].story
+    expect story_in(hear("Ann")) == family[1].story
+
+    late = each("start", "story {family[2].story}", "mark goat canoe leaky")
+    expect say("Ann", late) == "sorry: The game has already started.\n"
+    expect say("Cy", "join {code} Cy").ends_with("sorry: The game has already started.\n")
+  })
+}
+
+test "an overlong retelling is sent back, and nobody else hears of it" with scenarios {
+  with_server(() => {
+    _ = gather()
+    received = story_in(say("Ann", "start")) else panic("no story")
+    hush()
+    expect say("Ann", "retell {first_words(received, 9)}")
+      == "sorry: That's 9 words, and the limit is 8. Try again.\n"
+    expect hear("Bob") + hear("Cy") == ""
+    expect story_in(say("Ann", "look")) == received
+    expect say("Ann", "retell {first_words(received, 8)}")
+      == "ok: Passed on. You have 1 more to come.\n"
+    expect say("Ann", "retell {first_words(received, 4)}")
+      == "sorry: You have no story to retell just now.\n"
+  })
+}
+
+// Plays one relative's whole game, keeping 6 and then 3 words. Returns everything that they heard.
+fn play_as(name: Str) -> Text {
+  var heard = ""
+  for count in [6, 3] {
+    var latest = say(name, "look")
+    while story_in(latest) is none { latest += hear(name) }
+    received = story_in(latest) else panic("the loop waited for one")
+    heard += latest + say(name, "retell {first_words(received, count)}")
+  }
+
+  heard
+}
+
+test "playing at once, each relative hears only the versions just before theirs" with scenarios {
+  with_server(() => {
+    _ = gather()
+    _ = say("Ann", "start")
+    heard = simulate(only: [], () => tasks.map(family, relative => play_as(relative.name)))
+    for at, listener in family {
+      // They hear one story whole, the first half of another, and nothing of their own.
+      counts = family.map(
+        author => author.story.words().list().count(word => heard[at].contains(" {word}"))
+      )
+      expect counts[at] == 0
+      expect counts.sorted() == [0, 6, 12]
+      expect (heard[at] + hear(listener.name)).contains("news: Every story is home.")
+    }
+  })
+}
+
 test "each party gets its own code" with scenarios {
   with_server(() => {
     code = host("Ann")

@@ -1,28 +1,40 @@
 // One family's game night: who's there, and what each of them is told. Nothing here waits.
+import random
 import unicode
+import ./game { Game }
 import ./mail { Mail, SessionId }
 import ./protocol { Command }
 import ./refusal { Refusal }
+import ./story { Entry, Seat, Task }
+import ./words { Telling }
 
+const min_players = 2
 const max_players = 32
 
 data Player {
   name: Text,
   session: SessionId?,  // none while they aren't connected
+  entry: Entry? = none,
+  has_task: Bool = false,  // whether they've been handed the story that waits for them
 }
 
-pub type Party { code: Text, players: List<Player> = [] }
+type Phase = gathering | playing(Game) | revealing
+
+// A player's index is their seat. Once a game starts, the list keeps its size and order.
+pub type Party { code: Text, players: List<Player> = [], phase: Phase = :gathering }
 
 pub fn Party.new(code: Str) -> Party { Party { code } }
 
 // ## Coming and going
 
 pub fn Party.join(edit self, edit mail: Mail, session: SessionId, name: Str) fails Refusal {
+  @check_gathering()
   if @seat_named(name) is not none { fail Refusal.name_taken }
   if @players.size >= max_players { fail Refusal.party_full }
   @announce(edit mail, "{name} has joined.")
   @players.push(Player { name, session })
   mail.send(session, "ok: Welcome, {name}. Your party's code is {@code}.")
+  @prompt(edit mail, @players.size - 1)
 }
 
 pub fn Party.disconnect(edit self, edit mail: Mail, session: SessionId) {
@@ -33,31 +45,150 @@ pub fn Party.disconnect(edit self, edit mail: Mail, session: SessionId) {
 
 // ## Commands
 
-pub fn Party.play(edit self, edit mail: Mail, session: SessionId, command: Command) {
+pub fn Party.play(edit self, edit mail: Mail, session: SessionId, command: Command) fails Refusal {
   seat = @seat_of(session)
   match command {
-    :look => @tell(edit mail, seat, @overview())
+    :look => {
+      @tell(edit mail, seat, @overview())
+      @prompt(edit mail, seat)
+    }
+    :story(text) => @take_story(edit mail, seat, text)
+    :mark(text) => @mark(edit mail, seat, text)
+    :start => @start(edit mail, seat)
+    :retell(text) => @retell(edit mail, seat, text)
   }
 }
 
+// ## Gathering
+
+fn Party.check_gathering(self) fails Refusal {
+  if @phase is not :gathering { fail Refusal.game_has_started }
+}
+
+fn Player.is_ready(self) -> Bool { @entry is some(entry) and entry.is_marked() }
+
+fn Party.take_story(edit self, edit mail: Mail, seat: Seat, text: Str) fails Refusal {
+  @check_gathering()
+  @players[seat].entry = Entry(text)
+  @tell(edit mail, seat, "ok: I have your story.")
+  @prompt(edit mail, seat)
+}
+
+fn Party.mark(edit self, edit mail: Mail, seat: Seat, text: Str) fails Refusal {
+  @check_gathering()
+  was_ready = @players[seat].is_ready()
+  edit entry = @players[seat].entry else fail Refusal.no_story_yet
+  entry.mark(text)
+  @tell(edit mail, seat, "ok: Your heirlooms are locked away.")
+  if was_ready { return }
+
+  can_start = @players.size >= min_players and @players.all(player => player.is_ready())
+  hint = if can_start { "If that's everyone, type: start" } else { "" }
+  @announce(edit mail, "{@players[seat].name} is ready. {hint}")
+}
+
+fn Party.start(edit self, edit mail: Mail, seat: Seat) fails Refusal {
+  @check_gathering()
+  if @players.size < min_players { fail Refusal.too_few_players }
+  unready = @players.filter(player => not player.is_ready()).map(player => player.name)
+  if not unready.is_empty() { fail Refusal.not_ready(unready) }
+
+  @tell(edit mail, seat, "ok: Here we go.")
+  @announce(edit mail, "{@players[seat].name} has started the game.")
+
+  // Routes follow the seats, so this keeps anyone from working out whose story they have.
+  var rng = random.new(Random.bytes(8).load_le64(0))
+  rng.shuffle(edit @players)
+  @phase = :playing(Game(@players.map(player => player.entry else panic("everyone is ready"))))
+  @move_on(edit mail)
+}
+
+// ## Playing
+
+fn Party.retell(edit self, edit mail: Mail, seat: Seat, text: Str) fails Refusal {
+  :playing(game) = edit @phase else fail Refusal.nothing_to_retell
+  game.retell(seat, Telling(text))
+  left = game.tasks_left(seat)
+  @players[seat].has_task = false
+  outlook = if left == 0 { "That was your last." } else { "You have {left} more to come." }
+  @tell(edit mail, seat, "ok: Passed on. {outlook}")
+  @move_on(edit mail)
+}
+
+// Hands a story to each free player who has one waiting, or ends the game if none are left.
+fn Party.move_on(edit self, edit mail: Mail) {
+  :playing(game) = @phase else return
+  if game.tales() is not none {
+    @phase = :revealing
+    return @announce(edit mail, "Every story is home.")
+  }
+
+  for seat in 0..@players.size {
+    if @players[seat].has_task or game.task(seat) is none { continue }
+    @players[seat].has_task = true
+    @prompt(edit mail, seat)
+  }
+}
+
+// ## What a player sees
+
+// Tells a player what the game needs from them, if anything.
+fn Party.prompt(self, edit mail: Mail, seat: Seat) {
+  match @phase {
+    :gathering => if @players[seat].entry is none {
+      @tell(edit mail, seat, story_prompt)
+    } else if not @players[seat].is_ready() {
+      @tell(edit mail, seat, mark_prompt)
+    }
+    :playing(game) => if game.task(seat) is some(task) { @tell(edit mail, seat, task_prompt(task)) }
+    :revealing => {}
+  }
+}
+
+const story_prompt = """
+  turn: Tell a family story in {story.min_story_words} to {story.max_story_words} words. Type: story TEXT
+  """
+
+const mark_prompt = "turn: Secretly pick three of its words as heirlooms. Type: mark A B C"
+
+fn task_prompt(task: Task) -> Text {
+  range = if task.fewest == task.most { "{task.most}" } else { "{task.fewest} to {task.most}" }
+  """
+    turn: Retell these {task.received.words.size} words in {range}. Type: retell TEXT
+    {task.received.text}
+    """
+}
+
+// The rows are sorted by name, since the order of the seats would give the routes away.
 fn Party.overview(self) -> Text {
-  rows: List<List<Text>> =
-    @players.map(player => [player.name, if player.session is none { "away" } else { "" }])
+  var rows = List<List<Text>>()
+  for seat, player in @players {
+    rows.push([player.name, @progress(seat), if player.session is none { "away" } else { "" }])
+  }
+
   "ok: This is party {@code}.\n{unicode.format_table(rows.sorted(), [])}"
+}
+
+fn Party.progress(self, seat: Seat) -> Text {
+  match @phase {
+    :gathering => if @players[seat].is_ready() { "ready" } else { "writing" }
+    :playing(game) if game.tasks_left(seat) > 0 => "{game.tasks_left(seat)} to retell"
+    :playing(_) | :revealing => "done"
+  }
 }
 
 // ## Finding and telling players
 
-fn Party.seat_of(self, session: SessionId) -> Size {
+fn Party.seat_of(self, session: SessionId) -> Seat {
   @players.find_where(player => player.session == session)
     else panic("the hub only passes on this party's sessions")
 }
 
-fn Party.seat_named(self, name: Str) -> Size? {
+fn Party.seat_named(self, name: Str) -> Seat? {
   @players.find_where(player => unicode.name_key(player.name) == unicode.name_key(name))
 }
 
-fn Party.tell(self, edit mail: Mail, seat: Size, message: Str) {
+fn Party.tell(self, edit mail: Mail, seat: Seat, message: Str) {
   if @players[seat].session is some(session) { mail.send(session, message) }
 }
 

@@ -13,12 +13,16 @@ pub type Request =
   | play(Command)
 
 // What a player can do once they're in a party.
-pub type Command = look
+pub type Command = look | story(Text) | mark(Text) | start | retell(Text)
 
 pub const help = """
   ok: The commands are:
   host NAME           open a party, and get its code
   join CODE NAME      join a party
+  story TEXT          tell a short family story
+  mark A B C          secretly mark three of its words as heirlooms
+  start               start the game, once everyone is ready
+  retell TEXT         retell the story that you were given, in fewer words
   look                see who's here, and what to do next
   quit                hang up
   """
@@ -40,6 +44,10 @@ pub fn parse(line: [u8]) -> Request fails Refusal {
       :join(code.upper_ascii(), parse_name(name))
     }
     ("look", "") => :play(:look)
+    ("story", _) => :play(:story(rest))
+    ("mark", _) => :play(:mark(rest))
+    ("start", "") => :play(:start)
+    ("retell", _) => :play(:retell(rest))
     else => fail Refusal.unknown_command
   }
 }

@@ -16,6 +16,10 @@ pub type Refusal =
   | not_in_story(word: Text)
   | not_three_words
   | nothing_to_retell
+  | no_story_yet
+  | game_has_started
+  | too_few_players
+  | not_ready(names: List<Text>)
 
 pub fn Refusal.explain(self) -> Text {
   match self {
@@ -35,5 +39,9 @@ pub fn Refusal.explain(self) -> Text {
     :not_in_story(word) => "\"{word}\" isn't in your story."
     :not_three_words => "Mark exactly three different words."
     :nothing_to_retell => "You have no story to retell just now."
+    :no_story_yet => "Tell your story first. Type: story TEXT"
+    :game_has_started => "The game has already started."
+    :too_few_players => "It takes at least two to play."
+    :not_ready(names) => "Not everyone is ready. Still to finish: {names.join(", ")}."
   }
 }
