@@ -6,7 +6,13 @@ import ./words { Telling }
 
 // `stories` is a queue. A player works on the first story that waits for them, and a story that
 // changes hands goes to the back, so it never displaces one that somebody is reading.
-pub type Game { stories: List<Story> }
+pub type Game { stories: List<Story>, pub readonly awake: List<Seat> }
+  // **No story waits for someone who has gone to bed.**
+  claim every story in @stories {
+    every seat: Seat {
+      if story.awaits(seat) { @awake.has(seat) }
+    }
+  }
 
 // The entry at each index is by the player in that seat.
 pub fn Game.new(entries: [Entry]) -> Game {
@@ -15,7 +21,7 @@ pub fn Game.new(entries: [Entry]) -> Game {
     stories.push(Story(entry, routes.plan(author, entries.size)))
   }
 
-  Game { stories }
+  Game { stories, awake: List.filled_by(entries.size, seat => seat) }
 }
 
 fn Game.find_story_for(self, seat: Seat) -> Size? {
@@ -42,10 +48,30 @@ pub fn Game.retell(edit self, seat: Seat, telling: Telling) fails Refusal {
   @stories.push(story)
 }
 
-// How many retellings this player has yet to write.
-pub fn Game.tasks_left(self, seat: Seat) -> Size {
-  @stories.count(story => story.route[story.times_told()..].has(seat))
+// Takes a player off every route for the rest of the game. Each of their stops goes to the least
+// busy player who could take it.
+pub fn Game.send_to_bed(edit self, sleeper: Seat) {
+  claim @awake == (old @awake).filter(seat => seat != sleeper)
+  claim @stories.size == old @stories.size
+
+  awake = @awake.filter(seat => seat != sleeper)
+  var stayed = List<Story>(), handed_on = List<Story>()
+  var workloads = Map.of(awake, seat => (seat, @tasks_left(seat)))
+  for story in @stories {
+    var repaired = story
+    repaired.route_around(sleeper, awake.sorted_by(seat => workloads[seat]))
+    for seat in repaired.route {
+      if not story.route.has(seat) { workloads[seat] += 1 }
+    }
+
+    if story.next_teller() == sleeper { handed_on.push(repaired) } else { stayed.push(repaired) }
+  }
+
+  self = Game { stories: stayed + handed_on, awake }
 }
+
+// How many retellings this player has yet to write.
+pub fn Game.tasks_left(self, seat: Seat) -> Size { @stories.count(story => story.awaits(seat)) }
 
 // Returns every story in full, once there's nothing left to retell.
 pub fn Game.tales(self) -> List<Tale>? {

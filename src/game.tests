@@ -12,6 +12,7 @@ fn new_game(players: Size) -> Game {
 
 // What the players have seen and written, as they'd remember it themselves.
 data Memory {
+  asleep: Set<Int> = Set(),
   holding: Map<Int, Task> = Map(),        // by seat
   seen: Set<(Int, Int)> = Set(),          // (seat, author)
   written: Map<Int, List<Text>> = Map(),  // each story's retellings, by its author
@@ -28,7 +29,7 @@ fn Memory.look(edit self, game: Game, players: Size) {
 
     task = game.task(seat) else continue
     author = author_of(task)
-    expect author != seat
+    expect author != seat and not @asleep.has(seat)
     expect @seen.add((seat, author))
     original = "{label(author, author)} ".repeat(20)
     expect task.received.text == (@written.get(author)?.last() else original)
@@ -49,6 +50,12 @@ fn Memory.write(edit self, edit game: Game, seat: Size, count: Int) {
 
   expect count < task.received.words.size
   @written.get_or_insert(author_of(task), []).push(text)
+  @holding.swap_remove(seat)
+}
+
+fn Memory.go_to_bed(edit self, edit game: Game, seat: Size) {
+  game.send_to_bed(seat)
+  @asleep.add(seat)
   @holding.swap_remove(seat)
 }
 
@@ -75,9 +82,9 @@ fn Memory.finish(edit self, edit game: Game, players: Size) -> List<Tale> {
 
 type Players = Int where 2 <= it <= 8
 type Count = Int where 0 <= it <= 21
-type Step = write(seat: u8, count: Count)
+type Step = write(seat: u8, count: Count) | write_most(seat: u8) | bed(seat: u8)
 
-test "in any order of play, each player sees only what they should" (
+test "whoever plays or goes to bed, each player sees only what they should" (
   players: Players,
   steps: List<Step>,
 ) {
@@ -86,6 +93,10 @@ test "in any order of play, each player sees only what they should" (
     memory.look(game, players)
     match step {
       :write(seat, count) => memory.write(edit game, Int(seat) % players, count)
+      :write_most(seat) => if game.task(Int(seat) % players) is some(task) {
+        memory.write(edit game, Int(seat) % players, task.most)
+      }
+      :bed(seat) => memory.go_to_bed(edit game, Int(seat) % players)
     }
   }
 
@@ -98,4 +109,33 @@ test "every story has four retellers, or everyone else in a small party" {
   expect game.tasks_left(0) == min(players - 1, 4)
   expect memory.finish(edit game, players).all(tale => tale.tellers.size == min(players, 5))
   expect game.tasks_left(0) == 0
+}
+
+test "any two can go to bed at any point of a game" {
+  players = each(3, 5, 6)
+  first = each(0..players)
+  second = each(0..players)
+  moves = each(0, 3, 7, 14)
+  var game = new_game(players), memory = Memory {}
+  for sleeper in [first, second] {
+    for move in 0..moves {
+      memory.look(game, players)
+      if game.task(move % players) is some(task) {
+        memory.write(edit game, move % players, task.most)
+      }
+    }
+
+    memory.look(game, players)
+    memory.go_to_bed(edit game, sleeper)
+  }
+
+  _ = memory.finish(edit game, players)
+}
+
+test "in a large party, a sleeper's stops are shared out and no story loses a retelling" {
+  var game = new_game(10), memory = Memory {}
+  memory.go_to_bed(edit game, 3)
+  expect List.filled_by(10, seat => game.tasks_left(seat)).sorted()
+    == [0, 4, 4, 4, 4, 4, 5, 5, 5, 5]
+  expect memory.finish(edit game, 10).all(tale => tale.tellers.size == 5)
 }

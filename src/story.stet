@@ -73,9 +73,6 @@ pub fn Story.new(entry: Entry, route: [Seat]) -> Story {
   Story { route: copy route, tellings: [entry.telling], heirlooms: entry.heirlooms }
 }
 
-// How many versions there are so far, counting the original.
-pub fn Story.times_told(self) -> Size { @tellings.size }
-
 pub fn Story.next_teller(self) -> Seat? { @route.get(@tellings.size) }
 
 pub fn Story.task(self, seat: Seat) -> Task? {
@@ -111,6 +108,38 @@ pub fn Story.retell(edit self, seat: Seat, telling: Telling) fails Refusal {
   task = @task(seat) else fail Refusal.nothing_to_retell
   check_length(telling, task.fewest, task.most)
   @tellings.push(telling)
+}
+
+// Whether this player has yet to retell the story.
+pub fn Story.awaits(self, seat: Seat) -> Bool {
+  claim result == any i in @tellings.size..@route.size { @route[i] == seat }
+
+  @route[@tellings.size..].has(seat)
+}
+
+// Gives the sleeper's stop, if it's still to come, to the first of `volunteers` who isn't on the
+// route. If there's no such player, the story skips that stop.
+pub fn Story.route_around(edit self, sleeper: Seat, volunteers: [Seat]) {
+  // **A repair loses nothing that was told,** and the story no longer waits for the sleeper.
+  claim @tellings == old @tellings and @heirlooms == old @heirlooms
+  claim every i in 0..@tellings.size { @route[i] == (old @route)[i] }
+  claim not @awaits(sleeper)
+
+  // Everyone else keeps their stop, and only a volunteer gains one.
+  claim every seat in old @route { seat == sleeper or @route.has(seat) }
+  claim every seat: Seat {
+    if @awaits(seat) { (old self).awaits(seat) or volunteers.has(seat) }
+  }
+
+  // The route only gets shorter if every volunteer is on it already.
+  claim @route.size == old @route.size or volunteers.all(seat => (old @route).has(seat))
+
+  stop = @route.find(sleeper) else return
+  if stop < @tellings.size { return }
+  match volunteers.first_where(seat => not @route.has(seat)) {
+    some(substitute) => @route[stop] = substitute
+    none => _ = @route.remove(stop)
+  }
 }
 
 // ## After the game

@@ -43,3 +43,15 @@ test "an overlong retelling is sent back, and a shorter one moves the story on" 
   story.retell(1, Telling("Grandpa's goat left"))
   expect story.tale()?.tellers == [0, 2, 1]
 }
+
+test "a sleeper's stop goes to someone new to the story, or is skipped" {
+  var story = goat_story()
+  story.route_around(0, [1, 2, 3])  // The author's part is done.
+  expect story.route == [0, 2, 1]
+  story.route_around(2, [0, 1, 4, 3])
+  expect story.route == [0, 4, 1]
+  story.route_around(4, [0, 1])
+  expect story.route == [0, 1]
+  story.route_around(1, [])
+  expect story.tale()?.tellings == [Telling(goat)]
+}
