@@ -47,32 +47,40 @@ pub fn Hub.connect(edit self) -> SessionId {
 }
 
 pub fn Hub.disconnect(edit self, edit tx: Tx, session: SessionId) {
-  @outboxes.remove(session)
-  code = @party_codes.get(session) else return
   var mail = Mail()
+  @leave_party(edit mail, session)
+  @deliver(edit tx, mail)
+  @outboxes.remove(session)
+}
+
+fn Hub.leave_party(edit self, edit mail: Mail, session: SessionId) {
+  code = @party_codes.get(session) else return
   @parties.at_to_edit(code).disconnect(edit mail, session)
   @party_codes.remove(session)
-  @deliver(edit tx, mail)
 }
 
 pub fn Hub.is_in_party(self, session: SessionId) -> Bool { @party_codes.has(session) }
 
 // ## Requests
 
-pub fn Hub.handle(edit self, edit tx: Tx, session: SessionId, request: Request) fails Refusal {
+pub fn Hub.handle(edit self, edit tx: Tx, session: SessionId, request: Request, now: MonotonicTime)
+    fails Refusal {
   var mail = Mail()
   match request {
     :blank => {}
     :help => mail.send(session, protocol.help)
-    :quit => mail.send_last(session, "bye: Come back soon.")
+    :quit => {
+      @leave_party(edit mail, session)
+      mail.send_last(session, "bye: Come back soon.")
+    }
     :host(name) => {
       code = @open_party()
-      @enter(session, code).join(edit mail, session, name)
+      @enter(session, code).join(edit mail, session, name, now)
     }
-    :join(code, name) => @enter(session, code).join(edit mail, session, name)
+    :join(code, name) => @enter(session, code).join(edit mail, session, name, now)
     :play(command) => {
       code = @party_codes.get(session) else fail Refusal.not_in_party
-      @parties.at_to_edit(code).play(edit mail, session, command)
+      @parties.at_to_edit(code).play(edit mail, session, command, now)
     }
   }
 
@@ -116,6 +124,7 @@ pub fn Hub.take_outbox(edit self, session: SessionId) -> Outbox {
 fn Hub.deliver(edit self, edit tx: Tx, mail: Mail) {
   for letter in mail.letters {
     @outboxes.at_to_edit(letter.to).add(letter)
+    if letter.is_last { @party_codes.remove(letter.to) }
     tx.wake_all(mail_arrived(letter.to))
   }
 }

@@ -3,7 +3,7 @@
 // Names one connection, and is never used again.
 pub type SessionId = distinct Int
 
-// If `is_last` is set, the connection ends after this letter.
+// If `is_last` is set, the session no longer has a seat, and its connection ends after this letter.
 pub data Letter { to: SessionId, text: Text, is_last: Bool = false }
 
 pub type Mail { pub readonly letters: List<Letter> = [] }

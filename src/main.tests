@@ -1,6 +1,6 @@
 // These tests run the real main on a simulated network and clock.
 import tasks
-import server/scenarios { checkpoint, close, send_sigterm, write_bytes }
+import server/scenarios { checkpoint, close, send_sigterm, wait, write_bytes }
 
 fn with_server(scenario: fn()) {
   scenarios.run(main, settings: ["--listen", "127.0.0.1:8090"], scenario)
@@ -141,6 +141,65 @@ test "playing at once, each relative hears only the versions just before theirs"
   })
 }
 
+test "the game goes on without a player who goes to bed, and so does their story" with scenarios {
+  with_server(() => {
+    _ = gather()
+    _ = say("Ann", "start")
+    hush()
+    expect say("Cy", "bed") == "news: Cy has gone to bed. The stories will find another way.\n"
+    expect say("Cy", "bed") == "sorry: Cy is in bed already.\n"
+    expect say("Cy", "retell I am not really asleep")
+      == "sorry: You have no story to retell just now.\n"
+    expect say("Ann", "look").contains("  Ann  2 to retell\n  Bob  2 to retell\n  Cy   in bed\n")
+
+    heard = tasks.map(["Ann", "Bob"], name => play_as(name))
+    expect heard.all(text => text.contains("Nana once raced"))
+    expect hear("Cy") == "news: Every story is home.\n"
+    expect say("Ann", "bed").contains("sorry: The retelling is over")
+  })
+}
+
+test "a retelling and a bedtime at the same moment leave a game that finishes" with scenarios {
+  with_server(() => {
+    _ = gather()
+    _ = say("Ann", "start")
+    lines = [("Ann", "retell one two three four"), ("Bob", "bed"), ("Cy", "bed")]
+    _ = simulate(only: [], () => tasks.map(lines, ((name, line)) => say(name, line)))
+    expect say("Ann", "retell one two three").ends_with("news: Every story is home.\n")
+  })
+}
+
+test "a player can be tucked in once they've gone, or held a story for three minutes"
+    with scenarios {
+  with_server(() => {
+    _ = gather()
+    wait(2m)  // Time spent waiting for the others doesn't count.
+    _ = say("Ann", "start")
+    wait(170s)
+    expect say("Ann", "tuck bob").starts_with("sorry: Bob is connected")
+    expect say("Ann", "tuck Zed") == "sorry: Nobody here has that name.\n"
+    _ = hear("Cy")
+    close("Cy")
+    expect say("Ann", "tuck cy").contains("news: Ann has tucked Cy in.")
+    wait(10s)
+    expect say("Ann", "tuck bob").contains("news: Ann has tucked Bob in.")
+  })
+}
+
+test "before the game, a sleeper leaves the party and frees their name" with scenarios {
+  with_server(() => {
+    code = gather()
+    _ = say("Dot", "join {code} Dot")
+    wait(3m)
+    expect say("Ann", "tuck Bob").contains("sorry: Bob is connected")  // Nobody waits for Bob.
+    _ = say("Ann", "tuck Dot")
+    expect hear("Dot") == "bye: Ann has tucked Dot in. Good night!\n"
+    expect write_bytes("Bob", "bed\nlook\n", 1s).is_closed()
+    expect say("Ann", "look").ends_with("  Ann  ready\n  Cy   ready\n")
+    expect say("new Bob", "join {code} Bob").contains("ok: Welcome")
+  })
+}
+
 test "each party gets its own code" with scenarios {
   with_server(() => {
     code = host("Ann")
@@ -161,7 +220,7 @@ test "relatives join by the code, and only their own party hears of it" with sce
     expect hear("Ann") == "news: Bob has joined.\n"
 
     close("Bob")
-    expect hear("Ann") == "news: Bob has lost their connection.\n"
+    expect hear("Ann") == "news: Bob has disconnected.\n"
     expect hear("Zed") == ""
   })
 }

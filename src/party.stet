@@ -10,12 +10,13 @@ import ./words { Telling }
 
 const min_players = 2
 const max_players = 32
+const patience = 3m  // How long the others wait for a player before they may tuck them in.
 
 data Player {
   name: Text,
   session: SessionId?,  // none while they aren't connected
   entry: Entry? = none,
-  has_task: Bool = false,  // whether they've been handed the story that waits for them
+  asked_at: MonotonicTime?,  // when the game began to wait for them, or none if it isn't waiting
 }
 
 type Phase = gathering | playing(Game) | revealing
@@ -27,12 +28,13 @@ pub fn Party.new(code: Str) -> Party { Party { code } }
 
 // ## Coming and going
 
-pub fn Party.join(edit self, edit mail: Mail, session: SessionId, name: Str) fails Refusal {
+pub fn Party.join(edit self, edit mail: Mail, session: SessionId, name: Str, now: MonotonicTime)
+    fails Refusal {
   @check_gathering()
   if @seat_named(name) is not none { fail Refusal.name_taken }
   if @players.size >= max_players { fail Refusal.party_full }
   @announce(edit mail, "{name} has joined.")
-  @players.push(Player { name, session })
+  @players.push(Player { name, session, asked_at: now })
   mail.send(session, "ok: Welcome, {name}. Your party's code is {@code}.")
   @prompt(edit mail, @players.size - 1)
 }
@@ -40,23 +42,33 @@ pub fn Party.join(edit self, edit mail: Mail, session: SessionId, name: Str) fai
 pub fn Party.disconnect(edit self, edit mail: Mail, session: SessionId) {
   seat = @seat_of(session)
   @players[seat].session = none
-  @announce(edit mail, "{@players[seat].name} has lost their connection.")
+  @announce(edit mail, "{@players[seat].name} has disconnected.")
 }
 
 // ## Commands
 
-pub fn Party.play(edit self, edit mail: Mail, session: SessionId, command: Command) fails Refusal {
+pub fn Party.play(
+  edit self,
+  edit mail: Mail,
+  session: SessionId,
+  command: Command,
+  now: MonotonicTime,
+) fails Refusal {
   seat = @seat_of(session)
   match command {
     :look => {
       @tell(edit mail, seat, @overview())
       @prompt(edit mail, seat)
     }
-    :story(text) => @take_story(edit mail, seat, text)
+    :story(text) => @take_story(edit mail, seat, text, now)
     :mark(text) => @mark(edit mail, seat, text)
     :start => @start(edit mail, seat)
     :retell(text) => @retell(edit mail, seat, text)
+    :bed => @go_to_bed(edit mail, seat, "{@players[seat].name} has gone to bed.")
+    :tuck(name) => @tuck_in(edit mail, seat, name, now)
   }
+
+  @move_on(edit mail, now)
 }
 
 // ## Gathering
@@ -67,9 +79,11 @@ fn Party.check_gathering(self) fails Refusal {
 
 fn Player.is_ready(self) -> Bool { @entry is some(entry) and entry.is_marked() }
 
-fn Party.take_story(edit self, edit mail: Mail, seat: Seat, text: Str) fails Refusal {
+fn Party.take_story(edit self, edit mail: Mail, seat: Seat, text: Str, now: MonotonicTime)
+    fails Refusal {
   @check_gathering()
   @players[seat].entry = Entry(text)
+  if @players[seat].asked_at is none { @players[seat].asked_at = now }
   @tell(edit mail, seat, "ok: I have your story.")
   @prompt(edit mail, seat)
 }
@@ -79,6 +93,7 @@ fn Party.mark(edit self, edit mail: Mail, seat: Seat, text: Str) fails Refusal {
   was_ready = @players[seat].is_ready()
   edit entry = @players[seat].entry else fail Refusal.no_story_yet
   entry.mark(text)
+  @players[seat].asked_at = none
   @tell(edit mail, seat, "ok: Your heirlooms are locked away.")
   if was_ready { return }
 
@@ -100,7 +115,6 @@ fn Party.start(edit self, edit mail: Mail, seat: Seat) fails Refusal {
   var rng = random.new(Random.bytes(8).load_le64(0))
   rng.shuffle(edit @players)
   @phase = :playing(Game(@players.map(player => player.entry else panic("everyone is ready"))))
-  @move_on(edit mail)
 }
 
 // ## Playing
@@ -109,14 +123,13 @@ fn Party.retell(edit self, edit mail: Mail, seat: Seat, text: Str) fails Refusal
   :playing(game) = edit @phase else fail Refusal.nothing_to_retell
   game.retell(seat, Telling(text))
   left = game.tasks_left(seat)
-  @players[seat].has_task = false
+  @players[seat].asked_at = none
   outlook = if left == 0 { "That was your last." } else { "You have {left} more to come." }
   @tell(edit mail, seat, "ok: Passed on. {outlook}")
-  @move_on(edit mail)
 }
 
 // Hands a story to each free player who has one waiting, or ends the game if none are left.
-fn Party.move_on(edit self, edit mail: Mail) {
+fn Party.move_on(edit self, edit mail: Mail, now: MonotonicTime) {
   :playing(game) = @phase else return
   if game.tales() is not none {
     @phase = :revealing
@@ -124,10 +137,43 @@ fn Party.move_on(edit self, edit mail: Mail) {
   }
 
   for seat in 0..@players.size {
-    if @players[seat].has_task or game.task(seat) is none { continue }
-    @players[seat].has_task = true
+    if @players[seat].asked_at is not none or game.task(seat) is none { continue }
+    @players[seat].asked_at = now
     @prompt(edit mail, seat)
   }
+}
+
+// ## Bedtime
+
+// Before the game, a sleeper leaves the party and takes their story along. During it, their story
+// stays in play, and they can still watch the reveal.
+fn Party.go_to_bed(edit self, edit mail: Mail, seat: Seat, news: Str) fails Refusal {
+  match edit @phase {
+    :gathering => {
+      sleeper = @players.remove(seat)
+      if sleeper.session is some(session) { mail.send_last(session, "bye: {news} Good night!") }
+      @announce(edit mail, news)
+    }
+    :playing(game) => {
+      if not game.awake.has(seat) { fail Refusal.already_in_bed(@players[seat].name) }
+      game.send_to_bed(seat)
+      @players[seat].asked_at = none
+      @announce(edit mail, "{news} The stories will find another way.")
+    }
+    :revealing => fail Refusal.game_is_over
+  }
+}
+
+fn Party.tuck_in(edit self, edit mail: Mail, seat: Seat, name: Str, now: MonotonicTime)
+    fails Refusal {
+  target = @seat_named(name) else fail Refusal.no_such_player
+  sleeper = @players[target]
+  if not sleeper.seems_asleep(now) { fail Refusal.still_awake(sleeper.name) }
+  @go_to_bed(edit mail, target, "{@players[seat].name} has tucked {sleeper.name} in.")
+}
+
+fn Player.seems_asleep(self, now: MonotonicTime) -> Bool {
+  @session is none or (@asked_at is some(asked_at) and now - asked_at >= patience)
 }
 
 // ## What a player sees
@@ -172,6 +218,7 @@ fn Party.overview(self) -> Text {
 fn Party.progress(self, seat: Seat) -> Text {
   match @phase {
     :gathering => if @players[seat].is_ready() { "ready" } else { "writing" }
+    :playing(game) if not game.awake.has(seat) => "in bed"
     :playing(game) if game.tasks_left(seat) > 0 => "{game.tasks_left(seat)} to retell"
     :playing(_) | :revealing => "done"
   }

@@ -13,7 +13,7 @@ pub type Request =
   | play(Command)
 
 // What a player can do once they're in a party.
-pub type Command = look | story(Text) | mark(Text) | start | retell(Text)
+pub type Command = look | story(Text) | mark(Text) | start | retell(Text) | bed | tuck(name: Text)
 
 pub const help = """
   ok: The commands are:
@@ -23,6 +23,8 @@ pub const help = """
   mark A B C          secretly mark three of its words as heirlooms
   start               start the game, once everyone is ready
   retell TEXT         retell the story that you were given, in fewer words
+  bed                 leave the game, which goes on without you
+  tuck NAME           send someone to bed who has gone or dozed off
   look                see who's here, and what to do next
   quit                hang up
   """
@@ -48,6 +50,8 @@ pub fn parse(line: [u8]) -> Request fails Refusal {
     ("mark", _) => :play(:mark(rest))
     ("start", "") => :play(:start)
     ("retell", _) => :play(:retell(rest))
+    ("bed", "") => :play(:bed)
+    ("tuck", _) => :play(:tuck(parse_name(rest)))
     else => fail Refusal.unknown_command
   }
 }

@@ -20,6 +20,10 @@ pub type Refusal =
   | game_has_started
   | too_few_players
   | not_ready(names: List<Text>)
+  | no_such_player
+  | already_in_bed(name: Text)
+  | still_awake(name: Text)
+  | game_is_over
 
 pub fn Refusal.explain(self) -> Text {
   match self {
@@ -43,5 +47,9 @@ pub fn Refusal.explain(self) -> Text {
     :game_has_started => "The game has already started."
     :too_few_players => "It takes at least two to play."
     :not_ready(names) => "Not everyone is ready. Still to finish: {names.join(", ")}."
+    :no_such_player => "Nobody here has that name."
+    :already_in_bed(name) => "{name} is in bed already."
+    :still_awake(name) => "{name} is connected, and hasn't kept you waiting for three minutes."
+    :game_is_over => "The retelling is over, so nobody is holding it up."
   }
 }

@@ -64,7 +64,8 @@ fn serve_line(edit connection: listener.Connection, id: SessionId) {
   }
 
   request = protocol.parse(line else return)
-  shared_state.change(Shared, (state, tx) => state.handle(edit tx, id, request))
+  now = Clock.monotonic()
+  shared_state.change(Shared, (state, tx) => state.handle(edit tx, id, request, now))
 }
 
 // The listener calls this whenever a connection ends, unless handle_connection returned normally.
