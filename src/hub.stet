@@ -78,6 +78,7 @@ pub fn Hub.handle(edit self, edit tx: Tx, session: SessionId, request: Request, 
       @enter(session, code).join(edit mail, session, name, now)
     }
     :join(code, name) => @enter(session, code).join(edit mail, session, name, now)
+    :rejoin(code, key) => @enter(session, code).rejoin(edit mail, session, key)
     :play(command) => {
       code = @party_codes.get(session) else fail Refusal.not_in_party
       @parties.at_to_edit(code).play(edit mail, session, command, now)

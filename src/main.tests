@@ -200,6 +200,39 @@ test "before the game, a sleeper leaves the party and frees their name" with sce
   })
 }
 
+test "only a player's own key gets their seat back, with the story that they had" with scenarios {
+  with_server(() => {
+    code = gather()
+    key = word_after(say("Dot", "join {code} Dot"), "rejoin {code} ")
+    _ = say("Dot", "story Dad reversed his van into our pond twice")
+    _ = say("Dot", "mark van pond twice")
+    received = story_in(say("Dot", "start")) else panic("no story")
+    close("Dot")
+
+    refused = write_bytes("thief", "rejoin {code} {each("", key[1..], "Dot")}\n", 1s)
+    expect refused.bytes().contains("sorry: That isn't the key") and refused.is_closed()
+    expect say("lost", "rejoin {host("Zed")} {key}").contains("sorry: That isn't the key")
+
+    expect story_in(say("phone", "rejoin {code} {key}")) == received
+    expect hear("Ann").ends_with("news: Dot has disconnected.\nnews: Dot is back.\n")
+
+    expect story_in(say("laptop", "rejoin {code} {key}")) == received
+    expect hear("phone") == "bye: You've rejoined from somewhere else.\n"
+    expect say("laptop", "retell one two three four five").starts_with("ok: Passed on.")
+    expect not hear("Ann").contains("disconnected")
+  })
+}
+
+test "of two who use one key at once, one keeps the seat" with scenarios {
+  with_server(() => {
+    welcome = say("Ann", "host Ann")
+    code = word_after(welcome, "code is ")
+    line = "rejoin {code} {word_after(welcome, "rejoin {code} ")}"
+    replies = simulate(only: [], () => tasks.map_index(2, i => say("{i}", line) + hear("{i}")))
+    expect replies.count(reply => reply.contains("bye: You've rejoined")) == 1
+  })
+}
+
 test "each party gets its own code" with scenarios {
   with_server(() => {
     code = host("Ann")

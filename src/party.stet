@@ -1,5 +1,7 @@
 // One family's game night: who's there, and what each of them is told. Nothing here waits.
+import codec
 import random
+import sha256
 import unicode
 import ./game { Game }
 import ./mail { Mail, SessionId }
@@ -14,6 +16,7 @@ const patience = 3m  // How long the others wait for a player before they may tu
 
 data Player {
   name: Text,
+  key: Text,            // the secret that gets them their seat back
   session: SessionId?,  // none while they aren't connected
   entry: Entry? = none,
   asked_at: MonotonicTime?,  // when the game began to wait for them, or none if it isn't waiting
@@ -34,9 +37,28 @@ pub fn Party.join(edit self, edit mail: Mail, session: SessionId, name: Str, now
   if @seat_named(name) is not none { fail Refusal.name_taken }
   if @players.size >= max_players { fail Refusal.party_full }
   @announce(edit mail, "{name} has joined.")
-  @players.push(Player { name, session, asked_at: now })
-  mail.send(session, "ok: Welcome, {name}. Your party's code is {@code}.")
+  key = codec.hex(Random.bytes(16))
+  @players.push(Player { name, key, session, asked_at: now })
+  mail.send(session, """
+    ok: Welcome, {name}. Your party's code is {@code}.
+    Others type: join {@code} NAME
+    If you get cut off, type: rejoin {@code} {key}
+    """)
   @prompt(edit mail, @players.size - 1)
+}
+
+// The player's old connection may only look alive, so the new one takes its place.
+pub fn Party.rejoin(edit self, edit mail: Mail, session: SessionId, key: Str) fails Refusal {
+  seat = @players.find_where(player => sha256.constant_time_eq(player.key, key))
+    else fail Refusal.wrong_key
+  if @players[seat].session.take() is some(previous) {
+    mail.send_last(previous, "bye: You've rejoined from somewhere else.")
+  }
+
+  @announce(edit mail, "{@players[seat].name} is back.")
+  @players[seat].session = session
+  @tell(edit mail, seat, "ok: Welcome back, {@players[seat].name}.")
+  @prompt(edit mail, seat)
 }
 
 pub fn Party.disconnect(edit self, edit mail: Mail, session: SessionId) {

@@ -10,6 +10,7 @@ pub type Request =
   | quit
   | host(name: Text)
   | join(code: Text, name: Text)
+  | rejoin(code: Text, key: Text)
   | play(Command)
 
 // What a player can do once they're in a party.
@@ -19,6 +20,7 @@ pub const help = """
   ok: The commands are:
   host NAME           open a party, and get its code
   join CODE NAME      join a party
+  rejoin CODE KEY     get your seat back after a lost connection
   story TEXT          tell a short family story
   mark A B C          secretly mark three of its words as heirlooms
   start               start the game, once everyone is ready
@@ -26,7 +28,7 @@ pub const help = """
   bed                 leave the game, which goes on without you
   tuck NAME           send someone to bed who has gone or dozed off
   look                see who's here, and what to do next
-  quit                hang up
+  quit                hang up, and keep your seat
   """
 
 pub fn parse(line: [u8]) -> Request fails Refusal {
@@ -44,6 +46,10 @@ pub fn parse(line: [u8]) -> Request fails Refusal {
     ("join", _) => {
       (code, name) = first_word(rest)
       :join(code.upper_ascii(), parse_name(name))
+    }
+    ("rejoin", _) => {
+      (code, key) = first_word(rest)
+      :rejoin(code.upper_ascii(), key.lower_ascii())
     }
     ("look", "") => :play(:look)
     ("story", _) => :play(:story(rest))

@@ -24,6 +24,7 @@ pub type Refusal =
   | already_in_bed(name: Text)
   | still_awake(name: Text)
   | game_is_over
+  | wrong_key
 
 pub fn Refusal.explain(self) -> Text {
   match self {
@@ -51,5 +52,6 @@ pub fn Refusal.explain(self) -> Text {
     :already_in_bed(name) => "{name} is in bed already."
     :still_awake(name) => "{name} is connected, and hasn't kept you waiting for three minutes."
     :game_is_over => "The retelling is over, so nobody is holding it up."
+    :wrong_key => "That isn't the key of anyone at that party."
   }
 }

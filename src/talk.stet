@@ -44,8 +44,10 @@ pub fn handle_connection(edit connection: listener.Connection) {
     serve_line(edit connection, session.id) catch Refusal(refusal) {
       connection.send(on_the_wire("sorry: {refusal.explain()}"))
 
-      // A stranger who sends something other than commands may be speaking another protocol.
-      if not is_player and refusal is :unknown_command | :unprintable | :line_too_long {
+      // A stranger who sends something other than commands may be speaking another protocol, and
+      // one with a wrong key may be guessing.
+      if not is_player
+          and refusal is :unknown_command | :unprintable | :line_too_long | :wrong_key {
         return connection.send(on_the_wire("bye: Connect again to start over."))
       }
     }
