@@ -1,0 +1,93 @@
+// Lines up the versions of a story, and traces what each teller did to each word.
+import ./words { Telling, Word }
+
+// ## Who changed what
+// These go by whether a word is in a version at all, so a word that only moved wasn't changed.
+
+pub type Origin = passed_on | brought_back | invented
+
+// Where the teller of a retelling got one of its words.
+pub fn origin(tellings: [Telling], version: Size, key: Str) -> Origin {
+  require 1 <= version < tellings.size
+  claim (result is :passed_on) == uses_word(tellings[version - 1], key)
+  claim (result is :invented)
+    == every earlier in 0..version { not uses_word(tellings[earlier], key) }
+
+  if tellings[version - 1].has(key) { return :passed_on }
+  if tellings[..version].any(telling => telling.has(key)) { :brought_back } else { :invented }
+}
+
+// Whether the teller of a retelling was given this word, and left it out.
+pub fn is_lost(tellings: [Telling], version: Size, key: Str) -> Bool {
+  require 1 <= version < tellings.size
+  claim result == (uses_word(tellings[version - 1], key) and not uses_word(tellings[version], key))
+
+  tellings[version - 1].has(key) and not tellings[version].has(key)
+}
+
+spec fn uses_word(telling: Telling, key: Str) -> Bool {
+  any word in telling.words { word.key == key }
+}
+
+// ## Columns
+
+// One word's life. It has a cell for each version, which is none where that version lacks it.
+pub data Column { key: Text, cells: List<Word?> }
+
+// Read across the columns, each version's cells are its words in order.
+pub fn align(tellings: [Telling]) -> List<Column> {
+  var columns = List<Column>()
+  for version, telling in tellings { columns = add_version(columns, version, telling.words) }
+  columns
+}
+
+// Puts each word in a column that has the same word where it can, and in a new column otherwise.
+fn add_version(columns: [Column], version: Size, words: [Word]) -> List<Column> {
+  best = best_matches(columns, words)
+  var merged = List<Column>(), c = 0, w = 0
+  while c < columns.size or w < words.size {
+    worth = if c < columns.size and w < words.size { match_worth(columns[c], words[w]) } else { 0 }
+    if worth > 0 and best[c][w] == worth + best[c + 1][w + 1] {
+      merged.push(columns[c].with_cell(words[w]))
+      c += 1
+      w += 1
+    } else if c < columns.size and best[c][w] == best[c + 1][w] {
+      merged.push(columns[c].with_cell(none))
+      c += 1
+    } else {
+      merged.push(
+        Column { key: words[w].key, cells: List.filled(version, none) }.with_cell(words[w])
+      )
+      w += 1
+    }
+  }
+
+  merged
+}
+
+fn Column.with_cell(self, cell: Word?) -> Column { Column { key: @key, cells: @cells + [cell] } }
+
+// `result[c][w]` is the most that matching `columns[c..]` with `words[w..]` in order can be worth.
+fn best_matches(columns: [Column], words: [Word]) -> List<List<Int>> {
+  var best = List.filled(columns.size + 1, List.filled(words.size + 1, 0))
+  for c in reverse 0..columns.size {
+    for w in reverse 0..words.size {
+      matched = match_worth(columns[c], words[w]) + best[c + 1][w + 1]
+      best[c][w] = max(matched, max(best[c + 1][w], best[c][w + 1]))
+    }
+  }
+
+  best
+}
+
+// A word likelier came from the version that its teller saw than from one that they didn't. A plain
+// diff can't prefer that.
+fn match_worth(column: Column, word: Word) -> Int {
+  if column.key != word.key {
+    0
+  } else if column.cells[column.cells.size - 1] is none {
+    1
+  } else {
+    3
+  }
+}
