@@ -80,14 +80,10 @@ fn best_matches(columns: [Column], words: [Word]) -> List<List<Int>> {
   best
 }
 
-// A word likelier came from the version that its teller saw than from one that they didn't. A plain
-// diff can't prefer that.
+// It's better to line up "goat" than "a", and a word likelier came from the version that its teller
+// saw than from one that they didn't. A plain diff can't prefer either.
 fn match_worth(column: Column, word: Word) -> Int {
-  if column.key != word.key {
-    0
-  } else if column.cells[column.cells.size - 1] is none {
-    1
-  } else {
-    3
-  }
+  if column.key != word.key { return 0 }
+  was_seen = column.cells[column.cells.size - 1] is not none
+  (1 + word.key.size) * if was_seen { 3 } else { 1 }
 }

@@ -17,6 +17,10 @@ test "a word lines up with the version that its teller saw" {
   expect grid(["goat ate goat", "ate goat", "goat"]) == ["goat ate goat", "_ ate goat", "_ _ goat"]
 }
 
+test "when words change places, the longer one keeps its column" {
+  expect grid(["goat for a", "a goat"]) == ["_ goat for a", "a goat _ _"]
+}
+
 test "each change is traced to the teller who made it" {
   tellings = tellings_of(["Gran sold the old canoe", "the boat sank Gran", "canoe sank"])
   expect is_lost(tellings, 1, "canoe") and not is_lost(tellings, 2, "old")
