@@ -19,9 +19,6 @@ pub fn Mail.send_last(edit self, to: SessionId, message: Str) {
 }
 
 // A message's later lines are indented, so that a player's words never pass for a new message.
-pub fn on_the_wire(message: Str) -> Text {
-  lines = message.lines().map(line => line.trim_end())
-  lines.join("\n  ") + "\n"
-}
+pub fn on_the_wire(message: Str) -> Text { message.trim_end().replace("\n", "\n  ") + "\n" }
 
 expect on_the_wire("turn: Retell this.\nbye: now  ") == "turn: Retell this.\n  bye: now\n"

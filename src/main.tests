@@ -22,13 +22,14 @@ fn word_after(text: Str, label: Str) -> Text {
 
 fn host(name: Str) -> Text { word_after(say(name, "host {name}"), "code is ") }
 
-// What one player types. No two of these share a word, so a test can tell who was shown what.
+// What one player types. These share no word with each other or with the server's messages, so a
+// test can tell who was shown what.
 data Relative { name: Text, story: Text, heirlooms: Text }
 
 const family: List<Relative> = [
   Relative {
     name: "Ann",
-    story: "Grandpa traded our only goat for one leaky canoe early Tuesday morning.",
+    story: "Grandpa traded our only goat for some leaky canoe early Tuesday morning.",
     heirlooms: "goat canoe Tuesday",
   },
   Relative {
@@ -42,6 +43,8 @@ const family: List<Relative> = [
     heirlooms: "nuns Dublin tricycle",
   },
 ]
+
+const home = "news: Every story is home.\nturn: For story 1 of 3, one of you type: next\n"
 
 // Gets the family ready to start, and returns the party's code.
 fn gather() -> Text {
@@ -131,9 +134,8 @@ test "playing at once, each relative hears only the versions just before theirs"
     heard = simulate(only: [], () => tasks.map(family, relative => play_as(relative.name)))
     for at, listener in family {
       // They hear one story whole, the first half of another, and nothing of their own.
-      counts = family.map(
-        author => author.story.words().list().count(word => heard[at].contains(" {word}"))
-      )
+      counts =
+        family.map(author => author.story.words().list().count(word => heard[at].words().has(word)))
       expect counts[at] == 0
       expect counts.sorted() == [0, 6, 12]
       expect (heard[at] + hear(listener.name)).contains("news: Every story is home.")
@@ -154,7 +156,7 @@ test "the game goes on without a player who goes to bed, and so does their story
 
     heard = tasks.map(["Ann", "Bob"], name => play_as(name))
     expect heard.all(text => text.contains("Nana once raced"))
-    expect hear("Cy") == "news: Every story is home.\n"
+    expect hear("Cy") == home
     expect say("Ann", "bed").contains("sorry: The retelling is over")
   })
 }
@@ -165,7 +167,7 @@ test "a retelling and a bedtime at the same moment leave a game that finishes" w
     _ = say("Ann", "start")
     lines = [("Ann", "retell one two three four"), ("Bob", "bed"), ("Cy", "bed")]
     _ = simulate(only: [], () => tasks.map(lines, ((name, line)) => say(name, line)))
-    expect say("Ann", "retell one two three").ends_with("news: Every story is home.\n")
+    expect say("Ann", "retell one two three").ends_with(home)
   })
 }
 
@@ -230,6 +232,52 @@ test "of two who use one key at once, one keeps the seat" with scenarios {
     line = "rejoin {code} {word_after(welcome, "rejoin {code} ")}"
     replies = simulate(only: [], () => tasks.map_index(2, i => say("{i}", line) + hear("{i}")))
     expect replies.count(reply => reply.contains("bye: You've rejoined")) == 1
+  })
+}
+
+test "nobody can peek while a story is on its way, even if they're done or in bed" with scenarios {
+  with_server(() => {
+    _ = gather()
+    if each(false, true) {
+      _ = say("Ann", "start")
+      _ = say("Ann", "bed")
+    }
+
+    for line in ["next", "show 1", "scores", "scores Bob"] {
+      expect say("Ann", line) == "sorry: No peeking until every story is home.\n"
+    }
+  })
+}
+
+test "everyone sees the same reveal, and each point is traced to its word" with scenarios {
+  with_server(() => {
+    _ = gather()
+    _ = say("Ann", "start")
+    _ = say("Cy", "bed")
+
+    // Ann and Bob are left, so they swap stories and then share Cy's. Each retells the same way.
+    while not say("Cy", "look").contains("type: next") {
+      for (name, text) in [("Ann", "a turkey in a piano"), ("Bob", "goat rides a tricycle")] {
+        if story_in(say(name, "look")) is some(received) {
+          words = if received.words().count() < 12 { "nuns in Dublin" } else { text }
+          _ = say(name, "retell {words}")
+        }
+      }
+    }
+
+    hush()
+    seen = say("Ann", "next") + say("Ann", "next") + say("Ann", "next")
+    expect hear("Bob") == seen and hear("Cy") == seen
+    for relative in family { expect seen.contains("by {relative.name}. Heirlooms: ") }
+    expect seen.contains("Heirlooms: *goat*, *canoe*, *Tuesday*\n")
+    expect seen.contains("reveal: Final scores:\n") and seen.contains("  3.  Cy   0\n")
+
+    ledgers = say("Cy", "scores ann") + say("Cy", "scores bob")
+    expect ledgers.contains("+1 kept *piano* (word 5)")
+      and ledgers.contains("+1 kept *goat* (word 1)")
+    expect ledgers.contains("+3 restored *Dublin* (word 3)")
+    expect seen.starts_with(say("Cy", "show 1"))
+    expect say("Cy", "next") == "sorry: Every story has been revealed.\n"
   })
 }
 

@@ -7,6 +7,7 @@ import ./game { Game }
 import ./mail { Mail, SessionId }
 import ./protocol { Command }
 import ./refusal { Refusal }
+import ./showing { Showing }
 import ./story { Entry, Seat, Task }
 import ./words { Telling }
 
@@ -22,7 +23,7 @@ data Player {
   asked_at: MonotonicTime?,  // when the game began to wait for them, or none if it isn't waiting
 }
 
-type Phase = gathering | playing(Game) | revealing
+type Phase = gathering | playing(Game) | revealing(Showing)
 
 // A player's index is their seat. Once a game starts, the list keeps its size and order.
 pub type Party { code: Text, players: List<Player> = [], phase: Phase = :gathering }
@@ -88,6 +89,13 @@ pub fn Party.play(
     :retell(text) => @retell(edit mail, seat, text)
     :bed => @go_to_bed(edit mail, seat, "{@players[seat].name} has gone to bed.")
     :tuck(name) => @tuck_in(edit mail, seat, name, now)
+    :next => @reveal_next(edit mail)
+    :show(number) => @tell(edit mail, seat, "reveal: {@showing().page(number)}")
+    :scores(none) => @tell(edit mail, seat, "ok: {@showing().scoreboard()}")
+    :scores(some(name)) => {
+      scorer = @seat_named(name) else fail Refusal.no_such_player
+      @tell(edit mail, seat, "ok: {@showing().ledger(scorer)}")
+    }
   }
 
   @move_on(edit mail, now)
@@ -153,9 +161,11 @@ fn Party.retell(edit self, edit mail: Mail, seat: Seat, text: Str) fails Refusal
 // Hands a story to each free player who has one waiting, or ends the game if none are left.
 fn Party.move_on(edit self, edit mail: Mail, now: MonotonicTime) {
   :playing(game) = @phase else return
-  if game.tales() is not none {
-    @phase = :revealing
-    return @announce(edit mail, "Every story is home.")
+  if game.tales() is some(tales) {
+    @phase = :revealing(Showing(@players.map(player => player.name), tales))
+    @announce(edit mail, "Every story is home.")
+    for seat in 0..@players.size { @prompt(edit mail, seat) }
+    return
   }
 
   for seat in 0..@players.size {
@@ -182,7 +192,7 @@ fn Party.go_to_bed(edit self, edit mail: Mail, seat: Seat, news: Str) fails Refu
       @players[seat].asked_at = none
       @announce(edit mail, "{news} The stories will find another way.")
     }
-    :revealing => fail Refusal.game_is_over
+    :revealing(_) => fail Refusal.game_is_over
   }
 }
 
@@ -198,6 +208,24 @@ fn Player.seems_asleep(self, now: MonotonicTime) -> Bool {
   @session is none or (@asked_at is some(asked_at) and now - asked_at >= patience)
 }
 
+// ## The reveal
+
+fn Party.showing(self) -> read Showing fails Refusal {
+  :revealing(showing) = @phase else fail Refusal.too_early_to_reveal
+  showing
+}
+
+fn Party.reveal_next(edit self, edit mail: Mail) fails Refusal {
+  :revealing(showing) = edit @phase else fail Refusal.too_early_to_reveal
+  page = showing.advance()
+  final_scores: Text? = if showing.is_over() { showing.scoreboard() } else { none }
+  for seat in 0..@players.size {
+    @tell(edit mail, seat, "reveal: {page}")
+    if final_scores is some(scores) { @tell(edit mail, seat, "reveal: {scores}") }
+    @prompt(edit mail, seat)
+  }
+}
+
 // ## What a player sees
 
 // Tells a player what the game needs from them, if anything.
@@ -209,7 +237,7 @@ fn Party.prompt(self, edit mail: Mail, seat: Seat) {
       @tell(edit mail, seat, mark_prompt)
     }
     :playing(game) => if game.task(seat) is some(task) { @tell(edit mail, seat, task_prompt(task)) }
-    :revealing => {}
+    :revealing(showing) => @tell(edit mail, seat, "turn: {showing.prompt()}")
   }
 }
 
@@ -242,7 +270,7 @@ fn Party.progress(self, seat: Seat) -> Text {
     :gathering => if @players[seat].is_ready() { "ready" } else { "writing" }
     :playing(game) if not game.awake.has(seat) => "in bed"
     :playing(game) if game.tasks_left(seat) > 0 => "{game.tasks_left(seat)} to retell"
-    :playing(_) | :revealing => "done"
+    :playing(_) | :revealing(_) => "done"
   }
 }
 

@@ -14,7 +14,17 @@ pub type Request =
   | play(Command)
 
 // What a player can do once they're in a party.
-pub type Command = look | story(Text) | mark(Text) | start | retell(Text) | bed | tuck(name: Text)
+pub type Command =
+  | look
+  | story(Text)
+  | mark(Text)
+  | start
+  | retell(Text)
+  | bed
+  | tuck(name: Text)
+  | next
+  | show(number: Int)
+  | scores(name: Text?)
 
 pub const help = """
   ok: The commands are:
@@ -27,6 +37,9 @@ pub const help = """
   retell TEXT         retell the story that you were given, in fewer words
   bed                 leave the game, which goes on without you
   tuck NAME           send someone to bed who has gone or dozed off
+  next                reveal the next story to everyone
+  show NUMBER         see a revealed story again
+  scores [NAME]       see the scores, or the word behind each of a player's points
   look                see who's here, and what to do next
   quit                hang up, and keep your seat
   """
@@ -58,6 +71,10 @@ pub fn parse(line: [u8]) -> Request fails Refusal {
     ("retell", _) => :play(:retell(rest))
     ("bed", "") => :play(:bed)
     ("tuck", _) => :play(:tuck(parse_name(rest)))
+    ("next", "") => :play(:next)
+    ("show", _) => :play(:show(rest.to_int() else fail Refusal.not_revealed))
+    ("scores", "") => :play(:scores(none))
+    ("scores", _) => :play(:scores(parse_name(rest)))
     else => fail Refusal.unknown_command
   }
 }

@@ -25,6 +25,9 @@ pub type Refusal =
   | still_awake(name: Text)
   | game_is_over
   | wrong_key
+  | too_early_to_reveal
+  | not_revealed
+  | all_revealed
 
 pub fn Refusal.explain(self) -> Text {
   match self {
@@ -53,5 +56,8 @@ pub fn Refusal.explain(self) -> Text {
     :still_awake(name) => "{name} is connected, and hasn't kept you waiting for three minutes."
     :game_is_over => "The retelling is over, so nobody is holding it up."
     :wrong_key => "That isn't the key of anyone at that party."
+    :too_early_to_reveal => "No peeking until every story is home."
+    :not_revealed => "No story with that number has been revealed."
+    :all_revealed => "Every story has been revealed."
   }
 }
