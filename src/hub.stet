@@ -75,10 +75,10 @@ pub fn Hub.handle(edit self, edit tx: Tx, session: SessionId, request: Request, 
     }
     :host(name) => {
       code = @open_party()
-      @enter(session, code).join(edit mail, session, name, now)
+      @enter(edit mail, session, code).join(edit mail, session, name, now)
     }
-    :join(code, name) => @enter(session, code).join(edit mail, session, name, now)
-    :rejoin(code, key) => @enter(session, code).rejoin(edit mail, session, key)
+    :join(code, name) => @enter(edit mail, session, code).join(edit mail, session, name, now)
+    :rejoin(code, key) => @enter(edit mail, session, code).rejoin(edit mail, session, key)
     :play(command) => {
       code = @party_codes.get(session) else fail Refusal.not_in_party
       @parties.at_to_edit(code).play(edit mail, session, command, now)
@@ -105,8 +105,13 @@ fn Hub.unused_code(self) -> Text {
 }
 
 // Ties a session to a party, and returns that party, which still has to give it a seat.
-fn Hub.enter(edit self, session: SessionId, code: Str) -> edit Party fails Refusal {
-  if @is_in_party(session) { fail Refusal.already_in_party }
+fn Hub.enter(edit self, edit mail: Mail, session: SessionId, code: Str) -> edit Party
+    fails Refusal {
+  if @party_codes.get(session) is some(current) {
+    if not @parties.at(current).is_over() { fail Refusal.already_in_party }
+    @leave_party(edit mail, session)
+  }
+
   if not @parties.has(code) { fail Refusal.no_such_party }
   @party_codes.put(session, code)
   @parties.at_to_edit(code)

@@ -281,6 +281,36 @@ test "everyone sees the same reveal, and each point is traced to its word" with 
   })
 }
 
+test "after the reveal players can start afresh, and the old party is still there" with scenarios {
+  with_server(() => {
+    code = gather()
+    key = word_after(say("Dot", "join {code} Dot"), "rejoin {code} ")
+    for line in [
+      "story Dad reversed his van into our pond",
+      "mark van pond dad",
+      "start",
+      "bed",
+      "quit",
+    ] {
+      _ = say("Dot", line)
+    }
+
+    for relative in family { _ = say(relative.name, "bed") }
+    for _ in 0..3 { _ = say("Ann", "next") }
+    expect say("Ann", "host Ann") == "sorry: You're in a party already.\n"
+    _ = say("Ann", "next")
+
+    again = host("Ann")
+    expect say("Bob", "join AAAAAA Bob").ends_with("sorry: No party has that code.\n")
+    expect say("Bob", "scores").starts_with("ok: Final scores:")
+    expect say("Bob", "join {again} Bob").starts_with("ok: Welcome, Bob.")
+
+    expect say("Dot next morning", "rejoin {code} {key}").contains("show NUMBER")
+    expect say("Dot next morning", "show 4").starts_with("reveal: Story 4 of 4")
+    expect hear("Ann") == "news: Bob has joined.\n"
+  })
+}
+
 test "each party gets its own code" with scenarios {
   with_server(() => {
     code = host("Ann")

@@ -226,6 +226,9 @@ fn Party.reveal_next(edit self, edit mail: Mail) fails Refusal {
   }
 }
 
+// Whether the whole game has been revealed, which frees its players for another party.
+pub fn Party.is_over(self) -> Bool { @phase is :revealing(showing) and showing.is_over() }
+
 // ## What a player sees
 
 // Tells a player what the game needs from them, if anything.

@@ -37,7 +37,7 @@ pub fn Showing.page(self, number: Int) -> Text fails Refusal {
 
 pub fn Showing.prompt(self) -> Text {
   if @is_over() {
-    "That was the last story. Type: show NUMBER, or: scores NAME"
+    "That's all. Type: show NUMBER, or: scores NAME, or to play again: host NAME"
   } else {
     "For story {@shown + 1} of {@tales.size}, one of you type: next"
   }
