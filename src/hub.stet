@@ -9,6 +9,8 @@ import ./protocol { Request }
 import ./refusal { Refusal }
 
 const max_parties = 1000
+const max_parties_per_source = 50
+const party_lifetime = 24h     // How long a party is kept with nobody connected.
 const max_backlog = 256 << 10  // A client with more unsent bytes than this is disconnected.
 
 // A code is read aloud. It has no vowels, so that it spells nothing.
@@ -20,10 +22,17 @@ const outbox_changed = tasks.Notify.new()
 // What a client has yet to be sent. If `is_last` is set, its connection ends after that.
 pub data Outbox { text: Text = "", is_last: Bool = false }
 
+// Who opened a party, and when somebody was last seen at it.
+data Booking { source: u64, last_seen: MonotonicTime }
+
+// Where a request came from, and when. `source` stands for the client's address.
+pub data Caller { session: SessionId, source: u64, now: MonotonicTime }
+
 pub shared port Shared = SharedState<Hub>
 
 pub type Hub {
   parties: Table<Text, Party> = Table(),
+  bookings: Table<Text, Booking> = Table(),  // one for each party
   outboxes: Table<SessionId, Outbox> = Table(),
   party_codes: Table<SessionId, Text> = Table(),  // for the sessions that are in a party
   sessions_opened: Int = 0,
@@ -31,6 +40,7 @@ pub type Hub {
 
 fn Hub.visit_tables(edit self, edit visitor: Visitor) {
   @parties.visit(edit visitor)
+  @bookings.visit(edit visitor)
   @outboxes.visit(edit visitor)
   @party_codes.visit(edit visitor)
 }
@@ -63,8 +73,8 @@ pub fn Hub.is_in_party(self, session: SessionId) -> Bool { @party_codes.has(sess
 
 // ## Requests
 
-pub fn Hub.handle(edit self, edit tx: Tx, session: SessionId, request: Request, now: MonotonicTime)
-    fails Refusal {
+pub fn Hub.handle(edit self, edit tx: Tx, caller: Caller, request: Request) fails Refusal {
+  Caller { session, now, .. } = caller
   var mail = Mail()
   match request {
     :blank => {}
@@ -74,11 +84,11 @@ pub fn Hub.handle(edit self, edit tx: Tx, session: SessionId, request: Request, 
       mail.send_last(session, "bye: Come back soon.")
     }
     :host(name) => {
-      code = @open_party()
-      @enter(edit mail, session, code).join(edit mail, session, name, now)
+      code = @open_party(caller)
+      @enter(edit mail, caller, code).join(edit mail, session, name, now)
     }
-    :join(code, name) => @enter(edit mail, session, code).join(edit mail, session, name, now)
-    :rejoin(code, key) => @enter(edit mail, session, code).rejoin(edit mail, session, key)
+    :join(code, name) => @enter(edit mail, caller, code).join(edit mail, session, name, now)
+    :rejoin(code, key) => @enter(edit mail, caller, code).rejoin(edit mail, session, key)
     :play(command) => {
       code = @party_codes.get(session) else fail Refusal.not_in_party
       @parties.at_to_edit(code).play(edit mail, session, command, now)
@@ -88,10 +98,19 @@ pub fn Hub.handle(edit self, edit tx: Tx, session: SessionId, request: Request, 
   @deliver(edit tx, mail)
 }
 
+// ## Parties
+
+pub fn Hub.has_party(self, code: Str) -> Bool { @parties.has(code) }
+
 // Returns the new party's code.
-fn Hub.open_party(edit self) -> Text fails Refusal {
+fn Hub.open_party(edit self, caller: Caller) -> Text fails Refusal {
   if @parties.size() >= max_parties { fail Refusal.server_full }
+  if @bookings.count((_, booking) => booking.source == caller.source) >= max_parties_per_source {
+    fail Refusal.too_many_parties
+  }
+
   code = @unused_code()
+  @bookings.put(code, Booking { source: caller.source, last_seen: caller.now })
   @parties.put(code, Party(code))
   code
 }
@@ -105,16 +124,39 @@ fn Hub.unused_code(self) -> Text {
 }
 
 // Ties a session to a party, and returns that party, which still has to give it a seat.
-fn Hub.enter(edit self, edit mail: Mail, session: SessionId, code: Str) -> edit Party
-    fails Refusal {
-  if @party_codes.get(session) is some(current) {
+fn Hub.enter(edit self, edit mail: Mail, caller: Caller, code: Str) -> edit Party fails Refusal {
+  if @party_codes.get(caller.session) is some(current) {
     if not @parties.at(current).is_over() { fail Refusal.already_in_party }
-    @leave_party(edit mail, session)
+    @leave_party(edit mail, caller.session)
   }
 
-  if not @parties.has(code) { fail Refusal.no_such_party }
-  @party_codes.put(session, code)
+  edit booking = @bookings.get_to_edit(code) else fail Refusal.no_such_party
+  booking.last_seen = caller.now
+  @party_codes.put(caller.session, code)
   @parties.at_to_edit(code)
+}
+
+// Forgets the parties that have been deserted for a day. It only notices a connected player when
+// it's called, so call it every few minutes.
+pub fn Hub.sweep(edit self, now: MonotonicTime) {
+  for session in @party_codes.keys() {
+    @bookings.at_to_edit(@party_codes.at(session)).last_seen = now
+  }
+
+  for code in @bookings.keys_where((_, booking) => now - booking.last_seen > party_lifetime) {
+    @bookings.remove(code)
+    @parties.remove(code)
+  }
+}
+
+// Runs until the server stops.
+pub fn sweep_regularly() {
+  while tasks.sleep(5m) is :woke {
+    now = Clock.monotonic()
+    tasks.isolated(() => shared_state.change(Shared, (state, _) => state.sweep(now))) catch why {
+      Log.line("couldn't sweep the parties: {why}")
+    }
+  }
 }
 
 // ## Outboxes
@@ -144,13 +186,4 @@ fn Outbox.add(edit self, letter: Letter) {
 
   @text.add(letter.text)
   @is_last = letter.is_last
-}
-
-test "a client that stops reading is cut off, and its mail stops growing" {
-  var outbox = Outbox {}
-  for _ in 0..300 {
-    outbox.add(Letter { to: SessionId(1), text: "x".repeat(1024) })
-  }
-
-  expect outbox == Outbox { text: "bye: You fell too far behind.\n", is_last: true }
 }

@@ -24,6 +24,7 @@ fn main() {
       port => Console.line("listening on {address.line_with_port(port)}"),
       connection => talk.handle_connection(edit connection),
       talk.send_goodbye,
+      background: hub.sweep_regularly,
     )
     if not has_listened { tasks.quit(1) }
   }

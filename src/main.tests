@@ -311,6 +311,19 @@ test "after the reveal players can start afresh, and the old party is still ther
   })
 }
 
+test "a party is kept while anyone is connected, and for a day after that" with scenarios {
+  with_server(() => {
+    code = host("Ann")
+    wait(48h)
+    close("Ann")
+    wait(23h)
+    expect say("Bob", "join {code} Bob").contains("ok: Welcome")
+    close("Bob")
+    wait(25h)
+    expect say("Cy", "join {code} Cy").contains("sorry: No party has that code.")
+  })
+}
+
 test "each party gets its own code" with scenarios {
   with_server(() => {
     code = host("Ann")

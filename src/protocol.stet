@@ -26,6 +26,11 @@ pub type Command =
   | show(number: Int)
   | scores(name: Text?)
 
+// When memory is short, these are refused, and games that are under way can still finish.
+pub fn Request.adds_data(self) -> Bool {
+  self is :host(_) | :join(_, _) | :play(:story(_) | :start)
+}
+
 pub const help = """
   ok: The commands are:
   host NAME           open a party, and get its code

@@ -28,6 +28,8 @@ pub type Refusal =
   | too_early_to_reveal
   | not_revealed
   | all_revealed
+  | too_many_parties
+  | too_many_guesses
 
 pub fn Refusal.explain(self) -> Text {
   match self {
@@ -59,5 +61,7 @@ pub fn Refusal.explain(self) -> Text {
     :too_early_to_reveal => "No peeking until every story is home."
     :not_revealed => "No story with that number has been revealed."
     :all_revealed => "Every story has been revealed."
+    :too_many_parties => "Your address has opened too many parties. Try again tomorrow."
+    :too_many_guesses => "That's too many wrong codes. Wait a minute."
   }
 }

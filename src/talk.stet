@@ -2,10 +2,12 @@
 import net
 import shared_state
 import tasks
+import server/auth_throttle
+import server/config
 import server/listener
-import ./hub { Shared }
+import ./hub { Caller, Shared }
 import ./mail { SessionId, on_the_wire }
-import ./protocol
+import ./protocol { Request }
 import ./refusal { Refusal }
 
 const max_line_size = 4096
@@ -15,6 +17,7 @@ pub const options: listener.Options = listener.Options {
   idle_timeout: 5m,
   read_timeout: 5m,
   files_per_connection: 0,
+  memory_per_connection: 64 << 10,
   limits: tasks.Limits { cpu: :per_slice(10s), memory: 32 << 20 },
 }
 
@@ -66,8 +69,23 @@ fn serve_line(edit connection: listener.Connection, id: SessionId) {
   }
 
   request = protocol.parse(line else return)
-  now = Clock.monotonic()
-  shared_state.change(Shared, (state, tx) => state.handle(edit tx, id, request, now))
+  if request.adds_data() and not config.has_memory_for_growth() { fail Refusal.server_full }
+  if request is :join(code, _) | :rejoin(code, _) { check_code(connection.socket, code) }
+  caller = Caller { session: id, source: connection.source(), now: Clock.monotonic() }
+  shared_state.change(Shared, (state, tx) => state.handle(edit tx, caller, request))
+}
+
+// A code is short enough to read aloud, so strangers mustn't get to try many.
+fn check_code(socket: net.Conn, code: Str) fails Refusal {
+  outcome = auth_throttle.attempt(auth_throttle.from_conn(socket), () => {
+    if shared_state.read(Shared, state => state.has_party(code)) { some(true) } else { none }
+  })
+
+  match outcome {
+    :valid(_) => {}
+    :invalid => fail Refusal.no_such_party
+    :try_later => fail Refusal.too_many_guesses
+  }
 }
 
 // The listener calls this whenever a connection ends, unless handle_connection returned normally.
