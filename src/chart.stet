@@ -14,7 +14,7 @@ const filler: List<Text> = [
   "or", "so", "that", "the", "then", "to", "was", "were", "with",
 ]
 
-pub const legend = "*heirloom*   +invented   ^brought back   --- lost here"
+pub const legend = "*heirloom*   +invented   ^brought back   ~moved   --- lost here"
 
 // `names` has each seat's player.
 pub fn draw(tale: Tale, names: [Text]) -> Text {
@@ -68,25 +68,20 @@ fn grids(tale: Tale, labels: [Text]) -> List<Text> {
 fn block(rows: [Text]) -> Text { rows.map(row => "{row.trim_end()}\n").join("") }
 
 fn cell_text(tale: Tale, column: Column, version: Size) -> Text {
+  was_here = version > 0 and column.cells[version - 1] is not none
   word = column.cells[version] else {
-    was_here = version > 0 and column.cells[version - 1] is not none
-    return if was_here and alignment.is_lost(tale.tellings, version, column.key) {
-      "---"
-    } else {
-      ""
-    }
+    is_lost = was_here and alignment.is_lost(tale.tellings, version, column.key)
+    return if is_lost { "---" } else { "" }
   }
 
   text = if tale.heirlooms.has(word.key) { "*{word.text}*" } else { word.text }
-  if version == 0 {
-    text
-  } else {
-    sign(alignment.origin(tale.tellings, version, word.key)) + text
-  }
+  if version == 0 or was_here { return text }
+  sign(alignment.origin(tale.tellings, version, word.key)) + text
 }
 
+// For a word that has nothing above it in its column.
 table sign(origin: Origin) -> Str {
-  :passed_on    => ""
+  :passed_on    => "~"
   :brought_back => "^"
   :invented     => "+"
 }

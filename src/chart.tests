@@ -16,14 +16,14 @@ test "a chart has the versions, their columns and each teller's verdict" {
     Grandma  Grandpa paddled off
 
     Ann      On *Tuesday* Grandpa   traded our              *goat* for a
-    Bob                   Grandpa   ---    --- +swapped a   *goat* ---
+    Bob                   Grandpa   ---    --- +swapped ~a  *goat* ---
     Zoë                   Grandpa's            ---      --- *goat*
     Grandma               Grandpa                           ---
 
     Ann               *canoe*
-    Bob               ---      on  *Tuesday*
+    Bob               ---      ~on ~*Tuesday*
     Zoë      +paddled ^*canoe* --- ---
-    Grandma  paddled  ---                    +off
+    Grandma  paddled  ---                     +off
 
     Bob      lost: traded, our, *canoe*
              invented: swapped
