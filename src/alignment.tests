@@ -39,7 +39,7 @@ test "each row is its version's words in order, and each column is one word" (
     tellings_of(versions.first_items(5).map(nouns => nouns.map(noun => noun.name).join(" ")))
   columns = align(tellings)
   for version, telling in tellings {
-    expect columns.filter_map(column => column.cells[version]) == telling.words
+    expect columns.filter_map(column => column.cells[version]) == telling.words[..]
   }
 
   for column in columns {

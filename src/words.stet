@@ -5,10 +5,11 @@ import unicode
 // Two words are the same if their keys are equal.
 pub data Word { text: Text, key: Text }
 
-// One version of a story, as it was typed and as words.
-pub data Telling { text: Text, words: List<Word> }
+// One version of a story, as it was typed and as words. The words are shared, since every command
+// works on a copy of its whole party.
+pub data Telling { text: Text, words: Frozen<List<Word>> }
 
-pub fn Telling.new(text: Str) -> Telling { Telling { text, words: split(text) } }
+pub fn Telling.new(text: Str) -> Telling { Telling { text, words: Frozen.of(split(text)) } }
 
 // Returns the position of the first word with this key.
 pub fn Telling.find(self, key: Str) -> Size? { @words.find_where(word => word.key == key) }
