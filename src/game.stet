@@ -40,6 +40,16 @@ pub fn Game.retell(edit self, seat: Seat, telling: Telling) fails Refusal {
   claim succeeds
     == ((old self).task(seat) is some(task) and task.fewest <= telling.words.size <= task.most)
   claim if fails { identical(self, old self) }
+  claim @awake == old @awake
+
+  // The retelling is added to the story that its teller was shown, and no other story changes.
+  claim if succeeds {
+    any i in 0..old @stories.size {
+      (old @stories)[i].task(seat) == (old self).task(seat)
+        and @stories[..@stories.size - 1] == (old @stories).without(i)
+        and @stories[@stories.size - 1].follows((old @stories)[i], telling)
+    }
+  }
 
   at = @find_story_for(seat) else fail Refusal.nothing_to_retell
   var story = @stories[at]
@@ -52,7 +62,12 @@ pub fn Game.retell(edit self, seat: Seat, telling: Telling) fails Refusal {
 // busy player who could take it.
 pub fn Game.send_to_bed(edit self, sleeper: Seat) {
   claim @awake == (old @awake).filter(seat => seat != sleeper)
+
+  // **Nothing that was told is lost,** not even the sleeper's own story.
   claim @stories.size == old @stories.size
+  claim every before in old @stories {
+    any after in @stories { after.has_same_past(before) }
+  }
 
   awake = @awake.filter(seat => seat != sleeper)
   var stayed = List<Story>(), handed_on = List<Story>()

@@ -73,6 +73,20 @@ pub fn Story.new(entry: Entry, route: [Seat]) -> Story {
   Story { route: copy route, tellings: [entry.telling], heirlooms: entry.heirlooms }
 }
 
+// Whether two copies of a story hold the same versions by the same tellers, and the same heirlooms.
+pub spec fn Story.has_same_past(self, other: Story) -> Bool {
+  @tellings == other.tellings
+    and @heirlooms == other.heirlooms
+    and every i in 0..@tellings.size { @route[i] == other.route[i] }
+}
+
+// Whether this is `before` with one more version.
+pub spec fn Story.follows(self, before: Story, telling: Telling) -> Bool {
+  @tellings == before.tellings + [telling]
+    and @route == before.route
+    and @heirlooms == before.heirlooms
+}
+
 pub fn Story.next_teller(self) -> Seat? { @route.get(@tellings.size) }
 
 pub fn Story.task(self, seat: Seat) -> Task? {
@@ -99,11 +113,7 @@ pub fn Story.retell(edit self, seat: Seat, telling: Telling) fails Refusal {
   // **A retelling is taken exactly when it fits the limits that its teller was shown.**
   claim succeeds
     == ((old self).task(seat) is some(task) and task.fewest <= telling.words.size <= task.most)
-  claim if succeeds {
-    identical(self, Story { ..old self, tellings: old @tellings + [telling] })
-  } else {
-    identical(self, old self)
-  }
+  claim if succeeds { @follows(old self, telling) } else { identical(self, old self) }
 
   task = @task(seat) else fail Refusal.nothing_to_retell
   check_length(telling, task.fewest, task.most)
@@ -121,8 +131,7 @@ pub fn Story.awaits(self, seat: Seat) -> Bool {
 // route. If there's no such player, the story skips that stop.
 pub fn Story.route_around(edit self, sleeper: Seat, volunteers: [Seat]) {
   // **A repair loses nothing that was told,** and the story no longer waits for the sleeper.
-  claim @tellings == old @tellings and @heirlooms == old @heirlooms
-  claim every i in 0..@tellings.size { @route[i] == (old @route)[i] }
+  claim @has_same_past(old self)
   claim not @awaits(sleeper)
 
   // Everyone else keeps their stop, and only a volunteer gains one.
