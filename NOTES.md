@@ -19,3 +19,31 @@ SPEC.md is a short brief. These are the guesses that the owner is likeliest to w
    try again.
 5. When someone goes to bed, the game can still finish, and nothing that was told in it is lost.
 6. The reveal shows every word of every version, and blames the right relative for each change.
+
+## Other rules
+- Hyphens and other punctuation separate words, but "didn't" and "3.50" are one word each. Each
+  emoji is a word. Letters with nothing between them are one word, so the limits don't suit Chinese,
+  Japanese or Thai, and the family has to police "GrandpaSoldTheGoat" itself.
+- The limit is two thirds of the words received, rounded down. From eight words down it's six, or one
+  fewer than were received if that's less.
+- A retelling needs three words, plus one for each later teller, so that the story can still shrink.
+- An heirloom scores once in a retelling, however often it's repeated. Authors score nothing for
+  their own story, and a tie shares its place.
+- There are no rounds or timers. A player has one story at a time, and isn't told whose it is.
+- The host has no special powers. Anyone may `start`, `tuck` or `next`, and nobody joins after `start`.
+- A new `story` replaces the player's earlier one, and needs new heirlooms.
+- A sleeper's stop goes to the least busy player who isn't on that route, who gets an extra chance to
+  score. If there's nobody, the stop is skipped. The sleeper keeps their points, and their own story
+  stays in play.
+- Going to bed before `start` leaves the party, story and all.
+- Disconnecting isn't going to bed. The player's stories wait until they rejoin or are tucked in.
+- `rejoin` closes the player's earlier connection.
+- Scores count only the stories revealed so far.
+- A word that only moved wasn't lost or invented. The lists under a chart leave out English filler
+  such as "the", unless it's an heirloom.
+- After the last story is revealed, a player may `host` or `join` another party.
+- A party is forgotten after a day with nobody connected. The server holds 1,000 parties, of which one
+  address may have opened 50.
+- A name is one word of up to 20 characters, and is unique in its party, ignoring case.
+- Until a client is in a party, it's disconnected for a line that isn't a command, a wrong key, or five
+  quiet minutes. Any client is disconnected if it falls 256 KiB behind in reading.
