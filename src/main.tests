@@ -377,6 +377,16 @@ test "a stranger's line that isn't a command closes the connection" with scenari
   })
 }
 
+test "a quiet stranger is disconnected, and a quiet player isn't" with scenarios {
+  with_server(() => {
+    _ = host("Ann")
+    _ = hear("stranger")
+    wait(6m)
+    expect hear("stranger") == "bye: You were quiet for too long.\n"
+    expect say("Ann", "look").starts_with("ok: This is party")
+  })
+}
+
 test "a shutdown says goodbye, and doesn't wait for an idle player" with scenarios {
   with_server(() => {
     _ = host("Ann")
