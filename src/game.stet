@@ -16,12 +16,25 @@ pub type Game { stories: List<Story>, pub readonly awake: List<Seat> }
 
 // The entry at each index is by the player in that seat.
 pub fn Game.new(entries: [Entry]) -> Game {
+  proved require every entry in entries { entry.is_marked() }
+
+  // **A new game has one story for each player, which is the one that they entered.**
+  claim result.stories.size == entries.size
+  claim every author, entry in entries { result.has_entry(author, entry) }
+  claim every author, story in result.stories { story.route == routes.plan(author, entries.size) }
+  claim result.awake == range_list(0, entries.size)
+
   var stories = List<Story>()
   for author, entry in entries {
     stories.push(Story(entry, routes.plan(author, entries.size)))
   }
 
   Game { stories, awake: List.filled_by(entries.size, seat => seat) }
+}
+
+// Whether this entry is in a new game, under its author's name.
+pub spec fn Game.has_entry(self, author: Int, entry: Entry) -> Bool {
+  @stories.get(author) is some(story) and story.route[0] == author and story.is_fresh_from(entry)
 }
 
 fn Game.find_story_for(self, seat: Seat) -> Size? {

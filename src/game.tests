@@ -1,13 +1,19 @@
-// Every word of a version is the same label, which says whose story it is and who told it last. So
-// a test can tell from a task alone what the player was shown.
+// A version repeats one label, which says whose story it is and who told it last. So a test can
+// tell from a task alone what the player was shown.
 fn label(author: Int, teller: Int) -> Text { "s{author}t{teller}" }
 
 fn author_of(task: Task) -> Int {
   task.received.words[0].text[1..].cut('t').0.to_int() else panic("not a label")
 }
 
+fn original(author: Int) -> Text { "{label(author, author)} ".repeat(17) + "goat canoe hat" }
+
 fn new_game(players: Size) -> Game {
-  Game(List.filled_by(players, seat => Entry("{label(seat, seat)} ".repeat(20))))
+  Game(List.filled_by(players, seat => {
+    var entry = Entry(original(seat))
+    entry.mark("goat canoe hat")
+    entry
+  }))
 }
 
 // What the players have seen and written, as they'd remember it themselves.
@@ -31,8 +37,7 @@ fn Memory.look(edit self, game: Game, players: Size) {
     author = author_of(task)
     expect author != seat and not @asleep.has(seat)
     expect @seen.add((seat, author))
-    original = "{label(author, author)} ".repeat(20)
-    expect task.received.text == (@written.get(author)?.last() else original)
+    expect task.received.text == (@written.get(author)?.last() else original(author))
     @holding[seat] = task
   }
 

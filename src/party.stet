@@ -133,6 +133,19 @@ fn Party.mark(edit self, edit mail: Mail, seat: Seat, text: Str) fails Refusal {
 }
 
 fn Party.start(edit self, edit mail: Mail, seat: Seat) fails Refusal {
+  claim succeeds
+    == (old @phase is :gathering
+      and old @players.size >= 2
+      and (old @players).all(player => player.is_ready()))
+
+  // **Wherever a player ends up sitting, the story from that seat is their own.**
+  claim is_permutation(@players, old @players)
+  claim if succeeds {
+    @phase is :playing(game) and every author, player in @players {
+      player.entry is some(entry) and game.has_entry(author, entry)
+    }
+  }
+
   @check_gathering()
   if @players.size < min_players { fail Refusal.too_few_players }
   unready = @players.filter(player => not player.is_ready()).map(player => player.name)

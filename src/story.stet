@@ -19,23 +19,43 @@ pub type Seat = Size
 // A player's anecdote. `heirlooms` has the keys of the marked words, and is empty until then.
 pub type Entry { telling: Telling, heirlooms: List<Text> = [] }
   claim @telling.words.size >= min_story_words
+  claim @heirlooms.is_empty() or are_heirlooms(@heirlooms, @telling)
+
+// Whether these are the keys of three different words of a story.
+spec fn are_heirlooms(keys: [Text], original: Telling) -> Bool {
+  keys.size == 3
+    and keys[0] != keys[1]
+    and keys[0] != keys[2]
+    and keys[1] != keys[2]
+    and every key in keys {
+      any word in original.words { word.key == key }
+    }
+}
 
 pub fn Entry.new(text: Str) -> Entry fails Refusal {
+  claim succeeds == (7 <= words.split(text).size <= 100)
+  claim if succeeds { result.telling == Telling(text) and not result.is_marked() }
+
   telling = Telling(text)
   check_length(telling, min_story_words, max_story_words)
   Entry { telling }
 }
 
 pub fn Entry.mark(edit self, text: Str) fails Refusal {
-  var keys = List<Text>()
+  // **Any three different words of the story are taken, and nothing else is.**
+  spec chosen = words.split(text).map(word => word.key)
+  claim succeeds == are_heirlooms(chosen, @telling)
+  claim @heirlooms == if succeeds { chosen } else { old @heirlooms }
+  claim @telling == old @telling
+
   marked = words.split(text)
   for word in marked {
     if not @telling.has(word.key) { fail Refusal.not_in_story(word.text) }
-    keys.push_unique(word.key)
   }
 
-  if marked.size != heirloom_count or keys.size != heirloom_count { fail Refusal.not_three_words }
-  @heirlooms = keys
+  [a, b, c] = marked else fail Refusal.not_three_words
+  if a.key == b.key or a.key == c.key or b.key == c.key { fail Refusal.not_three_words }
+  @heirlooms = [a.key, b.key, c.key]
 }
 
 pub fn Entry.is_marked(self) -> Bool { @heirlooms.size == heirloom_count }
@@ -58,6 +78,8 @@ pub type Story { pub readonly route: List<Seat>, tellings: List<Telling>, heirlo
   }
   // **Each version is shorter than the one before.**
   claim every i in 1..@tellings.size { @tellings[i].words.size < @tellings[i - 1].words.size }
+  // **The heirlooms are three different words of the original.**
+  claim are_heirlooms(@heirlooms, @tellings[0])
   // However brief a reteller is, enough words are left for everyone after them.
   claim @tellings[@tellings.size - 1].words.size >= min_words + @route.size - @tellings.size
 
@@ -65,12 +87,20 @@ pub type Story { pub readonly route: List<Seat>, tellings: List<Telling>, heirlo
 pub data Task { received: Telling, fewest: Int, most: Int }
 
 pub fn Story.new(entry: Entry, route: [Seat]) -> Story {
+  proved require entry.is_marked()
   proved require 1 <= route.size <= 1 + max_retellers
   proved require every i in 0..route.size {
     every j in 0..i { route[i] != route[j] }
   }
 
+  claim result.is_fresh_from(entry) and result.route == route
+
   Story { route: copy route, tellings: [entry.telling], heirlooms: entry.heirlooms }
+}
+
+// Whether this story has the entry's words and heirlooms, and has yet to be retold.
+pub spec fn Story.is_fresh_from(self, entry: Entry) -> Bool {
+  @tellings == [entry.telling] and @heirlooms == entry.heirlooms
 }
 
 // Whether two copies of a story hold the same versions by the same tellers, and the same heirlooms.
