@@ -8,6 +8,8 @@ pub table Feat | points: Int {
   restored     | 3
 }
 
+claim Feat.kept.points == 1 and Feat.restored.points == 3
+
 // An award for the word at `position` in `tellings[version]` of a tale.
 pub data Award { version: Size, position: Size, feat: Feat }
 
@@ -62,6 +64,7 @@ pub fn awards(tale: Tale) -> List<Award> {
 
 // The awards that one player won in a tale.
 pub fn awards_for(tale: Tale, seat: Seat) -> List<Award> {
+  claim every award in result { result.count_of(award) == awards(tale).count_of(award) }
   claim every award in awards(tale) { result.has(award) == (tale.tellers[award.version] == seat) }
 
   // **Nobody scores from their own story,** or from one that they didn't retell.
@@ -70,6 +73,25 @@ pub fn awards_for(tale: Tale, seat: Seat) -> List<Award> {
   awards(tale).filter(award => tale.tellers[award.version] == seat)
 }
 
+// One line of a player's ledger, which is an award that they won in `tales[story]`.
+pub data Credit { story: Size, award: Award }
+
+pub fn credits(tales: [Tale], seat: Seat) -> List<Credit> {
+  // **A ledger has each award that the player won, just as often as they won it, and no other.**
+  claim every credit in result { credit.story < tales.size }
+  claim every story, tale in tales {
+    result.filter(credit => credit.story == story).map(credit => credit.award)
+      == awards_for(tale, seat)
+  }
+
+  var found = List<Credit>()
+  for story, tale in tales {
+    found.append(awards_for(tale, seat).map(award => Credit { story, award }))
+  }
+
+  found
+}
+
 pub fn score(tales: [Tale], seat: Seat) -> Int {
-  tales.sum(tale => awards_for(tale, seat).sum(award => award.feat.points))
+  credits(tales, seat).sum(credit => credit.award.feat.points)
 }

@@ -2,7 +2,7 @@
 import unicode
 import ./chart
 import ./refusal { Refusal }
-import ./scoring
+import ./scoring { Credit }
 import ./story { Seat, Tale }
 
 // `names` has each seat's player. Only the first `shown` tales count, so the scores spoil nothing.
@@ -43,16 +43,39 @@ pub fn Showing.prompt(self) -> Text {
   }
 }
 
-pub fn Showing.scoreboard(self) -> Text {
-  scores = List.filled_by(@names.size, seat => scoring.score(@tales[..@shown], seat))
-  ranking =
-    List.filled_by(@names.size, seat => seat).sorted_by(seat => (-scores[seat], @names[seat][..]))
-  var rows = List<List<Text>>()
-  for seat in ranking {
-    place = 1 + scores.count(score => score > scores[seat])
-    rows.push(["{place}.", @names[seat], "{scores[seat]}"])
+// ## Scores
+
+// The lines of a player's ledger so far.
+fn Showing.credits(self, seat: Seat) -> List<Credit> { scoring.credits(@tales[..@shown], seat) }
+
+// One row of the scoreboard.
+data Standing { place: Int, seat: Seat, points: Int }
+
+fn Showing.standings(self) -> List<Standing> {
+  // **Everyone has one row, and their total is the sum of the lines in their ledger.**
+  claim is_permutation(result.map(row => Int(row.seat)), range_list(0, @names.size))
+  claim every row in result {
+    row.points == @credits(row.seat).sum(credit => credit.award.feat.points)
   }
 
+  // Nobody is placed behind someone with fewer points, and a tie shares its place.
+  claim every row in result {
+    row.place == 1 + result.count(other => other.points > row.points)
+  }
+
+  scores = List.filled_by(@names.size, seat => scoring.score(@tales[..@shown], seat))
+  rows = List.filled_by(@names.size, seat => Standing {
+    place: 1 + scores.count(score => score > scores[seat]),
+    seat,
+    points: scores[seat],
+  })
+
+  rows.sorted_by(row => (row.place, @names[row.seat][..]))
+}
+
+pub fn Showing.scoreboard(self) -> Text {
+  rows: List<List<Text>> =
+    @standings().map(row => ["{row.place}.", @names[row.seat], "{row.points}"])
   title = if @is_over() {
     "Final scores"
   } else {
@@ -64,13 +87,26 @@ pub fn Showing.scoreboard(self) -> Text {
 
 // Lists the word behind each of a player's points.
 pub fn Showing.ledger(self, seat: Seat) -> Text {
+  // **The total at the top is the sum of the lines below it.**
+  spec total = @credits(seat).sum(credit => credit.award.feat.points)
+  claim result
+    == @names[seat]
+      + " has "
+      + decimal_with_commas(total)
+      + (if total == 1 { " point." } else { " points." })
+      + @credits(seat).flat_map(credit => @ledger_line(credit).bytes)
+
   var text =
     "{@names[seat]} has {scoring.score(@tales[..@shown], seat).with_noun("point", "points")}."
-  for index, tale in @tales[..@shown] {
-    for award in scoring.awards_for(tale, seat) {
-      text.add("\n{chart.describe(tale, award)} in story {index + 1}, by {@names[tale.tellers[0]]}")
-    }
-  }
-
+  for credit in @credits(seat) { text.add(@ledger_line(credit)) }
   text
+}
+
+fn Showing.ledger_line(self, credit: Credit) -> Text {
+  // A line begins with the points that it adds.
+  claim result.starts_with("\n+{credit.award.feat.points} ")
+
+  tale = @tales[credit.story]
+  author = @names[tale.tellers[0]]
+  "\n{chart.describe(tale, credit.award)} in story {credit.story + 1}, by {author}"
 }

@@ -32,3 +32,31 @@ test "scores count just the revealed stories, and a tie shares its place" {
   _ = showing.advance()
   expect showing.scoreboard() == "Final scores:\n1.  Bob  4\n1.  Cy   4\n3.  Ann  0\n"
 }
+
+type Noun = goat | canoe | tuesday | hat
+type Version = List<Noun> where it.size <= 6
+type Plots = List<(Version, Version, Version)> where it.size <= 4
+
+fn number_in(text: Str) -> Int { text.to_int() else panic("`{text}` isn't a number") }
+
+test "as printed, each player's row and ledger show the sum of the ledger's lines" (plots: Plots) {
+  names: List<Text> = ["Ann", "Bob", "Cy"]
+  tales = List.filled_by(plots.size, author => {
+    (first, second, third) = plots[author]
+    texts = [first, second, third].map(nouns => nouns.map(noun => noun.name).join(" "))
+    Tale { ..tale_of(texts), tellers: List.filled_by(3, stop => (author + stop) % 3) }
+  })
+
+  var showing = Showing(names, tales)
+  while not showing.is_over() {
+    _ = showing.advance()
+    rows = showing.scoreboard().lines()[1..].map(row => row.words().map(cell => copy cell))
+    expect rows.map(row => -number_in(row[2])).is_sorted()
+    for seat, name in names {
+      lines = showing.ledger(seat).lines().map(line => line.words().map(cell => copy cell))
+      total = lines[1..].sum(line => number_in(line[0]))
+      expect number_in(lines[0][2]) == total
+      expect rows.filter(row => row[1] == name).map(row => number_in(row[2])) == [total]
+    }
+  }
+}
