@@ -34,8 +34,27 @@ spec fn uses_word(telling: Telling, key: Str) -> Bool {
 // One word's life. It has a cell for each version, which is none where that version lacks it.
 pub data Column { key: Text, cells: List<Word?> }
 
-// Read across the columns, each version's cells are its words in order.
+// The words that one version has in these columns, from left to right.
+pub spec fn row_of(columns: [Column], version: Int) -> [Word] {
+  columns.flat_map(column => if column.cells.get(version) is some(some(word)) {
+    [word]
+  } else {
+    []
+  })
+}
+
+// Whether a column has a cell for each version, and holds only its own word.
+pub spec fn Column.is_sound(self, versions: Int) -> Bool {
+  @cells.size == versions and every cell in @cells {
+    if cell is some(word) { word.key == @key }
+  }
+}
+
 pub fn align(tellings: [Telling]) -> List<Column> {
+  // **Read across the columns, each version's cells are all of its words, in order.**
+  claim every version, telling in tellings { row_of(result, version) == telling.words[..] }
+  claim every column in result { column.is_sound(tellings.size) }
+
   var columns = List<Column>()
   for version, telling in tellings { columns = add_version(columns, version, telling.words) }
   columns
@@ -43,9 +62,22 @@ pub fn align(tellings: [Telling]) -> List<Column> {
 
 // Puts each word in a column that has the same word where it can, and in a new column otherwise.
 fn add_version(columns: [Column], version: Size, words: [Word]) -> List<Column> {
+  proved require every column in columns { column.is_sound(version) }
+  claim every column in result { column.is_sound(version + 1) }
+  claim every earlier in 0..version { row_of(result, earlier) == row_of(columns, earlier) }
+  claim row_of(result, version) == words
+
   best = best_matches(columns, words)
   var merged = List<Column>(), c = 0, w = 0
   while c < columns.size or w < words.size {
+    invariant 0 <= c <= columns.size and 0 <= w <= words.size
+    invariant every column in merged { column.is_sound(version + 1) }
+    invariant every earlier in 0..version {
+      row_of(merged, earlier) == row_of(columns[..c], earlier)
+    }
+
+    invariant row_of(merged, version) == words[..w]
+
     worth = if c < columns.size and w < words.size { match_worth(columns[c], words[w]) } else { 0 }
     if worth > 0 and best[c][w] == worth + best[c + 1][w + 1] {
       merged.push(columns[c].with_cell(words[w]))
