@@ -25,7 +25,7 @@ pub fn is_lost(tellings: [Telling], version: Size, key: Str) -> Bool {
   tellings[version - 1].has(key) and not tellings[version].has(key)
 }
 
-spec fn uses_word(telling: Telling, key: Str) -> Bool {
+pub spec fn uses_word(telling: Telling, key: Str) -> Bool {
   any word in telling.words { word.key == key }
 }
 
@@ -50,10 +50,18 @@ pub spec fn Column.is_sound(self, versions: Int) -> Bool {
   }
 }
 
+// Whether each version that has a word in this column really uses that word.
+pub spec fn Column.is_drawn_from(self, tellings: [Telling]) -> Bool {
+  every version, telling in tellings {
+    if @cells.get(version) is some(some(_)) { uses_word(telling, @key) }
+  }
+}
+
 pub fn align(tellings: [Telling]) -> List<Column> {
   // **Read across the columns, each version's cells are all of its words, in order.**
   claim every version, telling in tellings { row_of(result, version) == telling.words[..] }
   claim every column in result { column.is_sound(tellings.size) }
+  claim every column in result { column.is_drawn_from(tellings) }
 
   var columns = List<Column>()
   for version, telling in tellings { columns = add_version(columns, version, telling.words) }

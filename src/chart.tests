@@ -1,6 +1,7 @@
 import ./fixtures { tale_of }
 
 const names: List<Text> = ["Ann", "Bob", "Zoë", "Grandma"]
+const marks = ascii_set("*+^~,")
 
 test "a chart has the versions, their columns and each teller's verdict" {
   tale = tale_of([
@@ -53,5 +54,74 @@ test "a long story is wrapped to the page, with every word in its row" {
   for version, text in versions {
     cells = blocks.flat_map(block => block.lines()[version][1..].words().map(cell => copy cell))
     expect cells.filter(cell => cell != "---").map(cell => cell.trim_prefix("^")).join(" ") == text
+  }
+}
+
+// Words that are plain, heirlooms, filler, twice as wide as they look, and wider than the page.
+table Token | word: Str {
+  goat      | "goat"
+  canoe     | "canoe"
+  hat       | "hat"
+  filler    | "the"
+  wide      | "山羊"
+  long      | "supercalifragilisticexpialidocious"
+  endless   | "aaaaaaaaaaaaaaaaaaaaaaaaaaaaaaaaaaaaaaaaaaaaaaaaaaaaaaaaaaaaaaaaaaaaaaaaaaaaargh"
+}
+
+type Version = List<Token> where 1 <= it.size <= 12
+type Versions = List<Version> where 2 <= it.size <= 5
+
+// The words that follow this name in one part of a chart, including those on its wrapped lines.
+fn printed_for(section: Str, name: Str) -> List<Text> {
+  var found = List<Text>(), is_theirs = false
+  for line in section.lines() {
+    is_labeled = not line.starts_with(" ")
+    if is_labeled { is_theirs = line.words().first() == name }
+    if is_theirs {
+      found.extend(line.words().map(word => copy word)[if is_labeled { 1 } else { 0 }..])
+    }
+  }
+
+  found
+}
+
+// Lists a teller's changes as NOTES.md describes them, without the chart's helpers.
+fn expected_blame(versions: [Version], at: Size) -> List<Text> {
+  (given, told) = (versions[at - 1], versions[at])
+  earlier = versions[..at].flat_map(version => version[..])
+  var blame = List<Text>()
+  for (verb, tokens) in [
+    ("lost:", given.filter(token => not told.has(token))),
+    ("invented:", told.filter(token => not earlier.has(token))),
+    ("brought back:", told.filter(token => earlier.has(token) and not given.has(token))),
+  ] {
+    changed = Set.of(tokens.filter(token => token != :filler)).keys().map(token => copy token.word)
+    if not changed.is_empty() { blame += verb.words().map(word => copy word) + changed }
+  }
+
+  blame
+}
+
+test "as printed, each teller's words and changes are all beside their own name" (
+  versions: Versions,
+  author: u8,
+) {
+  table_of_six: List<Text> = names + ["Cy", "祖母".repeat(10)]
+  tellers: List<Size> = List.filled_by(versions.size, stop => (Int(author) + 5 * stop) % 6)
+  texts = versions.map(tokens => tokens.map(token => token.word).join(" "))
+  sections = draw(Tale { ..tale_of(texts), tellers }, table_of_six).split_text("\n\n").list()
+
+  for at, seat in tellers {
+    name = table_of_six[seat]
+    expect printed_for(sections[0], name).join(" ") == texts[at]
+
+    cells = sections[1..sections.size - 1].flat_map(section => printed_for(section, name))
+    expect cells.filter(cell => cell != "---").map(cell => cell.trim_chars(marks)).join(" ")
+      == texts[at]
+
+    verdict =
+      printed_for(sections[sections.size - 1], name).map(word => copy word.trim_chars(marks))
+    blame = verdict.first_items(verdict.find_where(word => word.starts_with("scored")) else 0)
+    expect blame == if at == 0 { [] } else { expected_blame(versions, at) }
   }
 }
