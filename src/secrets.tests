@@ -1,0 +1,84 @@
+// Each test plays an evening more than once, changing only what a player isn't meant to know, and
+// expects that player to be sent exactly the same bytes. So a secret can't get out through a count,
+// an order or a refusal either.
+import clock { FakeRandom }
+import ./evening { Evening, Script, eventful, played_out, prompts_in, three_words, version_text }
+import ./hub { Shared }
+
+// The secrets of one evening. In the `other` one, everyone marks different heirlooms, and each
+// version but those that are `kept` has different words, and as many as it can.
+type World = first | other(kept: List<Text>)
+
+fn World.text(self, number: Size, count: Size, most: Size) -> Text {
+  :other(kept) = self else return version_text(number, count)
+  kept.first_where(text => text.starts_with(version_text(number, 2)))
+    else List.filled_by(most, at => "other{number}w{at}").join(" ")
+}
+
+// Returns all that the viewer is sent before the first story is revealed. They try every way of
+// looking, after everything that anybody does.
+fn sent_to(viewer: Size, world: World, size: Size, script: Script) -> Text {
+  with Shared = hub.new(), Random = FakeRandom.new() {
+    var evening = Evening(size)
+    for guest in 0..size {
+      story = world.text(guest, 12 + guest, 50)
+      heirlooms = three_words(story, if world is :first { 1 } else { 4 })
+      for line in [
+        "story {story}",
+        "mark {heirlooms} x",
+        "start",
+        "mark {heirlooms}",
+        "mark {heirlooms}",
+      ] {
+        _ = evening.say(guest, line)
+        evening.snoop(viewer)
+      }
+    }
+
+    _ = evening.say(0, "start")
+    for at, (player, move) in played_out(script, size) {
+      if evening.is_home() { break }
+      evening.snoop(viewer)
+      _ = evening.make_move(
+        player,
+        move,
+        (prompt, count) => world.text(size + at, count, prompt.most),
+      )
+    }
+
+    expect evening.is_home()
+    for line in ["look", "show 1", "scores", "scores P0", "scores P1"] {
+      _ = evening.say(viewer, line)
+    }
+
+    evening.guests[viewer].heard
+  }
+}
+
+fn Evening.snoop(edit self, viewer: Size) {
+  for line in ["look", "help", "next", "show 1", "scores", "scores P0"] { _ = @say(viewer, line) }
+}
+
+fn expect_secrets_kept(viewer: Size, size: Size, script: Script) {
+  sent = sent_to(viewer, :first, size, script)
+
+  handed = prompts_in(sent).map(prompt => prompt.received)
+  expect sent_to(viewer, :other(handed), size, script) == sent
+}
+
+test "nothing that a player is sent depends on heirlooms, or on a version that wasn't handed to them" {
+  size = each(2..=7)
+  expect_secrets_kept(each(0..size), size, eventful)
+}
+
+test "secrets are kept in the largest party" { expect_secrets_kept(2, 32, eventful) }
+
+type PartySize = Int where 2 <= it <= 7
+
+test "secrets are kept whoever plays, hangs up or goes to bed" (
+  size: PartySize,
+  viewer: u8,
+  script: Script,
+) {
+  expect_secrets_kept(Int(viewer) % size, size, script)
+}
