@@ -31,7 +31,7 @@ pub fn Evening.new(size: Size) -> Evening {
 
 fn connect() -> SessionId { shared_state.change(Shared, (hub, _) => hub.connect()) }
 
-fn Evening.code(self) -> Text { line_after(@guests[0].heard, "code is ").trim_suffix(".") }
+pub fn Evening.code(self) -> Text { line_after(@guests[0].heard, "code is ").trim_suffix(".") }
 
 fn line_after(text: Str, label: Str) -> Text {
   (text.cut_text(label).1 else panic("no `{label}` in: {text}")).lines()[0]

@@ -82,3 +82,55 @@ test "secrets are kept whoever plays, hangs up or goes to bed" (
 ) {
   expect_secrets_kept(Int(viewer) % size, size, script)
 }
+
+// ## Whose story it is
+
+// Everyone tells the story that `story_of` gives them, in the order that they joined, and P0
+// starts.
+fn start_game(size: Size, story_of: fn(Size) -> Text) -> Evening {
+  var evening = Evening(size)
+  for guest in 0..size {
+    _ = evening.say(guest, "story {story_of(guest)}")
+    _ = evening.say(guest, "mark {three_words(story_of(guest), 1)}")
+  }
+
+  _ = evening.say(0, "start")
+  evening
+}
+
+test "the order of joining says nothing about whose story anyone gets"
+    with Shared = hub.new(), Random = FakeRandom.new() {
+  // Four players can sit around a table in six ways, and each gives a different first deal.
+  var deals = Map<List<Text>, Int>()
+  for _ in 0..48 {
+    evening = start_game(4, guest => version_text(guest, 7))
+    deals.increment(evening.guests.map(guest => guest.prompt?.received else panic("no story")))
+  }
+
+  expect deals.size == 6
+  expect deals.all((_, count) => count <= 16)
+}
+
+// Plays in rounds, with everyone typing the same words, so that only the seating depends on the
+// seed. Returns what each guest is sent once the game has started.
+fn sent_with_seed(seed: u64, size: Size) -> List<Text> {
+  with Shared = hub.new(), Random = FakeRandom { seed } {
+    var evening = start_game(size, _ => version_text(0, 12))
+    while not evening.is_home() {
+      for guest in 0..size { evening.snoop(guest) }
+      for guest in 0..size {
+        _ = evening.make_move(u8(guest), :retell(:longest), (_, count) => version_text(0, count))
+      }
+    }
+
+    evening.guests.map(guest => {
+      since_start = guest.heard.cut_text("has started the game.").1 else panic("it didn't start")
+      since_start.replace(evening.code(), "CODE")
+    })
+  }
+}
+
+test "no message gives away the seating, or who a story came from" {
+  size = each(3, 4, 7)
+  expect sent_with_seed(each(2, 3, 4, 5), size) == sent_with_seed(1, size)
+}
