@@ -1,4 +1,4 @@
-import ./fixtures { tale_of }
+import ./fixtures { printed_for, tale_of }
 
 const names: List<Text> = ["Ann", "Bob", "Zoë", "Grandma"]
 const marks = ascii_set("*+^~,")
@@ -70,20 +70,6 @@ table Token | word: Str {
 
 type Version = List<Token> where 1 <= it.size <= 12
 type Versions = List<Version> where 2 <= it.size <= 5
-
-// The words that follow this name in one part of a chart, including those on its wrapped lines.
-fn printed_for(section: Str, name: Str) -> List<Text> {
-  var found = List<Text>(), is_theirs = false
-  for line in section.lines() {
-    is_labeled = not line.starts_with(" ")
-    if is_labeled { is_theirs = line.words().first() == name }
-    if is_theirs {
-      found.extend(line.words().map(word => copy word)[if is_labeled { 1 } else { 0 }..])
-    }
-  }
-
-  found
-}
 
 // Lists a teller's changes as NOTES.md describes them, without the chart's helpers.
 fn expected_blame(versions: [Version], at: Size) -> List<Text> {

@@ -94,6 +94,21 @@ pub fn Evening.is_home(self) -> Bool {
 
 // ## Scripted games
 
+// Everyone tells the story that `story_of` gives them, in the order that they joined, and P0
+// starts.
+pub fn start_game(size: Size, story_of: fn(Size) -> Text) -> Evening {
+  var evening = Evening(size)
+  for guest in 0..size {
+    _ = evening.say(guest, "story {story_of(guest)}")
+    _ = evening.say(guest, "mark {three_words(story_of(guest), 1)}")
+  }
+
+  _ = evening.say(0, "start")
+  evening
+}
+
+pub type PartySize = Int where 2 <= it <= 7
+
 pub type Length = shortest | longest | overlong
 
 pub type Move = retell(Length) | look | bed | tuck(other: u8) | hang_up | quit | rejoin | dawdle

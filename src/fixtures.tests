@@ -9,3 +9,17 @@ pub fn tale_of(versions: [Text]) -> Tale {
     heirlooms: ["goat", "canoe", "tuesday"],
   }
 }
+
+// The words that follow this name in one part of a chart, including those on its wrapped lines.
+pub fn printed_for(section: Str, name: Str) -> List<Text> {
+  var found = List<Text>(), is_theirs = false
+  for line in section.lines() {
+    is_labeled = not line.starts_with(" ")
+    if is_labeled { is_theirs = line.words().first() == name }
+    if is_theirs {
+      found.extend(line.words().map(word => copy word)[if is_labeled { 1 } else { 0 }..])
+    }
+  }
+
+  found
+}

@@ -2,7 +2,10 @@
 // expects that player to be sent exactly the same bytes. So a secret can't get out through a count,
 // an order or a refusal either.
 import clock { FakeRandom }
-import ./evening { Evening, Script, eventful, played_out, prompts_in, three_words, version_text }
+import ./evening {
+  Evening, PartySize, Script, eventful, played_out, prompts_in, start_game, three_words,
+  version_text,
+}
 import ./hub { Shared }
 
 // The secrets of one evening. In the `other` one, everyone marks different heirlooms, and each
@@ -62,6 +65,7 @@ fn Evening.snoop(edit self, viewer: Size) {
 fn expect_secrets_kept(viewer: Size, size: Size, script: Script) {
   sent = sent_to(viewer, :first, size, script)
 
+  // rules.tests checks that these are the right versions to hand them.
   handed = prompts_in(sent).map(prompt => prompt.received)
   expect sent_to(viewer, :other(handed), size, script) == sent
 }
@@ -73,8 +77,6 @@ test "nothing that a player is sent depends on heirlooms, or on a version that w
 
 test "secrets are kept in the largest party" { expect_secrets_kept(2, 32, eventful) }
 
-type PartySize = Int where 2 <= it <= 7
-
 test "secrets are kept whoever plays, hangs up or goes to bed" (
   size: PartySize,
   viewer: u8,
@@ -84,19 +86,6 @@ test "secrets are kept whoever plays, hangs up or goes to bed" (
 }
 
 // ## Whose story it is
-
-// Everyone tells the story that `story_of` gives them, in the order that they joined, and P0
-// starts.
-fn start_game(size: Size, story_of: fn(Size) -> Text) -> Evening {
-  var evening = Evening(size)
-  for guest in 0..size {
-    _ = evening.say(guest, "story {story_of(guest)}")
-    _ = evening.say(guest, "mark {three_words(story_of(guest), 1)}")
-  }
-
-  _ = evening.say(0, "start")
-  evening
-}
 
 test "the order of joining says nothing about whose story anyone gets"
     with Shared = hub.new(), Random = FakeRandom.new() {
