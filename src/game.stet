@@ -45,8 +45,40 @@ pub fn Game.task(self, seat: Seat) -> Task? {
   // **A player is shown a story exactly when one waits for them,** and only as it allows.
   claim (result is none) == @stories.all(story => story.next_teller() != seat)
   claim if result is not none { @stories.any(story => story.task(seat) == result) }
+  claim result?.received == version_for(@stories, seat)
 
   @stories[try @find_story_for(seat)].task(seat)
+}
+
+// The latest version of the first story in a queue that waits for this player.
+spec fn version_for(queue: [Story], seat: Seat) -> Telling? {
+  queue[try queue.find_where(story => story.next_teller() == seat)].latest()
+}
+
+// Whether this player still has the version that they had in `before`, if they had one.
+spec fn Game.still_shows(self, before: Game, seat: Seat) -> Bool {
+  held = version_for(before.stories, seat)
+  held is none or version_for(@stories, seat) == held
+}
+
+// How many retellings are still to come, in all the stories.
+spec fn Game.stops_left(self) -> Int { @stories.sum(story => story.stops_left()) }
+
+// **A game can always finish.** Until it has, someone who's awake has a story that they can retell,
+// and then there's one stop fewer.
+pub proof fn is_never_stuck(game: Game) {
+  claim if game.stops_left() > 0 {
+    any seat in game.awake { game.task(seat) is not none }
+  }
+
+  claim game.stops_left() >= 0
+  claim (game.stops_left() == 0) == (game.tales() is not none)
+
+  if game.stories.first_where(story => story.stops_left() > 0) is some(story)
+      and story.next_teller() is some(seat) {
+    prove story.awaits(seat)
+    prove game.awake.has(seat) and game.task(seat) is not none
+  }
 }
 
 pub fn Game.retell(edit self, seat: Seat, telling: Telling) fails Refusal {
@@ -54,6 +86,10 @@ pub fn Game.retell(edit self, seat: Seat, telling: Telling) fails Refusal {
     == ((old self).task(seat) is some(task) and task.fewest <= telling.words.size <= task.most)
   claim if fails { identical(self, old self) }
   claim @awake == old @awake
+  claim if succeeds { @stops_left() == (old self).stops_left() - 1 }
+
+  // **Nobody's story is swapped while they're reading it.**
+  claim every other: Seat { other == seat or @still_shows(old self, other) }
 
   // The retelling is added to the story that its teller was shown, and no other story changes.
   claim if succeeds {
@@ -75,6 +111,8 @@ pub fn Game.retell(edit self, seat: Seat, telling: Telling) fails Refusal {
 // busy player who could take it.
 pub fn Game.send_to_bed(edit self, sleeper: Seat) {
   claim @awake == (old @awake).filter(seat => seat != sleeper)
+  claim @stops_left() <= (old self).stops_left()
+  claim every other: Seat { other == sleeper or @still_shows(old self, other) }
 
   // **Nothing that was told is lost,** not even the sleeper's own story.
   claim @stories.size == old @stories.size
@@ -85,7 +123,23 @@ pub fn Game.send_to_bed(edit self, sleeper: Seat) {
   awake = @awake.filter(seat => seat != sleeper)
   var stayed = List<Story>(), handed_on = List<Story>()
   var workloads = Map.of(awake, seat => (seat, @tasks_left(seat)))
-  for story in @stories {
+  for at, story in @stories {
+    invariant stayed.sum(each => each.stops_left()) + handed_on.sum(each => each.stops_left())
+      <= @stories[..at].sum(each => each.stops_left())
+    invariant every each in stayed + handed_on {
+      every seat: Seat {
+        if each.awaits(seat) { awake.has(seat) }
+      }
+    }
+
+    invariant every before in @stories[..at] {
+      any after in stayed + handed_on { after.has_same_past(before) }
+    }
+
+    invariant every other: Seat {
+      other == sleeper or version_for(stayed, other) == version_for(@stories[..at], other)
+    }
+
     var repaired = story
     repaired.route_around(sleeper, awake.sorted_by(seat => workloads[seat]))
     for seat in repaired.route {

@@ -119,6 +119,11 @@ pub spec fn Story.follows(self, before: Story, telling: Telling) -> Bool {
 
 pub fn Story.next_teller(self) -> Seat? { @route.get(@tellings.size) }
 
+pub spec fn Story.latest(self) -> Telling { @tellings[@tellings.size - 1] }
+
+// How many retellings are still to come.
+pub spec fn Story.stops_left(self) -> Int { @route.size - @tellings.size }
+
 pub fn Story.task(self, seat: Seat) -> Task? {
   // **Only the next teller sees a story, and only its latest version.**
   claim (result is not none) == (@route.get(@tellings.size) == seat)
@@ -126,6 +131,13 @@ pub fn Story.task(self, seat: Seat) -> Task? {
 
   // Some length is always allowed, and every allowed length is shorter than what was received.
   claim if result is some(task) { 1 <= task.fewest <= task.most < task.received.words.size }
+
+  // The limits are those in NOTES.md.
+  claim if result is some(task) {
+    given = task.received.words.size
+    task.most == (if given > 8 { 2 * given / 3 } else { min(6, given - 1) })
+      and task.fewest == 3 + @stops_left() - 1
+  }
 
   if @next_teller() != seat { return none }
   received = @tellings[@tellings.size - 1]
@@ -169,6 +181,10 @@ pub fn Story.route_around(edit self, sleeper: Seat, volunteers: [Seat]) {
   claim every seat: Seat {
     if @awaits(seat) { (old self).awaits(seat) or volunteers.has(seat) }
   }
+
+  // A repair adds no stop, and doesn't take the story from anyone else who has it.
+  claim @stops_left() <= (old self).stops_left()
+  claim if (old self).next_teller() != sleeper { @next_teller() == (old self).next_teller() }
 
   // The route only gets shorter if every volunteer is on it already.
   claim @route.size == old @route.size or volunteers.all(seat => (old @route).has(seat))
