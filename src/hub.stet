@@ -1,6 +1,7 @@
 // The state that all connections share: the parties, and each connection's outbox. A change runs on
 // a draft, so if it's refused or panics, the state stays as it was and the other connections carry
 // on.
+import codec
 import shared_state { SharedState, Table, Tx, Visitor }
 import tasks
 import ./mail { Letter, Mail, SessionId, on_the_wire }
@@ -85,9 +86,10 @@ pub fn Hub.handle(edit self, edit tx: Tx, caller: Caller, request: Request) fail
     }
     :host(name) => {
       code = @open_party(caller)
-      @enter(edit mail, caller, code).join(edit mail, session, name, now)
+      @enter(edit mail, caller, code).join(edit mail, session, name, new_key(), now)
     }
-    :join(code, name) => @enter(edit mail, caller, code).join(edit mail, session, name, now)
+    :join(code, name) =>
+      @enter(edit mail, caller, code).join(edit mail, session, name, new_key(), now)
     :rejoin(code, key) => @enter(edit mail, caller, code).rejoin(edit mail, session, key)
     :play(command) => {
       code = @party_codes.get(session) else fail Refusal.not_in_party
@@ -97,6 +99,9 @@ pub fn Hub.handle(edit self, edit tx: Tx, caller: Caller, request: Request) fail
 
   @deliver(edit tx, mail)
 }
+
+// The secret that gets a player their seat back.
+fn new_key() -> Text { codec.hex(Random.bytes(16)) }
 
 // ## Parties
 
@@ -111,7 +116,7 @@ fn Hub.open_party(edit self, caller: Caller) -> Text fails Refusal {
 
   code = @unused_code()
   @bookings.put(code, Booking { source: caller.source, last_seen: caller.now })
-  @parties.put(code, Party(code))
+  @parties.put(code, Party(code, Random.bytes(8).load_le64(0)))
   code
 }
 

@@ -10,6 +10,16 @@ pub type Mail { pub readonly letters: List<Letter> = [] }
 
 pub fn Mail.new() -> Mail { Mail {} }
 
+// The letters for one session, in order.
+pub spec fn Mail.to(self, session: SessionId) -> [Letter] {
+  @letters.filter(letter => letter.to == session)
+}
+
+// Whether this is `before` with just one more message for this session.
+pub spec fn Mail.adds(self, before: Mail, session: SessionId, text: Str) -> Bool {
+  @to(session) == before.to(session) + [Letter { to: session, text }]
+}
+
 pub fn Mail.send(edit self, to: SessionId, message: Str) {
   @letters.push(Letter { to, text: on_the_wire(message) })
 }

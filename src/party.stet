@@ -1,10 +1,10 @@
-// One family's game night: who's there, and what each of them is told. Nothing here waits.
-import codec
+// One family's game night: who's there, and what each of them is told. Nothing here waits, and
+// the hub supplies the time and anything random.
 import random
 import sha256
 import unicode
 import ./game { Game }
-import ./mail { Mail, SessionId }
+import ./mail { Mail, SessionId, on_the_wire }
 import ./protocol { Command }
 import ./refusal { Refusal }
 import ./showing { Showing }
@@ -26,19 +26,33 @@ data Player {
 type Phase = gathering | playing(Game) | revealing(Showing)
 
 // A player's index is their seat. Once a game starts, the list keeps its size and order.
-pub type Party { code: Text, players: List<Player> = [], phase: Phase = :gathering }
+// `seed` decides the seating, so no player may learn it.
+pub type Party { code: Text, seed: u64, players: List<Player> = [], phase: Phase = :gathering }
+  // **No connection has two seats,** which would show it the stories of both.
+  claim every i in 0..@players.size {
+    every j in 0..i {
+      @players[i].session is none or @players[i].session != @players[j].session
+    }
+  }
 
-pub fn Party.new(code: Str) -> Party { Party { code } }
+pub fn Party.new(code: Str, seed: u64) -> Party { Party { code, seed } }
 
 // ## Coming and going
 
-pub fn Party.join(edit self, edit mail: Mail, session: SessionId, name: Str, now: MonotonicTime)
-    fails Refusal {
+pub fn Party.join(
+  edit self,
+  edit mail: Mail,
+  session: SessionId,
+  name: Str,
+  key: Str,
+  now: MonotonicTime,
+) fails Refusal {
+  require @players.all(player => player.session != session)
+
   @check_gathering()
   if @seat_named(name) is not none { fail Refusal.name_taken }
   if @players.size >= max_players { fail Refusal.party_full }
   @announce(edit mail, "{name} has joined.")
-  key = codec.hex(Random.bytes(16))
   @players.push(Player { name, key, session, asked_at: now })
   mail.send(session, """
     ok: Welcome, {name}. Your party's code is {@code}.
@@ -50,6 +64,8 @@ pub fn Party.join(edit self, edit mail: Mail, session: SessionId, name: Str, now
 
 // The player's old connection may only look alive, so the new one takes its place.
 pub fn Party.rejoin(edit self, edit mail: Mail, session: SessionId, key: Str) fails Refusal {
+  require @players.all(player => player.session != session)
+
   seat = @players.find_where(player => sha256.constant_time_eq(player.key, key))
     else fail Refusal.wrong_key
   if @players[seat].session.take() is some(previous) {
@@ -155,9 +171,39 @@ fn Party.start(edit self, edit mail: Mail, seat: Seat) fails Refusal {
   @announce(edit mail, "{@players[seat].name} has started the game.")
 
   // Routes follow the seats, so this keeps anyone from working out whose story they have.
-  var rng = random.new(Random.bytes(8).load_le64(0))
-  rng.shuffle(edit @players)
+  places = seating(@seed, @players.size)
+  @players = rearranged(@players, places)
   @phase = :playing(Game(@players.map(player => player.entry else panic("everyone is ready"))))
+}
+
+fn rearranged(players: [Player], places: [Int]) -> List<Player> {
+  proved require is_permutation(places, range_list(0, players.size))
+  claim is_permutation(result, players)
+  claim result.size == places.size
+    and every seat, place in places { result[seat] == players[place] }
+
+  seated = places.map(place => players[place])
+  proof permutation_map(places, range_list(0, players.size), place => players[place])
+  prove identical(range_list(0, players.size).map(place => players[place]), players)
+  prove is_permutation(
+    places.map(place => players[place]),
+    range_list(0, players.size).map(place => players[place]),
+  )
+  prove identical(seated, places.map(place => players[place]))
+  seated
+}
+
+// Returns, for each seat, its player's place in the order of joining.
+fn seating(seed: u64, size: Size) -> List<Int> {
+  claim is_permutation(result, range_list(0, size))
+  claim result.size == size and every place in result { 0 <= place < size }
+  claim every i in 0..size {
+    every j in 0..i { result[i] != result[j] }
+  }
+
+  var rng = random.new(seed), places: List<Int> = List.filled_by(size, place => place)
+  rng.shuffle(edit places)
+  places
 }
 
 // ## Playing
@@ -175,17 +221,69 @@ fn Party.retell(edit self, edit mail: Mail, seat: Seat, text: Str) fails Refusal
 fn Party.move_on(edit self, edit mail: Mail, now: MonotonicTime) {
   :playing(game) = @phase else return
   if game.tales() is some(tales) {
-    @phase = :revealing(Showing(@players.map(player => player.name), tales))
+    showing = Showing(@players.map(player => player.name), tales)
     @announce(edit mail, "Every story is home.")
-    for seat in 0..@players.size { @prompt(edit mail, seat) }
-    return
+    @tell_everyone(edit mail, "turn: {showing.prompt()}")
+    @phase = :revealing(showing)
+  } else {
+    @hand_out_stories(edit mail, now)
+  }
+}
+
+fn Party.hand_out_stories(edit self, edit mail: Mail, now: MonotonicTime) {
+  // **Each player who is free is sent the version that waits for them, and nobody is sent more.**
+  claim every seat, player in old @players {
+    if player.session is some(session) {
+      if player.asked_at is none and @task(seat) is some(task) {
+        mail.adds(old mail, session, on_the_wire(task_prompt(task)))
+      } else {
+        mail.to(session) == (old mail).to(session)
+      }
+    }
+  }
+
+  claim every session: SessionId {
+    @is_present(session) or mail.to(session) == (old mail).to(session)
+  }
+
+  claim @code == old @code and @seed == old @seed and @phase == old @phase
+  claim @players.size == old @players.size
+  claim every seat, player in old @players {
+    is_asked = player.asked_at is none and @task(seat) is not none
+    @players[seat] == if is_asked { Player { ..player, asked_at: now } } else { player }
   }
 
   for seat in 0..@players.size {
-    if @players[seat].asked_at is not none or game.task(seat) is none { continue }
+    invariant @code == old @code and @seed == old @seed and @phase == old @phase
+    invariant @players.size == old @players.size
+    invariant every at, player in old @players {
+      is_asked = at < seat and player.asked_at is none and (old self).task(at) is not none
+      @players[at] == if is_asked { Player { ..player, asked_at: now } } else { player }
+    }
+
+    invariant every at, player in old @players {
+      if player.session is some(session) {
+        if at < seat and player.asked_at is none and (old self).task(at) is some(task) {
+          mail.adds(old mail, session, on_the_wire(task_prompt(task)))
+        } else {
+          mail.to(session) == (old mail).to(session)
+        }
+      }
+    }
+
+    invariant every session: SessionId {
+      (old self).is_present(session) or mail.to(session) == (old mail).to(session)
+    }
+
+    if @players[seat].asked_at is not none { continue }
+    task = @task(seat) else continue
     @players[seat].asked_at = now
-    @prompt(edit mail, seat)
+    @tell(edit mail, seat, task_prompt(task))
   }
+}
+
+fn Party.task(self, seat: Seat) -> Task? {
+  if @phase is :playing(game) { game.task(seat) } else { none }
 }
 
 // ## Bedtime
@@ -305,6 +403,20 @@ fn Party.tell(self, edit mail: Mail, seat: Seat, message: Str) {
   if @players[seat].session is some(session) { mail.send(session, message) }
 }
 
-fn Party.announce(self, edit mail: Mail, news: Str) {
-  for seat in 0..@players.size { @tell(edit mail, seat, "news: {news}") }
+spec fn Party.is_present(self, session: SessionId) -> Bool {
+  any player in @players { player.session == session }
 }
+
+fn Party.tell_everyone(self, edit mail: Mail, message: Str) {
+  claim every session: SessionId {
+    if @is_present(session) {
+      mail.adds(old mail, session, on_the_wire(message))
+    } else {
+      mail.to(session) == (old mail).to(session)
+    }
+  }
+
+  for seat in 0..@players.size { @tell(edit mail, seat, message) }
+}
+
+fn Party.announce(self, edit mail: Mail, news: Str) { @tell_everyone(edit mail, "news: {news}") }
