@@ -167,3 +167,20 @@ pub fn Game.tales(self) -> List<Tale>? {
   for story in @stories { tales.push(try story.tale()) }
   tales
 }
+
+// Whether two games have got just as far, whatever their words and heirlooms are.
+pub spec fn Game.looks_like(self, other: Game) -> Bool {
+  @awake == other.awake and @stories.size == other.stories.size and every at, story in @stories {
+    story.route == other.stories[at].route and story.stops_left() == other.stories[at].stops_left()
+  }
+}
+
+pub proof fn Game.has_same_workloads(self, other: Game, seat: Seat) {
+  require @looks_like(other)
+  claim @tasks_left(seat) == other.tasks_left(seat)
+  claim (@task(seat) is none) == (other.task(seat) is none)
+  claim (@tales() is none) == (other.tales() is none)
+
+  prove every at, story in @stories { story.awaits(seat) == other.stories[at].awaits(seat) }
+  prove every at, story in @stories { story.next_teller() == other.stories[at].next_teller() }
+}

@@ -25,6 +25,9 @@ pub fn Mail.send(edit self, to: SessionId, message: Str) {
 }
 
 pub fn Mail.send_last(edit self, to: SessionId, message: Str) {
+  claim @to(to) == (old self).to(to) + [Letter { to, text: on_the_wire(message), is_last: true }]
+  claim every other: SessionId { other == to or @to(other) == (old self).to(other) }
+
   @letters.push(Letter { to, text: on_the_wire(message), is_last: true })
 }
 

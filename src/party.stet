@@ -1,5 +1,7 @@
 // One family's game night: who's there, and what each of them is told. Nothing here waits, and
 // the hub supplies the time and anything random.
+part privacy
+
 import random
 import sha256
 import unicode
@@ -93,7 +95,16 @@ pub fn Party.play(
   command: Command,
   now: MonotonicTime,
 ) fails Refusal {
-  seat = @seat_of(session)
+  // privacy.stet has a proof about each of these two.
+  claim never uses Mail.send except [Party.carry_out, Party.move_on]
+  claim never uses Mail.send_last except [Party.carry_out]
+
+  @carry_out(edit mail, @seat_of(session), command, now)
+  @move_on(edit mail, now)
+}
+
+fn Party.carry_out(edit self, edit mail: Mail, seat: Seat, command: Command, now: MonotonicTime)
+    fails Refusal {
   match command {
     :look => {
       @tell(edit mail, seat, @overview())
@@ -113,8 +124,6 @@ pub fn Party.play(
       @tell(edit mail, seat, "ok: {@showing().ledger(scorer)}")
     }
   }
-
-  @move_on(edit mail, now)
 }
 
 // ## Gathering
@@ -154,14 +163,6 @@ fn Party.start(edit self, edit mail: Mail, seat: Seat) fails Refusal {
       and old @players.size >= 2
       and (old @players).all(player => player.is_ready()))
 
-  // **Wherever a player ends up sitting, the story from that seat is their own.**
-  claim is_permutation(@players, old @players)
-  claim if succeeds {
-    @phase is :playing(game) and every author, player in @players {
-      player.entry is some(entry) and game.has_entry(author, entry)
-    }
-  }
-
   @check_gathering()
   if @players.size < min_players { fail Refusal.too_few_players }
   unready = @players.filter(player => not player.is_ready()).map(player => player.name)
@@ -169,10 +170,25 @@ fn Party.start(edit self, edit mail: Mail, seat: Seat) fails Refusal {
 
   @tell(edit mail, seat, "ok: Here we go.")
   @announce(edit mail, "{@players[seat].name} has started the game.")
+  @deal()
+}
 
-  // Routes follow the seats, so this keeps anyone from working out whose story they have.
-  places = seating(@seed, @players.size)
-  @players = rearranged(@players, places)
+// Seats the players at random, and puts their stories in play. Routes follow the seats, so the
+// order of joining would otherwise say whose story anyone has.
+fn Party.deal(edit self) {
+  proved require every player in @players { player.is_ready() }
+  claim @code == old @code and @seed == old @seed and @players.size == old @players.size
+  claim every seat, place in seating(@seed, @players.size) {
+    @players[seat] == (old @players)[place]
+  }
+
+  // **Wherever a player ends up sitting, the story from that seat is their own.**
+  claim is_permutation(@players, old @players)
+  claim @phase is :playing(game) and every author, player in @players {
+    player.entry is some(entry) and game.has_entry(author, entry)
+  }
+
+  @players = rearranged(@players, seating(@seed, @players.size))
   @phase = :playing(Game(@players.map(player => player.entry else panic("everyone is ready"))))
 }
 
@@ -342,16 +358,17 @@ pub fn Party.is_over(self) -> Bool { @phase is :revealing(showing) and showing.i
 
 // ## What a player sees
 
-// Tells a player what the game needs from them, if anything.
 fn Party.prompt(self, edit mail: Mail, seat: Seat) {
+  if @prompt_for(seat) is some(prompt) { @tell(edit mail, seat, prompt) }
+}
+
+// What the game needs from a player, if anything.
+fn Party.prompt_for(self, seat: Seat) -> Text? {
   match @phase {
-    :gathering => if @players[seat].entry is none {
-      @tell(edit mail, seat, story_prompt)
-    } else if not @players[seat].is_ready() {
-      @tell(edit mail, seat, mark_prompt)
-    }
-    :playing(game) => if game.task(seat) is some(task) { @tell(edit mail, seat, task_prompt(task)) }
-    :revealing(showing) => @tell(edit mail, seat, "turn: {showing.prompt()}")
+    :gathering if @players[seat].entry is none => story_prompt
+    :gathering => if @players[seat].is_ready() { none } else { mark_prompt }
+    :playing(game) => task_prompt(try game.task(seat))
+    :revealing(showing) => "turn: {showing.prompt()}"
   }
 }
 
@@ -371,12 +388,14 @@ fn task_prompt(task: Task) -> Text {
 
 // The rows are sorted by name, since the order of the seats would give the routes away.
 fn Party.overview(self) -> Text {
-  var rows = List<List<Text>>()
-  for seat, player in @players {
-    rows.push([player.name, @progress(seat), if player.session is none { "away" } else { "" }])
-  }
+  "ok: This is party {@code}.\n{unicode.format_table(@overview_rows().sorted(), [])}"
+}
 
-  "ok: This is party {@code}.\n{unicode.format_table(rows.sorted(), [])}"
+fn Party.overview_rows(self) -> List<List<Text>> {
+  List.filled_by(@players.size, seat => {
+    player = @players[seat]
+    [player.name, @progress(seat), if player.session is none { "away" } else { "" }]
+  })
 }
 
 fn Party.progress(self, seat: Seat) -> Text {
@@ -400,6 +419,14 @@ fn Party.seat_named(self, name: Str) -> Seat? {
 }
 
 fn Party.tell(self, edit mail: Mail, seat: Seat, message: Str) {
+  claim every session: SessionId {
+    if @players[seat].session == session {
+      mail.adds(old mail, session, on_the_wire(message))
+    } else {
+      mail.to(session) == (old mail).to(session)
+    }
+  }
+
   if @players[seat].session is some(session) { mail.send(session, message) }
 }
 

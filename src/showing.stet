@@ -14,6 +14,11 @@ pub fn Showing.new(names: [Text], tales: [Tale]) -> Showing {
 
 pub fn Showing.is_over(self) -> Bool { @shown == @tales.size }
 
+// Whether two reveals have yet to begin, and have as many stories.
+pub spec fn Showing.looks_like(self, other: Showing) -> Bool {
+  @shown == 0 and other.shown == 0 and @tales.size == other.tales.size
+}
+
 // Reveals one more story, and returns its page.
 pub fn Showing.advance(edit self) -> Text fails Refusal {
   if @is_over() { fail Refusal.all_revealed }

@@ -58,6 +58,8 @@ pub fn Entry.mark(edit self, text: Str) fails Refusal {
   @heirlooms = [a.key, b.key, c.key]
 }
 
+pub spec fn Entry.words(self) -> Telling { @telling }
+
 pub fn Entry.is_marked(self) -> Bool { @heirlooms.size == heirloom_count }
 
 fn check_length(telling: Telling, fewest: Int, most: Int) fails Refusal {
