@@ -1,4 +1,5 @@
 // These tests run the real main on a simulated network and clock.
+import net
 import tasks
 import server/scenarios { checkpoint, close, send_sigterm, wait, write_bytes }
 
@@ -347,6 +348,65 @@ test "relatives join by the code, and only their own party hears of it" with sce
     expect hear("Ann") == "news: Bob has disconnected.\n"
     expect hear("Zed") == ""
   })
+}
+
+// Passes every client off as coming from one public address, since local ones may guess freely.
+data Internet {}
+
+Internet is Net {
+  forward listen,
+    listen_as,
+    accept,
+    connect,
+    connect_public,
+    read,
+    write,
+    write_pieces,
+    write_counted,
+    read_some,
+    peek,
+    write_some,
+    wait_for_any,
+    wait_for_close,
+    bytes_written,
+    unacked_bytes,
+    cancel_on_close,
+    shutdown,
+    cancel_holder,
+    close,
+    reset_on_close,
+    is_open,
+    keep_open,
+    attach_to_task
+
+  fn peer_key(self, connection: net.Conn) -> net.PeerKey? {
+    net.PeerKey { ..try Net.peer_key(connection), is_public: true }
+  }
+}
+
+test "a stranger gets thirty guesses at a code, and then can't tell a right one" with scenarios {
+  with Net = Internet {} {
+    with_server(() => {
+      code = host("Ann")
+      verb = each("join", "rejoin")
+      guesses = say("guesser", "{verb} AAAAAA Eve\n".repeat(40))
+      expect guesses.count("sorry: No party has that code.") == 30
+      expect guesses.count("sorry: That's too many wrong codes.") == 10
+
+      // A new connection doesn't help them, and those who are playing aren't held up.
+      expect say("again", "{verb} {code} Eve")
+        .ends_with("sorry: That's too many wrong codes. Wait a minute.\n")
+      expect say("Ann", "look").starts_with("ok: This is party")
+
+      // Once they've waited, a whole family can join from that address, as right codes are free.
+      wait(1m)
+      for guest in 1..32 {
+        expect say("{guest}", "join {code} P{guest}").contains("ok: Welcome")
+      }
+
+      expect say("late", "join {code} Late").ends_with("sorry: That party is full.\n")
+    })
+  }
 }
 
 test "of several who ask for one name at once, one gets it" with scenarios {
