@@ -44,6 +44,9 @@ SPEC.md is a short brief. These are the guesses that the owner is likeliest to w
 - After the last story is revealed, a player may `host` or `join` another party.
 - A party is forgotten after a day with nobody connected. The server holds 1,000 parties, of which one
   address may have opened 50.
+- When memory is short, `host`, `join`, `story` and `start` are refused, which leaves 16 MB or more
+  for the games that are under way.
+- A public address gets 30 wrong party codes, and then one more every two seconds.
 - A name is one word of up to 20 characters, and is unique in its party, ignoring case.
 - Until a client is in a party, it's disconnected for a line that isn't a command, a wrong key, or five
   quiet minutes. Any client is disconnected if it falls 256 KiB behind in reading.

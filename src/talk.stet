@@ -12,6 +12,9 @@ import ./refusal { Refusal }
 
 const max_line_size = 4096
 
+// Memory that new games have to leave free. Sending one large chart to 32 players takes over 6 MB.
+const reveal_room = 16 << 20
+
 pub const options: listener.Options = listener.Options {
   shutdown_timeout: 4s,
   idle_timeout: 5m,
@@ -69,7 +72,10 @@ fn serve_line(edit connection: listener.Connection, id: SessionId) {
   }
 
   request = protocol.parse(line else return)
-  if request.adds_data() and not config.has_memory_for_growth() { fail Refusal.server_full }
+  if request.adds_data() and not config.has_memory_for_growth(reveal_room) {
+    fail Refusal.server_full
+  }
+
   if request is :join(code, _) | :rejoin(code, _) { check_code(connection.socket, code) }
   caller = Caller { session: id, source: connection.source(), now: Clock.monotonic() }
   shared_state.change(Shared, (state, tx) => state.handle(edit tx, caller, request))

@@ -1,0 +1,115 @@
+// Fills the built server's memory with stories. It should then refuse new games, and still let one
+// that's under way be finished and revealed.
+//
+// The program's path is in PROGRAM, and a free port is in PORT.
+import exec
+import net
+import settings
+import server/listener { Connection }
+
+const no_room = "sorry: The server has no room for that. Try again later."
+
+// A player's socket, which stays open as long as this does.
+type Client { socket: net.Conn, connection: Connection }
+
+fn Client.new(port: net.Port) -> Client {
+  socket = net.connect("127.0.0.1", port)
+  connection = listener.wrap_outgoing(socket.id(), 60s)
+  Client { socket, connection }
+}
+
+// Sends a line, and returns the first line of the next reply. A blank line only listens.
+fn Client.say(edit self, line: Str) -> Text {
+  @connection.send("{line}\n")
+  loop {
+    reply = @connection.read_line(1 << 16).utf8() else panic("a line isn't UTF-8")
+    if reply.cut(' ').0 is "ok:" | "sorry:" | "bye:" | "reveal:" { return reply }
+  }
+}
+
+fn Client.ask(edit self, line: Str, wanted: Str) {
+  reply = @say(line)
+  if not reply.starts_with(wanted) { panic("`{line}` should get `{wanted}`, and got: {reply}") }
+}
+
+fn code_in(welcome: Str) -> Text {
+  (welcome.cut_text("code is ").1 else panic("no code in: {welcome}")).trim_suffix(".")
+}
+
+// Versions of different lengths share no word, which makes for a large chart.
+fn long_words(count: Size) -> Text {
+  List.filled_by(count, i => "w{i}of{count}".pad_end(39, 'x')).join(" ")
+}
+
+// Returns a party's players, who are ready to start, and its code.
+fn gather(port: net.Port, size: Size) -> (List<Client>, Text) {
+  var players = List<Client>(), code = ""
+  for seat in 0..size {
+    var player = Client(port)
+    code = code_in(player.say(if seat == 0 { "host P0" } else { "join {code} P{seat}" }))
+    player.ask("story {long_words(100)}", "ok:")
+    player.ask("mark {long_words(100).words().list()[..3].join(" ")}", "ok:")
+    players.push(player)
+  }
+
+  (players, code)
+}
+
+// Leaves long stories in one party after another, until the server has no room. The stories stay
+// when their authors hang up. Returns the number that it took.
+fn fill_memory(port: net.Port) -> Int {
+  story = long_words(100)
+  var code = ""
+  for count in 0..48 * 32 {
+    var guest = Client(port)
+    is_host = count % 32 == 0
+    welcome = guest.say(if is_host { "host P{count}" } else { "join {code} P{count}" })
+    if welcome == no_room or guest.say("story {story}") == no_room { return count }
+    code = code_in(welcome)
+  }
+
+  panic("the server never ran short of memory")
+}
+
+fn main() {
+  program = Env.get("PROGRAM") else panic("PROGRAM isn't set")
+  port = settings.port("PORT") else panic("PORT isn't set")
+  command = exec.any_program(program, ["--listen", "127.0.0.1:{port}"])
+  limit: List<exec.EnvVar> = [exec.EnvVar { name: "STET_MEMORY", value: "40M" }]
+  :started(server) = exec.start(command, exec.Start {
+    output: :pipe,
+    error: :inherit,
+    settings: limit,
+  }) else panic("the server didn't start")
+
+  if Exec.stream(server, :output)?.next() is none { panic("the server didn't start") }
+
+  var (playing, _) = gather(port, 32)
+  playing[0].ask("start", "ok:")
+  var (waiting, code) = gather(port, 2)
+  taken = fill_memory(port)
+  Console.print("The server took {taken} stories.")
+  if taken < 100 { panic("the server was full after only {taken} stories") }
+
+  // These come before the refusals, since they take the server well past its limit. Right at the
+  // limit, its reading wavers, and it may find room for a little more.
+  for count in [66, 44, 29, 19] {
+    for edit player in playing {
+      player.ask("retell {long_words(Size(count))}", "ok: Passed on.")
+    }
+  }
+
+  var stranger = Client(port)
+  stranger.ask("host Zed", no_room)
+  stranger.ask("join {code} Zed", no_room)
+  waiting[0].ask("story Nana once raced twelve nuns across Dublin", no_room)
+  waiting[0].ask("start", no_room)
+
+  for number in 1..=32 {
+    playing[0].ask("next", "reveal: Story {number} of 32")
+    for edit player in playing[1..] { player.ask("", "reveal: Story {number} of 32") }
+  }
+
+  playing[0].ask("", "reveal: Final scores")
+  if exec.stop(server, :term, 10s) is not :exited(0) { panic("the server didn't stop cleanly") }
+}
