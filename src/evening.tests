@@ -84,8 +84,12 @@ pub fn Evening.hang_up(edit self, guest: Size) {
   @read_mail()
 }
 
+pub fn Evening.key_of(self, guest: Size) -> Text {
+  line_after(@guests[guest].heard, "cut off, type: rejoin {@code()} ")
+}
+
 pub fn Evening.rejoin(edit self, guest: Size) {
-  _ = @say(guest, line_after(@guests[guest].heard, "cut off, type: "))
+  _ = @say(guest, "rejoin {@code()} {@key_of(guest)}")
 }
 
 pub fn Evening.is_home(self) -> Bool {

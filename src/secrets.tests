@@ -54,7 +54,13 @@ fn sent_to(viewer: Size, world: World, size: Size, script: Script) -> Text {
       _ = evening.say(viewer, line)
     }
 
-    evening.guests[viewer].heard
+    // Someone else's key would get the viewer that seat, and its stories.
+    sent = evening.guests[viewer].heard
+    for guest in 0..size {
+      expect sent.contains(evening.key_of(guest)) == (guest == viewer)
+    }
+
+    sent
   }
 }
 
