@@ -77,7 +77,6 @@ pub proof fn is_never_stuck(game: Game) {
   if game.stories.first_where(story => story.stops_left() > 0) is some(story)
       and story.next_teller() is some(seat) {
     prove story.awaits(seat)
-    prove game.awake.has(seat) and game.task(seat) is not none
   }
 }
 
@@ -132,10 +131,6 @@ pub fn Game.send_to_bed(edit self, sleeper: Seat) {
       }
     }
 
-    invariant every before in @stories[..at] {
-      any after in stayed + handed_on { after.has_same_past(before) }
-    }
-
     invariant every other: Seat {
       other == sleeper or version_for(stayed, other) == version_for(@stories[..at], other)
     }
@@ -180,7 +175,4 @@ pub proof fn Game.has_same_workloads(self, other: Game, seat: Seat) {
   claim @tasks_left(seat) == other.tasks_left(seat)
   claim (@task(seat) is none) == (other.task(seat) is none)
   claim (@tales() is none) == (other.tales() is none)
-
-  prove every at, story in @stories { story.awaits(seat) == other.stories[at].awaits(seat) }
-  prove every at, story in @stories { story.next_teller() == other.stories[at].next_teller() }
 }

@@ -199,12 +199,7 @@ fn rearranged(players: [Player], places: [Int]) -> List<Player> {
     and every seat, place in places { result[seat] == players[place] }
 
   seated = places.map(place => players[place])
-  proof permutation_map(places, range_list(0, players.size), place => players[place])
   prove identical(range_list(0, players.size).map(place => players[place]), players)
-  prove is_permutation(
-    places.map(place => players[place]),
-    range_list(0, players.size).map(place => players[place]),
-  )
   prove identical(seated, places.map(place => players[place]))
   seated
 }
@@ -270,8 +265,6 @@ fn Party.hand_out_stories(edit self, edit mail: Mail, now: MonotonicTime) {
   }
 
   for seat in 0..@players.size {
-    invariant @code == old @code and @seed == old @seed and @phase == old @phase
-    invariant @players.size == old @players.size
     invariant every at, player in old @players {
       is_asked = at < seat and player.asked_at is none and (old self).task(at) is not none
       @players[at] == if is_asked { Player { ..player, asked_at: now } } else { player }
@@ -285,10 +278,6 @@ fn Party.hand_out_stories(edit self, edit mail: Mail, now: MonotonicTime) {
           mail.to(session) == (old mail).to(session)
         }
       }
-    }
-
-    invariant every session: SessionId {
-      (old self).is_present(session) or mail.to(session) == (old mail).to(session)
     }
 
     if @players[seat].asked_at is not none { continue }

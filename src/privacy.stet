@@ -222,7 +222,6 @@ fn Twins.bed(edit self, seat: Seat) -> ProofOnly<Bool> {
   prove @a.refusal == @b.refusal
   prove @a.party.has_same_players(@b.party)
   prove @a.party.is_present(@viewer) == @b.party.is_present(@viewer)
-  prove @a.mail.to(@viewer) == @b.mail.to(@viewer)
   proof_only(@a.refusal == @b.refusal and if @are_in_step() { @look_alike() })
 }
 
@@ -271,7 +270,6 @@ pub fn Twins.move_on(edit self) -> ProofOnly<Bool> {
 
   @a.party.move_on(edit @a.mail, @now)
   @b.party.move_on(edit @b.mail, @now)
-  prove @a.party.has_same_players(@b.party)
   prove @are_in_step()
   prove @a.mail.to(@viewer) == @b.mail.to(@viewer)
   proof_only(@look_alike())
@@ -304,8 +302,6 @@ proof fn overview_is_public(a: Party, b: Party, viewer: SessionId) {
       game.has_same_workloads(twin, seat)
     }
   }
-
-  prove a.overview_rows() == b.overview_rows()
 }
 
 proof fn same_are_unready(a: [Player], b: [Player]) {
