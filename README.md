@@ -54,30 +54,67 @@ tag, and its later lines are indented by two spaces. Messages can arrive at any 
 | `news:`, `reveal:` | something happened at the party. To `bed`, `tuck`, `next` and `show`, this is the reply |
 
 ## What's proved
-These are about the rules in story.stet, routes.stet, game.stet, scoring.stet and alignment.stet.
+The proofs take a text's words as given, and cover the calls that return.
+
+**The game**
+- A story's heirlooms are three different words of it, and `mark` takes any three such words. A new
+  game has one story for each player, which is the one that they entered, with its heirlooms.
 - No route has anyone on it twice, counting the author, even after repairs. As planned, any two
   routes differ at every stop.
 - Until every story is home, the game gives out only a story's latest version, and only for the
-  player who retells it next.
-- A retelling is accepted exactly when it fits its limits, and otherwise changes nothing. Some length
-  always fits, and each version has fewer words than the one before.
-- No story waits for someone in bed, and going to bed loses no story or retelling.
-- Each award is for one heirloom word in one retelling, each heirloom in a retelling gets exactly one,
-  and it's a "restored" one exactly when the version before lacked that word. Nobody gets an award
+  player who retells it next. Nobody else's retelling or bedtime swaps it while they're reading.
+- A retelling is accepted exactly when it fits the limits in NOTES.md, and otherwise changes nothing.
+  Some length always fits, and each version has fewer words than the one before.
+- No story waits for someone in bed, and going to bed loses no story or retelling. Until the game is
+  over, someone who's awake has a story to retell. Each retelling leaves one fewer to come, and a
+  bedtime adds none.
+
+**Secrets** (privacy.stet)
+- Until every story is home, nothing that a party sends a player depends on anyone's heirlooms, or on
+  any version but the one that's for them to retell. That covers joining, rejoining, disconnecting
+  and every command in a party, with their refusals. Only a refused `mark` also depends on the
+  player's own story, and others can tell whether a line was accepted.
+- This proof supposes that the routes don't depend on those secrets, which is only tested. It stops
+  at the letters that a party hands to the hub, and says nothing of timing, of players' keys or of
+  whose story someone has.
+- No connection has two seats in a party. That rests on a check at run time, at each `join` and
+  `rejoin`, that the connection has none yet.
+
+**Points**
+- Each award is for one heirloom word in one retelling, and each heirloom in a retelling gets exactly
+  one. It's worth 3 if the version before lacked that word, and otherwise 1. Nobody gets an award
   from a story that they didn't retell.
-- A word counts as lost, invented or brought back exactly when the versions say so.
+- `scores NAME` has one line for each of that player's awards, which begins with its points, and the
+  total above them is their sum. The scoreboard has one row for each player, with that same total,
+  and a tie shares its place. Printing and sorting the scoreboard, the rest of a ledger's line, and
+  counting only the revealed stories are only tested.
+
+**The reveal**
+- A chart's columns hold every word of every version, in order. Each word's cell has its text and the
+  marks that the versions call for, and breaking the columns into blocks drops none.
+- A version's lists of lost, invented and brought back words have each such word once, apart from
+  filler, and no other word.
+- These proofs stop at the cells and the lists. Padding and joining them into a page, beside the
+  right names, is only tested.
 
 ## What's only tested
-Splitting text into words and comparing them, what each award is worth and adding them up, the
-columns and drawing of the reveal, and that a story isn't swapped while you're reading it. So is all
-that happens on a connection: that each message goes to the right player, the lobby, `tuck`,
-`rejoin`, players acting at once, and the quotas on parties. test/run.stet plays the largest games
-through the built server.
-
-Two safeguards have no test: the limit on guessing party codes, which only applies to public
-addresses, and refusing new games when memory is short.
+- Splitting text into words and comparing them, and which words share a column.
+- That the hub and the connections leak nothing either. secrets.tests plays each evening through the
+  hub twice, with different secrets, and compares every byte that a player is sent. It also checks
+  that nobody is sent another's key, that the seats are shuffled, and that no message gives the
+  seating away. Players who watch when each story arrives, and compare that with `look`, can still
+  work out who passed it to them.
+- That the parts are wired together. rules.tests plays whole games, with hang-ups and bedtimes, and
+  checks the stories that are handed out, the revealed versions and the ledgers against what was
+  typed. chart.tests reads printed charts back.
+- The rest of what happens on a connection: parsing, the lobby, who may `tuck` and `rejoin`, players
+  acting at once, the quotas on parties, and the limit on guessing codes, which only applies to
+  public addresses.
+- On the built server, test/run.stet plays the largest games. test/memory.stet fills its memory, and
+  checks that it refuses new games while one large game plays to its end. Many games that are all
+  under way could still outgrow the room that's left for them.
 
 ## Where things are
 In src/, talk.stet handles a connection, protocol.stet parses its lines, and hub.stet holds the
 parties and delivers their mail. party.stet runs one evening, game.stet its stories, and showing.stet
-and chart.stet its reveal. NOTES.md has the finer rules.
+and chart.stet its reveal. privacy.stet is only a proof. NOTES.md has the finer rules.
