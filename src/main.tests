@@ -189,6 +189,17 @@ test "a player can be tucked in once they've gone, or held a story for three min
   })
 }
 
+test "a name is the same with either apostrophe" with scenarios {
+  with_server(() => {
+    code = host("Ann")
+    _ = say("phone", "join {code} O’Neill")
+    close("phone")
+    expect say("twin", "join {code} O'Neill")
+      .ends_with("sorry: Someone at that party has that name.\n")
+    expect say("Ann", "tuck O'Neill").contains("news: Ann has tucked O’Neill in.")
+  })
+}
+
 test "before the game, a sleeper leaves the party and frees their name" with scenarios {
   with_server(() => {
     code = gather()

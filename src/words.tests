@@ -2,6 +2,8 @@ fn texts(text: Str) -> List<Text> { split(text).map(word => word.text) }
 
 fn key(text: Str) -> Text { split(text)[0].key }
 
+fn keys(text: Str) -> List<Text> { split(text).map(word => word.key) }
+
 expect texts(`"No," said Gran. She didn't pay $3.50!`)
   == ["No", "said", "Gran", "She", "didn't", "pay", "3.50"]
 
@@ -23,6 +25,17 @@ test "case, accents and 's don't make a different word" {
   expect key(each("ZOË", "zoe\u{308}", "Zoë's", "ZOE’S")) == "zoe"
   expect key("goats") != key("goat")
   expect key("दादी") != key("दादा")
+}
+
+test "a word is the same on another keyboard" {
+  (marked, retold) = each(
+    ("didn't", "didn´t"),
+    ("O'Neill", "O‘Neill"),
+    ("❤\u{fe0f}", "❤\u{fe0e}"),
+    ("\u{95b}रा", "ज\u{93c}रा"),
+    ("بچه\u{200c}ها", "بچهها"),
+  )
+  expect keys(retold) == [key(marked)]
 }
 
 test "a word has a key, and is still one word by itself" (text: Text) {
