@@ -1,6 +1,20 @@
 import ./story { Tale }
 import ./words { Telling }
 
+// What one keyboard or another gives for an apostrophe.
+pub const apostrophes: List<Text> = [
+  "'",
+  "’",
+  "‘",
+  "`",
+  "´",
+  "\u{2bb}",
+  "\u{2bc}",
+  "\u{5f3}",
+  "\u{2032}",
+  "\u{ff07}",
+]
+
 // A tale whose versions are by seats 0, 1, 2 and so on.
 pub fn tale_of(versions: [Text]) -> Tale {
   Tale {

@@ -1,3 +1,5 @@
+import ./fixtures { apostrophes }
+
 fn texts(text: Str) -> List<Text> { split(text).map(word => word.text) }
 
 fn key(text: Str) -> Text { split(text)[0].key }
@@ -36,6 +38,45 @@ test "a word is the same on another keyboard" {
     ("بچه\u{200c}ها", "بچهها"),
   )
   expect keys(retold) == [key(marked)]
+}
+
+fn every_char() -> List<Char> {
+  List.filled_by(0x110000, n => n).filter_map(n => Char.of(u32(n)))
+}
+
+test "every letter is the same in either case, and whether it's typed whole or in parts" {
+  for letter in every_char().filter(c => unicode.is_letter(c)) {
+    word = "a{letter}z"
+    for typed in [unicode.nfd(word), unicode.upper(word), unicode.lower(word)] {
+      if typed.lower_ascii() != word { expect keys(typed) == keys(word) }
+    }
+  }
+}
+
+test "nothing invisible makes a different word" {
+  // The tag characters are left out, since they spell which flag an emoji shows.
+  invisibles =
+    every_char().filter(c => unicode.is_default_ignorable(c) and c is not '\u{e0020}'..='\u{e007f}')
+  word = each("goat", "🐐")
+  for invisible in invisibles { expect keys("{word}{invisible}") == [key(word)] }
+}
+
+test "the flags of England and Wales are different words" {
+  expect key("🏴\u{e0067}\u{e0062}\u{e0065}\u{e006e}\u{e0067}\u{e007f}")
+    != key("🏴\u{e0067}\u{e0062}\u{e0077}\u{e006c}\u{e0073}\u{e007f}")
+}
+
+table Piece  | typed: Str {
+  apostrophe | "'"
+  name       | "Joe"
+  ending     | "s"
+  number     | "5"
+  space      | " "
+}
+
+test "any apostrophe does what the plain one does, wherever it is" (pieces: List<Piece>) {
+  text = pieces.map(piece => piece.typed).join("")
+  for apostrophe in apostrophes { expect keys(text.replace("'", apostrophe)) == keys(text) }
 }
 
 test "a word has a key, and is still one word by itself" (text: Text) {
