@@ -24,6 +24,8 @@ SPEC.md is a short brief. These are the guesses that the owner is likeliest to w
 - Hyphens and other punctuation separate words, but "didn't" and "3.50" are one word each. Each
   emoji is a word. Letters with nothing between them are one word, so the limits don't suit Chinese,
   Japanese or Thai, and the family has to police "GrandpaSoldTheGoat" itself.
+- A word or a name is the same on any keyboard: with any kind of apostrophe, and whether a letter
+  and its accent come as one character or two. Invisible joiners and selectors don't change a word.
 - The limit is two thirds of the words received, rounded down. From eight words down it's six, or one
   fewer than were received if that's less.
 - A retelling needs three words, plus one for each later teller, so that the story can still shrink.
@@ -47,6 +49,7 @@ SPEC.md is a short brief. These are the guesses that the owner is likeliest to w
 - When memory is short, `host`, `join`, `story` and `start` are refused, which leaves 16 MB or more
   for the games that are under way.
 - A public address gets 30 wrong party codes, and then one more every two seconds.
-- A name is one word of up to 20 characters, and is unique in its party, ignoring case.
+- A name is one word of up to 20 characters that begins with a letter. It's unique in its party,
+  ignoring case.
 - Until a client is in a party, it's disconnected for a line that isn't a command, a wrong key, or five
   quiet minutes. Any client is disconnected if it falls 256 KiB behind in reading.

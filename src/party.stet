@@ -11,7 +11,7 @@ import ./protocol { Command }
 import ./refusal { Refusal }
 import ./showing { Showing }
 import ./story { Entry, Seat, Task }
-import ./words { Telling }
+import ./words { Telling, spelling_key }
 
 const min_players = 2
 const max_players = 32
@@ -404,7 +404,7 @@ fn Party.seat_of(self, session: SessionId) -> Seat {
 }
 
 fn Party.seat_named(self, name: Str) -> Seat? {
-  @players.find_where(player => unicode.name_key(player.name) == unicode.name_key(name))
+  @players.find_where(player => spelling_key(player.name) == spelling_key(name))
 }
 
 fn Party.tell(self, edit mail: Mail, seat: Seat, message: Str) {

@@ -1,6 +1,7 @@
 // Parses a line into a request.
 import unicode
 import ./refusal { Refusal }
+import ./words { is_apostrophe }
 
 const max_name_chars = 20
 
@@ -103,5 +104,5 @@ fn parse_name(text: Str) -> Text fails Refusal {
 fn is_name_char(c: Char) -> Bool {
   if unicode.is_default_ignorable(c) { return false }  // An invisible one could fake a name.
   is_mark = unicode.category(c) is :nonspacing_mark | :spacing_mark
-  unicode.is_letter(c) or unicode.is_digit(c) or is_mark or c is '-' | '\'' | '’'
+  unicode.is_letter(c) or unicode.is_digit(c) or is_mark or c == '-' or is_apostrophe(c)
 }

@@ -51,7 +51,7 @@ table is_in_word(before: Kind, kind: Kind, after: Kind) -> Bool {
 fn kind_of(grapheme: Str) -> Kind {
   c = grapheme.char_list()[0]
   if unicode.is_default_ignorable(c) { return :separator }
-  if c is '\'' | '’' { return :apostrophe }
+  if is_apostrophe(c) { return :apostrophe }
   if c is '.' | ',' { return :decimal_mark }
   if unicode.is_letter(c) { return :letter }
   match unicode.category(c) {
@@ -62,8 +62,28 @@ fn kind_of(grapheme: Str) -> Kind {
 }
 
 fn Word.new(text: Str) -> Word {
-  folded = text_search.fold(text).replace("’", "'")
+  Word { text, key: text_search.fold(spelling_key(text)).trim_suffix("'s") }
+}
 
-  // Keyboards differ in whether they follow an emoji with a variation selector.
-  Word { text, key: folded.replace("\u{fe0f}", "").trim_suffix("'s") }
+// Two words or names have the same key if they differ only in case, or in how a keyboard encodes
+// them. Accents still count.
+pub fn spelling_key(text: Str) -> Text {
+  var plain = ""
+  for c in text.chars {
+    if not is_invisible(c) {
+      plain.push_char(if is_apostrophe(c) { '\'' } else { c })
+    }
+  }
+
+  unicode.name_key(plain)
+}
+
+// What one keyboard or another gives for an apostrophe.
+pub fn is_apostrophe(c: Char) -> Bool {
+  c is '\'' | '’' | '‘' | '`' | '´' | '\u{2bb}' | '\u{2bc}' | '\u{5f3}' | '\u{2032}' | '\u{ff07}'
+}
+
+// Such as a joiner or a variation selector. The tag characters spell which flag an emoji shows.
+fn is_invisible(c: Char) -> Bool {
+  unicode.is_default_ignorable(c) and c is not '\u{e0020}'..='\u{e007f}'
 }
