@@ -23,6 +23,11 @@ test "each emoji is a word" {
   expect key("❤️") == key("❤")
 }
 
+test "an emoji that began as punctuation, a letter or a digit is a word too" {
+  emoji = each("‼️", "↔️", "ℹ️", "1️⃣", "#️⃣")
+  expect texts("goat{emoji}canoe") == ["goat", emoji, "canoe"]
+}
+
 test "case, accents and 's don't make a different word" {
   expect key(each("ZOË", "zoe\u{308}", "Zoë's", "ZOE’S")) == "zoe"
   expect key("goats") != key("goat")
