@@ -58,6 +58,22 @@ test "every letter is the same in either case, and whether it's typed whole or i
   }
 }
 
+test "every emoji that Unicode lists is a word of its own" {
+  ranges = unicode.property_ranges("Emoji") else panic("Unicode has that property")
+  for range in ranges.chunks(2) {
+    for code in range[0]..=range[1] {
+      c = Char.of(u32(code)) else panic("an emoji is a character")
+      emoji = match c {
+        '0'..='9' | '#' | '*' => "{c}\u{fe0f}\u{20e3}"  // These are emoji only on a keycap.
+        '\u{1f3fb}'..='\u{1f3ff}' => "👍{c}"            // A skin tone needs something to color.
+        else => "{c}\u{fe0f}"
+      }
+
+      expect texts("goat{emoji}canoe") == ["goat", emoji, "canoe"]
+    }
+  }
+}
+
 test "nothing invisible makes a different word" {
   // The tag characters are left out, since they spell which flag an emoji shows.
   invisibles =
