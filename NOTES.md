@@ -22,8 +22,9 @@ SPEC.md is a short brief. These are the guesses that the owner is likeliest to w
 
 ## Other rules
 - Hyphens and other punctuation separate words, but "didn't" and "3.50" are one word each. Each
-  emoji is a word. Letters with nothing between them are one word, so the limits don't suit Chinese,
-  Japanese or Thai, and the family has to police "GrandpaSoldTheGoat" itself.
+  emoji is a word, and so is a sign such as ° or ★. Letters with nothing between them are one word,
+  so the limits don't suit Chinese, Japanese or Thai, and the family has to police
+  "GrandpaSoldTheGoat" itself.
 - A word or a name is the same on any keyboard: with any kind of apostrophe, and whether a letter
   and its accent come as one character or two. Invisible joiners and selectors don't change a word.
 - The limit is two thirds of the words received, rounded down. From eight words down it's six, or one

@@ -53,12 +53,22 @@ fn kind_of(grapheme: Str) -> Kind {
   if unicode.is_default_ignorable(c) { return :separator }
   if is_apostrophe(c) { return :apostrophe }
   if c is '.' | ',' { return :decimal_mark }
+
+  // A digit, # or * is an emoji only on a keycap.
+  if (Int(c) > 127 or grapheme.ends_with("\u{20e3}")) and is_emoji(c) { return :picture }
   if unicode.is_letter(c) { return :letter }
   match unicode.category(c) {
     :decimal_number | :letter_number | :other_number => :digit
     :other_symbol => :picture
     else => :separator
   }
+}
+
+// The first and last code point of each range.
+const emoji_ranges: List<Int> = unicode.property_ranges("Emoji") else panic("Unicode defines it")
+
+fn is_emoji(c: Char) -> Bool {
+  emoji_ranges.chunks(2).any(range => range[0] <= Int(c) <= range[1])
 }
 
 fn Word.new(text: Str) -> Word {
