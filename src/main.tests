@@ -458,6 +458,15 @@ test "a quiet stranger is disconnected, and a quiet player isn't" with scenarios
   })
 }
 
+test "a player can stop to think partway through a line" with scenarios {
+  with_server(() => {
+    _ = host("Ann")
+    _ = write_bytes("Ann", "story Grandpa traded our", 1s)
+    wait(6m)
+    expect say("Ann", " goat for a canoe").starts_with("ok: I have your story.")
+  })
+}
+
 test "a shutdown says goodbye, and doesn't wait for an idle player" with scenarios {
   with_server(() => {
     _ = host("Ann")
