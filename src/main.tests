@@ -467,6 +467,24 @@ test "a player can stop to think partway through a line" with scenarios {
   })
 }
 
+test "wherever a client goes quiet, it's disconnected just if it isn't in a party" with scenarios {
+  with_server(() => {
+    welcome = say("Ann", "host Ann")
+    code = word_after(welcome, "code is ")
+    (opening, is_player) = each(
+      ("help", false),
+      ("join {code} Ann", false),
+      ("host Bob", true),
+      ("join {code} Bob", true),
+      ("rejoin {code} {word_after(welcome, "rejoin {code} ")}", true),
+    )
+    unfinished = each("", "sto", "look\r", "blah ".repeat(2000))
+    _ = write_bytes("quiet", "{opening}\n{unfinished}", 1s)
+    wait(if is_player { 48h } else { 6m })
+    expect write_bytes("quiet", "", 100ms).is_closed() == not is_player
+  })
+}
+
 test "a shutdown says goodbye, and doesn't wait for an idle player" with scenarios {
   with_server(() => {
     _ = host("Ann")
