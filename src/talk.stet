@@ -17,8 +17,7 @@ const reveal_room = 16 << 20
 
 pub const options: listener.Options = listener.Options {
   shutdown_timeout: 4s,
-  idle_timeout: 5m,
-  read_timeout: 5m,
+  idle_timeout: 5m,  // With no read_timeout, this also applies partway through a line.
   files_per_connection: 0,
   memory_per_connection: 64 << 10,
   limits: tasks.Limits { cpu: :per_slice(10s), memory: 32 << 20 },
