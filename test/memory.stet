@@ -1,5 +1,5 @@
-// Fills the built server's memory with stories. It should then refuse new games, and still let one
-// that's under way be finished and revealed.
+// Fills the built server's memory, first with stories and then with games. It should refuse new
+// games, and still let those that are under way be finished and revealed.
 //
 // The program's path is in PROGRAM, and a free port is in PORT.
 import exec
@@ -71,19 +71,17 @@ fn fill_memory(port: net.Port) -> Int {
   panic("the server never ran short of memory")
 }
 
-fn main() {
-  program = Env.get("PROGRAM") else panic("PROGRAM isn't set")
-  port = settings.port("PORT") else panic("PORT isn't set")
-  command = exec.any_program(program, ["--listen", "127.0.0.1:{port}"])
-  limit: List<exec.EnvVar> = [exec.EnvVar { name: "STET_MEMORY", value: "40M" }]
-  :started(server) = exec.start(command, exec.Start {
-    output: :pipe,
-    error: :inherit,
-    settings: limit,
-  }) else panic("the server didn't start")
+fn reveal_all(edit players: List<Client>) {
+  for number in 1..=players.size {
+    heading = "reveal: Story {number} of {players.size}"
+    players[0].ask("next", heading)
+    for edit player in players[1..] { player.ask("", heading) }
+  }
 
-  if Exec.stream(server, :output)?.next() is none { panic("the server didn't start") }
+  players[0].ask("", "reveal: Final scores")
+}
 
+fn fill_with_stories(port: net.Port) {
   var (playing, _) = gather(port, 32)
   playing[0].ask("start", "ok:")
   var (waiting, code) = gather(port, 2)
@@ -105,11 +103,82 @@ fn main() {
   waiting[0].ask("story Nana once raced twelve nuns across Dublin", no_room)
   waiting[0].ask("start", no_room)
 
-  for number in 1..=32 {
-    playing[0].ask("next", "reveal: Story {number} of 32")
-    for edit player in playing[1..] { player.ask("", "reveal: Story {number} of 32") }
+  reveal_all(edit playing)
+}
+
+// Starts a game whose stories are tiny, unless the server has no room. Its players then hang up, so
+// this returns the lines that they rejoin with.
+fn start_small(port: net.Port, size: Size) -> List<Text>? {
+  story = "a ".repeat(97) + "x y z"
+  var rejoins = List<Text>(), code = ""
+  for seat in 0..size {
+    var player = Client(port)
+    welcome = player.say(if seat == 0 { "host P0" } else { "join {code} P{seat}" })
+    if welcome == no_room { return none }
+    code = code_in(welcome)
+    _ = player.connection.read_line(100)
+    hint = player.connection.read_line(100).utf8_lossy()
+    rejoins.push(hint.cut_text("type: ").1 else panic("no key in: {hint}"))
+
+    if player.say("story {story}") == no_room { return none }
+    player.ask("mark x y z", "ok:")
+    if seat == size - 1 and player.say("start") == no_room { return none }
   }
 
-  playing[0].ask("", "reveal: Final scores")
+  rejoins
+}
+
+fn rejoin(port: net.Port, rejoins: [Text]) -> List<Client> {
+  var players = List<Client>()
+  for line in rejoins {
+    var player = Client(port)
+    player.ask(line, "ok: Welcome back")
+    players.push(player)
+  }
+
+  players
+}
+
+// Starts as many games as the server allows one address, and only then makes them all large.
+fn fill_with_games(port: net.Port) {
+  var games = List<List<Text>>()
+  while games.size < 50 and start_small(port, 32) is some(game) { games.push(game) }
+  Console.print("The server started {games.size} games.")
+  if games.size < 2 { panic("the server was full after only {games.size} games") }
+
+  for game in games {
+    var players = rejoin(port, game)
+    for count in [66, 44, 29, 19] {
+      for edit player in players {
+        player.ask("retell {long_words(Size(count))}", "ok: Passed on.")
+      }
+    }
+  }
+
+  for game in games {
+    var players = rejoin(port, game)
+    reveal_all(edit players)
+  }
+}
+
+// Runs a scenario on a new server that has little memory.
+fn with_server<E>(scenario: fn(net.Port) fails E) {
+  program = Env.get("PROGRAM") else panic("PROGRAM isn't set")
+  port = settings.port("PORT") else panic("PORT isn't set")
+  command = exec.any_program(program, ["--listen", "127.0.0.1:{port}"])
+  limit: List<exec.EnvVar> = [exec.EnvVar { name: "STET_MEMORY", value: "40M" }]
+  :started(server) = exec.start(command, exec.Start {
+    output: :pipe,
+    error: :inherit,
+    settings: limit,
+  }) else panic("the server didn't start")
+
+  if Exec.stream(server, :output)?.next() is none { panic("the server didn't start") }
+  scenario(port)
   if exec.stop(server, :term, 10s) is not :exited(0) { panic("the server didn't stop cleanly") }
+}
+
+fn main() {
+  with_server(port => fill_with_stories(port))
+  with_server(port => fill_with_games(port))
 }
