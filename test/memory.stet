@@ -139,18 +139,30 @@ fn rejoin(port: net.Port, rejoins: [Text]) -> List<Client> {
   players
 }
 
-// Starts as many games as the server allows one address, and only then makes them all large.
-fn fill_with_games(port: net.Port) {
+// A retelling that fills its line, with words that are padded with this letter.
+fn full_line(count: Size, letter: Str) -> Text {
+  room = (4096 - "retell".size) / count - 1
+  List
+    .filled_by(count, i => {
+      label = "w{i}of{count}"
+      label + letter.repeat((room - label.size) / letter.size)
+    })
+    .join(" ")
+}
+
+// **Any game that the server starts can be played to its end.** This starts as many as it allows
+// one address, and only then makes them all as large as they can be.
+fn fill_with_games(port: net.Port, size: Size, letter: Str) {
   var games = List<List<Text>>()
-  while games.size < 50 and start_small(port, 32) is some(game) { games.push(game) }
-  Console.print("The server started {games.size} games.")
+  while games.size < 50 and start_small(port, size) is some(game) { games.push(game) }
+  Console.print("The server started {games.size} games of {size}.")
   if games.size < 2 { panic("the server was full after only {games.size} games") }
 
   for game in games {
     var players = rejoin(port, game)
     for count in [66, 44, 29, 19] {
       for edit player in players {
-        player.ask("retell {long_words(Size(count))}", "ok: Passed on.")
+        player.ask("retell {full_line(Size(count), letter)}", "ok: Passed on.")
       }
     }
   }
@@ -180,5 +192,11 @@ fn with_server<E>(scenario: fn(net.Port) fails E) {
 
 fn main() {
   with_server(port => fill_with_stories(port))
-  with_server(port => fill_with_games(port))
+
+  // The second letter takes the most memory, since it's twice as long in a word's key.
+  for letter in ["x", "\u{95b}"] {
+    for size in [5, 12, 32] {
+      with_server(port => fill_with_games(port, Size(size), letter))
+    }
+  }
 }
