@@ -47,8 +47,8 @@ SPEC.md is a short brief. These are the guesses that the owner is likeliest to w
 - After the last story is revealed, a player may `host` or `join` another party.
 - A party is forgotten after a day with nobody connected. The server holds 1,000 parties, of which one
   address may have opened 50.
-- When memory is short, `host`, `join`, `story` and `start` are refused, which leaves 16 MB or more
-  for the games that are under way.
+- When memory is short, `host`, `join`, `story` and `start` are refused. That leaves 16 MB for the
+  games that are under way, and 128 KB more for each of their players, until their reveal is over.
 - A public address gets 30 wrong party codes, and then one more every two seconds.
 - A name is one word of up to 20 characters that begins with a letter. It's unique in its party,
   ignoring case.

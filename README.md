@@ -111,8 +111,9 @@ The proofs take a text's words as given, and cover the calls that return.
   acting at once, the quotas on parties, and the limit on guessing codes, which only applies to
   public addresses.
 - On the built server, test/run.stet plays the largest games. test/memory.stet fills its memory, and
-  checks that it refuses new games while one large game plays to its end. Many games that are all
-  under way could still outgrow the room that's left for them.
+  checks that it refuses new games, and that every game it has started can be played to its end with
+  the longest retellings. Mail for dozens of clients that stop reading during a reveal can still use
+  up that room.
 
 ## Where things are
 In src/, talk.stet handles a connection, protocol.stet parses its lines, and hub.stet holds the

@@ -107,6 +107,13 @@ fn new_key() -> Text { codec.hex(Random.bytes(16)) }
 
 pub fn Hub.has_party(self, code: Str) -> Bool { @parties.has(code) }
 
+// How many players the games that are under way have, whether or not they're connected.
+pub fn Hub.players_in_games(self) -> Int {
+  var players = 0
+  @parties.each((_, party) => { players += party.players_in_game() })
+  players
+}
+
 // Returns the new party's code.
 fn Hub.open_party(edit self, caller: Caller) -> Text fails Refusal {
   if @parties.size() >= max_parties { fail Refusal.server_full }

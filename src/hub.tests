@@ -20,6 +20,23 @@ test "one address can't take every party, and the server has only so many" {
   expect hub.host_from(951) fails :server_full
 }
 
+test "room is kept for a game's players from its start to the end of its reveal" {
+  var hub = Hub {}, terminals = List<Terminal>()
+  for _ in 0..2 { terminals.push(Terminal { session: hub.connect() }) }
+  hub.type_line(edit terminals, 0, "host Ann")
+  hub.type_line(edit terminals, 1, "join {hub.parties.keys()[0]} Bob")
+  for (line, players) in [
+    ("story a b c d e f g", 0),
+    ("mark a b c", 0),
+    ("start", 2),
+    ("retell a b c", 2),
+    ("next", 0),
+  ] {
+    for client in 0..2 { hub.type_line(edit terminals, client, line) }
+    expect hub.players_in_games() == players
+  }
+}
+
 type Client = Int where 0 <= it < 4
 type Move = ready | start | retell | bed | tuck(Client) | next | look | quit | drop | rejoin | host
 

@@ -345,6 +345,11 @@ fn Party.reveal_next(edit self, edit mail: Mail) fails Refusal {
 // Whether the whole game has been revealed, which frees its players for another party.
 pub fn Party.is_over(self) -> Bool { @phase is :revealing(showing) and showing.is_over() }
 
+// How many players its game has, from the start until it's over.
+pub fn Party.players_in_game(self) -> Size {
+  if @phase is :gathering or @is_over() { 0 } else { @players.size }
+}
+
 // ## What a player sees
 
 fn Party.prompt(self, edit mail: Mail, seat: Seat) {

@@ -9,11 +9,16 @@ import ./hub { Caller, Shared }
 import ./mail { SessionId, on_the_wire }
 import ./protocol { Request }
 import ./refusal { Refusal }
+import ./story
 
 const max_line_size = 4096
 
 // Memory that new games have to leave free. Sending one large chart to 32 players takes over 6 MB.
 const reveal_room = 16 << 20
+
+// They also leave this much for each player whose game is under way. A retelling is kept as its
+// line, its words and their keys, which together take less than eight times the line.
+const player_room = story.max_retellers * 8 * max_line_size
 
 pub const options: listener.Options = listener.Options {
   shutdown_timeout: 4s,
@@ -71,13 +76,16 @@ fn serve_line(edit connection: listener.Connection, id: SessionId) {
   }
 
   request = protocol.parse(line else return)
-  if request.adds_data() and not config.has_memory_for_growth(reveal_room) {
-    fail Refusal.server_full
-  }
-
+  if request.adds_data() and not has_room() { fail Refusal.server_full }
   if request is :join(code, _) | :rejoin(code, _) { check_code(connection.socket, code) }
   caller = Caller { session: id, source: connection.source(), now: Clock.monotonic() }
   shared_state.change(Shared, (state, tx) => state.handle(edit tx, caller, request))
+}
+
+// Whether more data would still leave room for every game that's under way to finish.
+fn has_room() -> Bool {
+  players = shared_state.read(Shared, state => state.players_in_games())
+  config.has_memory_for_growth(reveal_room + players * player_room)
 }
 
 // A code is short enough to read aloud, so strangers mustn't get to try many.
