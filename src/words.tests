@@ -13,6 +13,12 @@ expect texts("the 'twins' – and the twins’ dog") == ["the", "twins", "and", 
 expect texts("दादी ने कहा") == ["दादी", "ने", "कहा"]
 expect texts(" ... ") == []
 
+test "an Arabic dash isn't a word" { expect texts("ماعز \u{640} قارب") == ["ماعز", "قارب"] }
+
+test "a letter that clings to the next character doesn't swallow a space" {
+  expect texts("goat\u{d4e} canoe\u{d4e} hat").size == 3
+}
+
 test "punctuation and invisible characters don't glue words together" {
   glue = each("-", "_", "/", ",", ".", "''", "+", "\u{a0}", "\u{200b}", "\u{3164}")
   expect texts("old{glue}goat") == ["old", "goat"]
