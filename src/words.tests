@@ -64,6 +64,13 @@ test "every letter is the same in either case, and whether it's typed whole or i
   }
 }
 
+test "no character joins words across a space, or makes a word out of nothing" {
+  for c in every_char().filter(c => unicode.category(c) is not :unassigned | :private_use) {
+    found = keys("goat {c} canoe")
+    expect found.first() == "goat" and found.last() == "canoe" and not found.has("")
+  }
+}
+
 test "every emoji that Unicode lists is a word of its own" {
   ranges = unicode.property_ranges("Emoji") else panic("Unicode has that property")
   for range in ranges.chunks(2) {
