@@ -21,6 +21,12 @@ type Kind = letter | digit | apostrophe | decimal_mark | picture | separator
 // Punctuation separates words just as a space does, and each emoji is a word, so that neither can
 // be used to get around a limit.
 pub fn split(text: Str) -> List<Word> {
+  // Spaces go first, since a grapheme can hold one. A word with no key is only an ornament.
+  unicode.words(text).flat_map(run => split_run(run)).filter(word => word.key != "")
+}
+
+// Splits text that has no spaces.
+fn split_run(text: Str) -> List<Word> {
   graphemes = unicode.graphemes(text).list()
   kinds = graphemes.map(grapheme => kind_of(grapheme))
   var words = List<Word>(), current = ""
