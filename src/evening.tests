@@ -59,7 +59,7 @@ fn Evening.read_mail(edit self) {
   }
 }
 
-fn Guest.is_sent_to_bed_by(self, text: Str) -> Bool {
+pub fn Guest.is_sent_to_bed_by(self, text: Str) -> Bool {
   text.contains("news: {@name} has gone to bed.") or text.contains(" has tucked {@name} in.")
 }
 

@@ -31,6 +31,9 @@ fn play(edit evening: Evening, script: Script) -> List<List<Version>> {
         expect story.all(version => version.teller != seat)
         expect prompt.most < prompt.received.words().count()  // Rule 4
 
+        // Rule 5: once anyone has heard that I'm in bed, no story comes to me.
+        expect evening.guests.all(other => not guest.is_sent_to_bed_by(other.heard))
+
         // It stays mine until I retell it, and nobody else has it meanwhile.
         expect held[seat] is none or held[seat] == prompt.received or retold?.teller == seat
         expect evening.guests.count(other => other.prompt?.received == prompt.received) == 1
@@ -101,6 +104,11 @@ fn expect_rules_hold(size: Size, script: Script) {
 
 test "the rules hold in a quiet game and an eventful one" {
   expect_rules_hold(each(2, 3, 4, 5, 6, 7, 32), if each(false, true) { eventful } else { [] })
+}
+
+test "the rules hold whichever seat goes to bed" {
+  size = each(2..=7)
+  expect_rules_hold(size, [(u8(each(0..size)), :bed)])
 }
 
 test "the rules hold whoever plays, hangs up or goes to bed" (size: PartySize, script: Script) {
