@@ -9,6 +9,20 @@ SPEC.md is a short brief. These are the guesses that the owner is likeliest to w
   "Goats" doesn't keep "goat" alive, and nor does a synonym.
 - **Can someone get out of bed?** They can watch the reveal, but they retell no more in that game.
 - **Should a game outlive the server?** It doesn't. Nothing is written to disk.
+- **Should guessing codes be limited on a private network too?** It isn't, so anyone on the same
+  network, or behind a proxy on it, can try every code in a few minutes and join a party that hasn't
+  started. With a limit, one guesser behind a proxy would hold up everyone else's `join`.
+- **Should a party be able to remove an unwanted guest?** It can't, once they're connected and ready.
+- **May `tuck` remove someone who's still writing their story?** Yes, three minutes after they
+  joined, even if whoever tucks them in has only just arrived. They lose their seat and their story.
+  The lobby could have a longer wait, or none.
+- **Is it a secret who passed me a story?** No message says, but `look` shows whose count just went
+  down. `look` could leave out the counts.
+- **Should words that are run together be sent back?** "GrandpaSoldTheGoat" and "sold'the'goat" are
+  one word each, so they get around the limit, though they keep no heirloom alive. A longest word
+  would stop that, but would also refuse some real ones.
+- **Is a repeated word "moved"?** A chart marks an extra copy of a word with `~`, even if the first
+  stayed where it was. It could have a mark of its own.
 
 ## Rules that must always hold
 1. I never retell my own story, and never get the same story twice, whoever goes to bed.
@@ -23,8 +37,7 @@ SPEC.md is a short brief. These are the guesses that the owner is likeliest to w
 ## Other rules
 - Hyphens and other punctuation separate words, but "didn't" and "3.50" are one word each. Each
   emoji is a word, and so is a sign such as ° or ★. Letters with nothing between them are one word,
-  so the limits don't suit Chinese, Japanese or Thai, and the family has to police
-  "GrandpaSoldTheGoat" itself.
+  so the limits don't suit Chinese, Japanese or Thai.
 - A word or a name is the same on any keyboard: with any kind of apostrophe, and whether a letter
   and its accent come as one character or two. Invisible joiners and selectors don't change a word.
 - The limit is two thirds of the words received, rounded down. From eight words down it's six, or one

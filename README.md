@@ -68,6 +68,8 @@ The proofs take a text's words as given, and cover the calls that return.
 - No story waits for someone in bed, and going to bed loses no story or retelling. Until the game is
   over, someone who's awake has a story to retell. Each retelling leaves one fewer to come, and a
   bedtime adds none.
+- These proofs are about game.stet. That a party passes it each retelling and bedtime unchanged, and
+  that a sleeper's stop is offered to the others at all, are only tested.
 
 **Secrets** (privacy.stet)
 - Until every story is home, nothing that a party sends a player depends on anyone's heirlooms, or on
@@ -90,15 +92,16 @@ The proofs take a text's words as given, and cover the calls that return.
   counting only the revealed stories are only tested.
 
 **The reveal**
-- A chart's columns hold every word of every version, in order. Each word's cell has its text and the
-  marks that the versions call for, and breaking the columns into blocks drops none.
+- A chart's columns hold every word of every version, in order. Each word's cell has its text, and
+  is marked as an heirloom, invented or brought back exactly when that's so. Breaking the columns
+  into blocks drops none. Which words are marked as moved depends on which share a column.
 - A version's lists of lost, invented and brought back words have each such word once, apart from
   filler, and no other word.
 - These proofs stop at the cells and the lists. Padding and joining them into a page, beside the
   right names, is only tested.
 
 ## What's only tested
-- Splitting text into words and comparing them, and which words share a column.
+- Splitting text into words, comparing words and names, and which words share a column.
 - That the hub and the connections leak nothing either. secrets.tests plays each evening through the
   hub twice, with different secrets, and compares every byte that a player is sent. It also checks
   that nobody is sent another's key, that the seats are shuffled, and that no message gives the
