@@ -1,16 +1,18 @@
 // Fills the built server's memory, first with stories and then with games. It should refuse new
-// games, and still let those that are under way be finished and revealed.
+// games, and still let those that are under way be finished and revealed, even if most of their
+// players stop reading.
 //
 // The program's path is in PROGRAM, and a free port is in PORT.
 import exec
 import net
 import settings
+import tasks
 import server/listener { Connection }
 
 const no_room = "sorry: The server has no room for that. Try again later."
 
 // A player's socket, which stays open as long as this does.
-type Client { socket: net.Conn, connection: Connection }
+type Client { socket: net.Conn, connection: Connection, rejoin_line: Text = "" }
 
 fn Client.new(port: net.Port) -> Client {
   socket = net.connect("127.0.0.1", port)
@@ -18,11 +20,16 @@ fn Client.new(port: net.Port) -> Client {
   Client { socket, connection }
 }
 
+fn Client.read_line(edit self) -> Text {
+  @connection.read_line(1 << 16).utf8() else panic("a line isn't UTF-8")
+}
+
 // Sends a line, and returns the first line of the next reply. A blank line only listens.
 fn Client.say(edit self, line: Str) -> Text {
   @connection.send("{line}\n")
   loop {
-    reply = @connection.read_line(1 << 16).utf8() else panic("a line isn't UTF-8")
+    reply = @read_line()
+    if reply.strip_prefix("  If you get cut off, type: ") is some(rest) { @rejoin_line = rest }
     if reply.cut(' ').0 is "ok:" | "sorry:" | "bye:" | "reveal:" { return reply }
   }
 }
@@ -173,6 +180,71 @@ fn fill_with_games(port: net.Port, size: Size, letter: Str) {
   }
 }
 
+// ## Players who stop reading
+
+// Plays three full games, or as many as the server starts, up to their reveals.
+fn play_full_games(port: net.Port) -> List<List<Client>> {
+  var parties = List<List<Client>>(), games = List<List<Client>>()
+  for _ in 0..3 { parties.push(gather(port, 32).0) }
+  for edit players in parties {
+    if players[0].say("start") != no_room { games.push(replace(edit players, [])) }
+  }
+
+  Console.print("The server started {games.size} full games.")
+  if games.size < 2 { panic("the server should take two full games") }
+
+  for edit players in games {
+    for count in [66, 44, 29, 19] {
+      for edit player in players {
+        player.ask("retell {long_words(Size(count))}", "ok: Passed on.")
+      }
+    }
+  }
+
+  games
+}
+
+// Reveals a story, and reads all of it.
+fn Client.reveal(edit self, number: Int) {
+  @ask("next", "reveal: Story {number} of 32")
+  if number == 32 { @ask("", "reveal: Final scores") }
+  while not @read_line().starts_with("turn:") {}
+}
+
+fn Client.count_away(edit self) -> Int {
+  @ask("look", "ok: This is party")
+  var away = 0
+  for _ in 0..32 {
+    if @read_line().ends_with(" away") { away += 1 }
+  }
+
+  away
+}
+
+// All but the first player hang up. They should be shown as away, and be able to come back.
+fn hang_up_and_return(port: net.Port, edit players: List<Client>) {
+  rejoin_line = players[1].rejoin_line
+  players.truncate(1)
+  deadline = Clock.monotonic() + 20s
+  while players[0].count_away() != 31 {
+    if Clock.monotonic() > deadline { panic("a player who hung up isn't shown as away") }
+    _ = tasks.sleep(20ms)
+  }
+
+  var returner = Client(port)
+  returner.ask(rejoin_line, "ok: Welcome back")
+  returner.ask("show 32", "reveal: Story 32 of 32")
+}
+
+fn reveal_to_one_reader(port: net.Port) {
+  var games = play_full_games(port)
+  for number in 1..=32 {
+    for edit players in games { players[0].reveal(number) }
+  }
+
+  for edit players in games { hang_up_and_return(port, edit players) }
+}
+
 // Runs a scenario on a new server that has little memory.
 fn with_server<E>(scenario: fn(net.Port) fails E) {
   program = Env.get("PROGRAM") else panic("PROGRAM isn't set")
@@ -192,6 +264,7 @@ fn with_server<E>(scenario: fn(net.Port) fails E) {
 
 fn main() {
   with_server(port => fill_with_stories(port))
+  with_server(port => reveal_to_one_reader(port))
 
   // The second letter takes the most memory, since it's twice as long in a word's key.
   for letter in ["x", "\u{95b}"] {
