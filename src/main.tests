@@ -485,6 +485,53 @@ test "wherever a client goes quiet, it's disconnected just if it isn't in a part
   })
 }
 
+// Makes `batches` times 26 KB of news, by getting ready over and over. It's for a party of two.
+fn make_news(connection: Str, batches: Int) {
+  for _ in 0..batches {
+    _ = say(connection, "story a b c d e f g\nmark a b c\n".repeat(256))
+  }
+}
+
+const long_name = "\u{1d400}".repeat(20)
+
+test "a client gets all of its mail until it's 256 KiB behind, and then a goodbye" with scenarios {
+  with_server(() => {
+    code = host("Ann")
+    _ = say("busy", "join {code} {long_name}")
+    _ = hear("Ann")
+    make_news("busy", 9)
+    expect hear("Ann") == "news: {long_name} is ready.\n".repeat(9 * 256)
+
+    make_news("busy", 14)
+    rest = write_bytes("Ann", "", 1s)
+    expect rest.is_closed()
+      and rest.bytes().ends_with(" is ready.\nbye: You fell too far behind.\n")
+  })
+}
+
+test "however a connection ends, its player is shown as away and can rejoin" with scenarios {
+  with_server(() => {
+    welcome = say("Ann", "host Ann")
+    code = word_after(welcome, "code is ")
+    _ = say("busy", "join {code} {long_name}")
+    make_news("busy", each(0, 4, 14))  // She's up to date, or behind, or too far behind.
+    match each("hangs up", "quits", "stays quiet") {
+      "hangs up" => close("Ann")
+      "quits" => _ = say("Ann", "quit")
+      else => {
+        make_news("busy", 4)
+        wait(2m)
+      }
+    }
+
+    expect say("busy", "look")
+      .lines()
+      .any(line => line.words().list() == ["Ann", "writing", "away"])
+    expect say("phone", "rejoin {code} {word_after(welcome, "rejoin {code} ")}")
+      .contains("ok: Welcome back, Ann.")
+  })
+}
+
 test "a shutdown says goodbye, and doesn't wait for an idle player" with scenarios {
   with_server(() => {
     _ = host("Ann")

@@ -49,11 +49,11 @@ fn long_words(count: Size) -> Text {
 }
 
 // Returns a party's players, who are ready to start, and its code.
-fn gather(port: net.Port, size: Size) -> (List<Client>, Text) {
+fn gather(port: net.Port, size: Size, name: Str = "P") -> (List<Client>, Text) {
   var players = List<Client>(), code = ""
   for seat in 0..size {
     var player = Client(port)
-    code = code_in(player.say(if seat == 0 { "host P0" } else { "join {code} P{seat}" }))
+    code = code_in(player.say(if seat == 0 { "host {name}0" } else { "join {code} {name}{seat}" }))
     player.ask("story {long_words(100)}", "ok:")
     player.ask("mark {long_words(100).words().list()[..3].join(" ")}", "ok:")
     players.push(player)
@@ -183,9 +183,9 @@ fn fill_with_games(port: net.Port, size: Size, letter: Str) {
 // ## Players who stop reading
 
 // Plays three full games, or as many as the server starts, up to their reveals.
-fn play_full_games(port: net.Port) -> List<List<Client>> {
+fn play_full_games(port: net.Port, name: Str, retelling: fn(Size) -> Text) -> List<List<Client>> {
   var parties = List<List<Client>>(), games = List<List<Client>>()
-  for _ in 0..3 { parties.push(gather(port, 32).0) }
+  for _ in 0..3 { parties.push(gather(port, 32, name).0) }
   for edit players in parties {
     if players[0].say("start") != no_room { games.push(replace(edit players, [])) }
   }
@@ -196,7 +196,7 @@ fn play_full_games(port: net.Port) -> List<List<Client>> {
   for edit players in games {
     for count in [66, 44, 29, 19] {
       for edit player in players {
-        player.ask("retell {long_words(Size(count))}", "ok: Passed on.")
+        player.ask("retell {retelling(Size(count))}", "ok: Passed on.")
       }
     }
   }
@@ -237,11 +237,80 @@ fn hang_up_and_return(port: net.Port, edit players: List<Client>) {
 }
 
 fn reveal_to_one_reader(port: net.Port) {
-  var games = play_full_games(port)
+  var games = play_full_games(port, "P", long_words)
   for number in 1..=32 {
     for edit players in games { players[0].reveal(number) }
   }
 
+  for edit players in games { hang_up_and_return(port, edit players) }
+}
+
+// A player who looks away for a few stories is less than 256 KiB behind, so they miss nothing.
+fn reveal_to_a_late_reader(port: net.Port) {
+  var games = play_full_games(port, "P", long_words)
+  for number in 1..=32 {
+    for edit players in games {
+      players[0].reveal(number)
+      if number % 4 != 0 { continue }
+      for missed in number - 3..=number { players[31].ask("", "reveal: Story {missed} of 32") }
+    }
+  }
+}
+
+// The ways of leaving mail unread. They differ in who else is sent the same mail.
+type Stall =
+  | together
+  | one_by_one          // each player stops at a different story
+  | asking_again        // each asks for pages of their own
+  | on_old_connections  // one does that over and over, and rejoins in between
+  | strangers           // clients with no seat leave their replies and refusals unread
+
+fn Client.send_unheard(edit self, lines: Str) {
+  @connection.send(lines)
+  @connection.flush()
+}
+
+// Returns the extra clients that it takes.
+fn begin_stall(port: net.Port, edit players: List<Client>, stall: Stall) -> List<Client> {
+  shows = "show 1\n".repeat(20)
+  if stall is :asking_again {
+    for edit player in players[1..] { player.send_unheard(shows) }
+  }
+
+  var extras = List<Client>()
+  for at in 0..if stall is :on_old_connections | :strangers { 60 } else { 0 } {
+    var extra = Client(port)
+    if stall is :strangers {
+      extra.send_unheard(if at % 2 == 0 { "help\n".repeat(2000) } else { "look\n".repeat(15_000) })
+    } else {
+      extra.ask(players[1].rejoin_line, "ok: Welcome back")
+      extra.send_unheard(shows)
+    }
+
+    extras.push(extra)
+    _ = tasks.sleep(10ms)
+  }
+
+  extras
+}
+
+// **However the others fail to read, a player who reads gets the whole reveal on one connection.**
+// Long names and full lines make each page about 200 KB.
+fn reveal_despite(port: net.Port, stall: Stall) {
+  Console.print("The others stall: {stall}.")
+  var games = play_full_games(port, "\u{1d400}".repeat(18), count => full_line(count, "x"))
+  var extras = List<List<Client>>()
+  for number in 1..=32 {
+    for edit players in games {
+      players[0].reveal(number)
+      if number == 1 { extras.push(begin_stall(port, edit players, stall)) }
+      if stall is :one_by_one {
+        for edit player in players[number..] { player.ask("", "reveal: Story {number} of 32") }
+      }
+    }
+  }
+
+  extras.clear()
   for edit players in games { hang_up_and_return(port, edit players) }
 }
 
@@ -265,6 +334,8 @@ fn with_server<E>(scenario: fn(net.Port) fails E) {
 fn main() {
   with_server(port => fill_with_stories(port))
   with_server(port => reveal_to_one_reader(port))
+  with_server(port => reveal_to_a_late_reader(port))
+  for stall in Stall.all { with_server(port => reveal_despite(port, stall)) }
 
   // The second letter takes the most memory, since it's twice as long in a word's key.
   for letter in ["x", "\u{95b}"] {
