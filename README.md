@@ -120,5 +120,5 @@ The proofs take a text's words as given, and cover the calls that return.
 
 ## Where things are
 In src/, talk.stet handles a connection, protocol.stet parses its lines, and hub.stet holds the
-parties and delivers their mail. party.stet runs one evening, game.stet its stories, and showing.stet
+parties and delivers their mail, which waits in outbox.stet. party.stet runs one evening, game.stet its stories, and showing.stet
 and chart.stet its reveal. privacy.stet is only a proof. NOTES.md has the finer rules.

@@ -52,7 +52,11 @@ pub fn Evening.say(edit self, guest: Size, line: Str) -> Text {
 
 fn Evening.read_mail(edit self) {
   for edit guest in @guests {
-    text = shared_state.change(Shared, (hub, _) => hub.take_outbox(guest.session)).text
+    var text = ""
+    while shared_state.read(Shared, hub => hub.has_mail(guest.session)) {
+      text += shared_state.change(Shared, (hub, _) => hub.take_piece(guest.session)).text
+    }
+
     guest.heard += text
     if text.starts_with("ok: Passed on") or guest.is_sent_to_bed_by(text) { guest.prompt = none }
     if prompts_in(text).last() is some(prompt) { guest.prompt = prompt }

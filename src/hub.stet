@@ -4,24 +4,21 @@
 import codec
 import shared_state { SharedState, Table, Tx, Visitor }
 import tasks
-import ./mail { Letter, Mail, SessionId, on_the_wire }
+import ./mail { Mail, SessionId }
+import ./outbox { Outbox, Piece }
 import ./party { Party }
 import ./protocol { Request }
 import ./refusal { Refusal }
 
 const max_parties = 1000
 const max_parties_per_source = 50
-const party_lifetime = 24h     // How long a party is kept with nobody connected.
-const max_backlog = 256 << 10  // A client with more unsent bytes than this is disconnected.
+const party_lifetime = 24h  // How long a party is kept with nobody connected.
 
 // A code is read aloud. It has no vowels, so that it spells nothing.
 const code_letters = "BCDFGHJKLMNPQRSTVWXZ"
 const code_size = 6
 
 const outbox_changed = tasks.Notify.new()
-
-// What a client has yet to be sent. If `is_last` is set, its connection ends after that.
-pub data Outbox { text: Text = "", is_last: Bool = false }
 
 // Who opened a party, and when somebody was last seen at it.
 data Booking { source: u64, last_seen: MonotonicTime }
@@ -53,7 +50,7 @@ pub fn new() -> SharedState<Hub> { shared_state.new(Hub {}, Hub.visit_tables) }
 pub fn Hub.connect(edit self) -> SessionId {
   @sessions_opened += 1
   session = SessionId(@sessions_opened)
-  @outboxes.put(session, Outbox {})
+  @outboxes.put(session, Outbox())
   session
 }
 
@@ -175,10 +172,10 @@ pub fn sweep_regularly() {
 
 pub fn mail_arrived(session: SessionId) -> tasks.Notify { outbox_changed.derive(Int(session)) }
 
-pub fn Hub.has_mail(self, session: SessionId) -> Bool { @outboxes.at(session).text != "" }
+pub fn Hub.has_mail(self, session: SessionId) -> Bool { not @outboxes.at(session).is_empty() }
 
-pub fn Hub.take_outbox(edit self, session: SessionId) -> Outbox {
-  replace(edit @outboxes.at_to_edit(session), Outbox {})
+pub fn Hub.take_piece(edit self, session: SessionId) -> Piece {
+  @outboxes.at_to_edit(session).take_piece()
 }
 
 fn Hub.deliver(edit self, edit tx: Tx, mail: Mail) {
@@ -187,15 +184,4 @@ fn Hub.deliver(edit self, edit tx: Tx, mail: Mail) {
     if letter.is_last { @party_codes.remove(letter.to) }
     tx.wake_all(mail_arrived(letter.to))
   }
-}
-
-fn Outbox.add(edit self, letter: Letter) {
-  if @is_last { return }
-  if @text.size > max_backlog {
-    self = Outbox { text: on_the_wire("bye: You fell too far behind."), is_last: true }
-    return
-  }
-
-  @text.add(letter.text)
-  @is_last = letter.is_last
 }

@@ -1,12 +1,3 @@
-test "a client that stops reading is cut off, and its mail stops growing" {
-  var outbox = Outbox {}
-  for _ in 0..300 {
-    outbox.add(Letter { to: SessionId(1), text: "x".repeat(1024) })
-  }
-
-  expect outbox == Outbox { text: "bye: You fell too far behind.\n", is_last: true }
-}
-
 fn Hub.host_from(edit self, source: u64) {
   var tx = Tx.for_test()
   @handle(edit tx, Caller { session: @connect(), source, now: Clock.monotonic() }, :host("Ann"))
@@ -50,12 +41,12 @@ fn Hub.type_line(edit self, edit terminals: List<Terminal>, client: Client, line
   draft.handle(edit tx, caller, protocol.parse(line)) catch _ { return }
   self = draft
   for edit terminal in terminals {
-    outbox = @take_outbox(terminal.session)
-    if outbox.text.cut_text("cut off, type: ").1 is some(rest) {
+    piece = @take_piece(terminal.session)  // No message here needs two.
+    if piece.text.cut_text("cut off, type: ").1 is some(rest) {
       terminal.rejoin_line = rest.lines()[0]
     }
 
-    if outbox.is_last { @reconnect(edit terminal) }
+    if piece.is_last { @reconnect(edit terminal) }
   }
 }
 

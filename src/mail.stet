@@ -4,7 +4,8 @@
 pub type SessionId = distinct Int
 
 // If `is_last` is set, the session no longer has a seat, and its connection ends after this letter.
-pub data Letter { to: SessionId, text: Text, is_last: Bool = false }
+// A message for several players has a letter for each, and those share its text.
+pub data Letter { to: SessionId, text: Frozen<Text>, is_last: Bool = false }
 
 pub type Mail { pub readonly letters: List<Letter> = [] }
 
@@ -17,18 +18,24 @@ pub spec fn Mail.to(self, session: SessionId) -> [Letter] {
 
 // Whether this is `before` with just one more message for this session.
 pub spec fn Mail.adds(self, before: Mail, session: SessionId, text: Str) -> Bool {
-  @to(session) == before.to(session) + [Letter { to: session, text }]
+  @to(session) == before.to(session) + [Letter { to: session, text: Frozen.of(copy text) }]
 }
 
 pub fn Mail.send(edit self, to: SessionId, message: Str) {
-  @letters.push(Letter { to, text: on_the_wire(message) })
+  @send_shared(to, Frozen.of(on_the_wire(message)))
+}
+
+// `text` is a message as `on_the_wire` gives it.
+pub fn Mail.send_shared(edit self, to: SessionId, text: Frozen<Text>) {
+  @letters.push(Letter { to, text })
 }
 
 pub fn Mail.send_last(edit self, to: SessionId, message: Str) {
-  claim @to(to) == (old self).to(to) + [Letter { to, text: on_the_wire(message), is_last: true }]
+  claim @to(to)
+    == (old self).to(to) + [Letter { to, text: Frozen.of(on_the_wire(message)), is_last: true }]
   claim every other: SessionId { other == to or @to(other) == (old self).to(other) }
 
-  @letters.push(Letter { to, text: on_the_wire(message), is_last: true })
+  @letters.push(Letter { to, text: Frozen.of(on_the_wire(message)), is_last: true })
 }
 
 // A message's later lines are indented, so that a player's words never pass for a new message.

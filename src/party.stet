@@ -335,11 +335,9 @@ fn Party.reveal_next(edit self, edit mail: Mail) fails Refusal {
   :revealing(showing) = edit @phase else fail Refusal.too_early_to_reveal
   page = showing.advance()
   final_scores: Text? = if showing.is_over() { showing.scoreboard() } else { none }
-  for seat in 0..@players.size {
-    @tell(edit mail, seat, "reveal: {page}")
-    if final_scores is some(scores) { @tell(edit mail, seat, "reveal: {scores}") }
-    @prompt(edit mail, seat)
-  }
+  @tell_everyone(edit mail, "reveal: {page}")
+  if final_scores is some(scores) { @tell_everyone(edit mail, "reveal: {scores}") }
+  for seat in 0..@players.size { @prompt(edit mail, seat) }
 }
 
 // Whether the whole game has been revealed, which frees its players for another party.
@@ -437,7 +435,10 @@ fn Party.tell_everyone(self, edit mail: Mail, message: Str) {
     }
   }
 
-  for seat in 0..@players.size { @tell(edit mail, seat, message) }
+  text = Frozen.of(on_the_wire(message))
+  for player in @players {
+    if player.session is some(session) { mail.send_shared(session, text) }
+  }
 }
 
 fn Party.announce(self, edit mail: Mail, news: Str) { @tell_everyone(edit mail, "news: {news}") }

@@ -13,7 +13,7 @@ import ./story
 
 const max_line_size = 4096
 
-// Memory that new games have to leave free. Sending one large chart to 32 players takes over 6 MB.
+// Memory that new games have to leave free, for drawing charts and for mail that hasn't been read.
 const reveal_room = 16 << 20
 
 // They also leave this much for each player whose game is under way. A retelling is kept as its
@@ -42,9 +42,10 @@ pub fn handle_connection(edit connection: listener.Connection) {
   session = Session { id: shared_state.change(Shared, (state, _) => state.connect()) }
   connection.send(on_the_wire(greeting))
   loop {
-    outbox = shared_state.change(Shared, (state, _) => state.take_outbox(session.id))
-    connection.send(outbox.text)
-    if outbox.is_last { return }
+    piece = shared_state.change(Shared, (state, _) => state.take_piece(session.id))
+    connection.send(piece.text)
+    if piece.is_last { return }
+    if shared_state.read(Shared, state => state.has_mail(session.id)) { continue }
 
     // A player may only listen for a long time. TCP keepalive drops a dead connection.
     is_player = shared_state.read(Shared, state => state.is_in_party(session.id))

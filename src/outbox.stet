@@ -1,0 +1,64 @@
+// What one client has yet to be sent. Its connection takes a small piece at a time, so the mail of
+// a client that has stopped reading stays here, where it shares its text with everyone else's.
+import ./mail { Letter, on_the_wire }
+
+const max_backlog = 256 << 10  // A client with more unsent bytes than this is disconnected.
+const piece_size = 8 << 10
+
+// Some whole lines to send. If `is_last` is set, the connection ends after them.
+pub data Piece { text: Text, is_last: Bool }
+
+pub type Outbox {
+  messages: List<Frozen<Text>> = [],
+  taken: Size = 0,    // how much of the first message has been taken
+  backlog: Size = 0,  // the bytes in the messages that haven't been begun
+  is_closed: Bool = false,
+}
+
+pub fn Outbox.new() -> Outbox { Outbox {} }
+
+pub fn Outbox.is_empty(self) -> Bool { @messages.is_empty() }
+
+pub fn Outbox.add(edit self, letter: Letter) {
+  if @is_closed { return }
+  if @backlog > max_backlog { return @cut_off() }
+  @push(letter.text)
+  @is_closed = letter.is_last
+}
+
+fn Outbox.push(edit self, take message: Frozen<Text>) {
+  @backlog += message.size
+  @messages.push(message)
+}
+
+// The client only gets the rest of a message that it has begun, and a goodbye.
+fn Outbox.cut_off(edit self) {
+  @messages.truncate(if @taken > 0 { 1 } else { 0 })
+  @backlog = 0
+  @push(Frozen.of(on_the_wire("bye: You fell too far behind.")))
+  @is_closed = true
+}
+
+pub fn Outbox.take_piece(edit self) -> Piece {
+  var text = "", finished = 0
+  while text.size < piece_size and @messages.get(finished) is some(message) {
+    if @taken == 0 { @backlog -= message.size }
+    lines = first_lines(message[@taken..], piece_size - text.size)
+    text += lines
+    @taken += lines.size
+    if @taken == message.size {
+      finished += 1
+      @taken = 0
+    }
+  }
+
+  @messages.remove_range(0, finished)
+  Piece { text, is_last: @is_closed and @is_empty() }
+}
+
+// Returns the first `size` bytes, and the rest of the line that they end in.
+fn first_lines(text: Str, size: Int) -> Str {
+  if text.size <= size { return text }
+  newline = text.bytes[size..].find('\n') else return text
+  text[..size + newline + 1]
+}
