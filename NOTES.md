@@ -33,6 +33,7 @@ SPEC.md is a short brief. These are the guesses that the owner is likeliest to w
    try again.
 5. When someone goes to bed, the game can still finish, and nothing that was told in it is lost.
 6. The reveal shows every word of every version, and blames the right relative for each change.
+7. Other people's failing to read never cuts me off, or keeps me from finishing my reveal.
 
 ## Other rules
 - Hyphens and other punctuation separate words, but "didn't" and "3.50" are one word each. Each
@@ -66,4 +67,8 @@ SPEC.md is a short brief. These are the guesses that the owner is likeliest to w
 - A name is one word of up to 20 characters that begins with a letter. It's unique in its party,
   ignoring case.
 - Until a client is in a party, it's disconnected for a line that isn't a command, a wrong key, or five
-  quiet minutes. Any client is disconnected if it falls 256 KiB behind in reading.
+  quiet minutes. Any client is disconnected if it falls 256 KiB behind in reading, or reads nothing
+  for a minute while the server is trying to send.
+- If unread mail is about to fill the server's memory, commands wait until there's room. Meanwhile a
+  client that reads none of its mail for two seconds is disconnected, even partway through a message.
+- However a connection ends, `look` then shows its player as away, and they can rejoin.

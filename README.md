@@ -115,8 +115,8 @@ The proofs take a text's words as given, and cover the calls that return.
   public addresses.
 - On the built server, test/run.stet plays the largest games. test/memory.stet fills its memory, and
   checks that it refuses new games, and that every game it has started can be played to its end with
-  the longest retellings. Mail for dozens of clients that stop reading during a reveal can still use
-  up that room.
+  the longest retellings. It also checks that a player who reads gets the whole reveal, while the
+  others stop reading in five different ways.
 
 ## Where things are
 In src/, talk.stet handles a connection, protocol.stet parses its lines, and hub.stet holds the

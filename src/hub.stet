@@ -175,13 +175,25 @@ pub fn mail_arrived(session: SessionId) -> tasks.Notify { outbox_changed.derive(
 pub fn Hub.has_mail(self, session: SessionId) -> Bool { not @outboxes.at(session).is_empty() }
 
 pub fn Hub.take_piece(edit self, session: SessionId) -> Piece {
-  @outboxes.at_to_edit(session).take_piece()
+  @outboxes.at_to_edit(session).take_piece(Clock.monotonic())
 }
 
 fn Hub.deliver(edit self, edit tx: Tx, mail: Mail) {
+  now = Clock.monotonic()
   for letter in mail.letters {
-    @outboxes.at_to_edit(letter.to).add(letter)
+    @outboxes.at_to_edit(letter.to).add(letter, now)
     if letter.is_last { @party_codes.remove(letter.to) }
     tx.wake_all(mail_arrived(letter.to))
   }
+}
+
+pub fn Hub.is_keeping_mail(self) -> Bool {
+  @outboxes.any((_, outbox) => outbox.waiting_since is not none)
+}
+
+// Gives up on each client that has had mail since `deadline`, and has taken none of it.
+pub fn Hub.abandon_stalled(edit self, deadline: MonotonicTime) {
+  stalled =
+    @outboxes.keys_where((_, outbox) => outbox.waiting_since is some(since) and since <= deadline)
+  for session in stalled { @outboxes.at_to_edit(session).abandon() }
 }

@@ -1,5 +1,5 @@
 // What one client has yet to be sent. Its connection takes a small piece at a time, so the mail of
-// a client that has stopped reading stays here, where it shares its text with everyone else's.
+// a client that has stopped reading stays here, where it's shared with others and can be dropped.
 import ./mail { Letter, on_the_wire }
 
 const max_backlog = 256 << 10  // A client with more unsent bytes than this is disconnected.
@@ -13,14 +13,17 @@ pub type Outbox {
   taken: Size = 0,    // how much of the first message has been taken
   backlog: Size = 0,  // the bytes in the messages that haven't been begun
   is_closed: Bool = false,
+  // Since when the client has had mail and taken none. It's none once the client is abandoned.
+  pub readonly waiting_since: MonotonicTime? = none,
 }
 
 pub fn Outbox.new() -> Outbox { Outbox {} }
 
 pub fn Outbox.is_empty(self) -> Bool { @messages.is_empty() }
 
-pub fn Outbox.add(edit self, letter: Letter) {
+pub fn Outbox.add(edit self, letter: Letter, now: MonotonicTime) {
   if @is_closed { return }
+  if @is_empty() { @waiting_since = now }
   if @backlog > max_backlog { return @cut_off() }
   @push(letter.text)
   @is_closed = letter.is_last
@@ -39,7 +42,13 @@ fn Outbox.cut_off(edit self) {
   @is_closed = true
 }
 
-pub fn Outbox.take_piece(edit self) -> Piece {
+// Cuts the client off and frees all of its mail, even partway through a message.
+pub fn Outbox.abandon(edit self) {
+  self = Outbox {}
+  @cut_off()
+}
+
+pub fn Outbox.take_piece(edit self, now: MonotonicTime) -> Piece {
   var text = "", finished = 0
   while text.size < piece_size and @messages.get(finished) is some(message) {
     if @taken == 0 { @backlog -= message.size }
@@ -53,6 +62,7 @@ pub fn Outbox.take_piece(edit self) -> Piece {
   }
 
   @messages.remove_range(0, finished)
+  @waiting_since = if @is_empty() { none } else { now }
   Piece { text, is_last: @is_closed and @is_empty() }
 }
 

@@ -16,8 +16,16 @@ const max_line_size = 4096
 // Memory that new games have to leave free, for drawing charts and for mail that hasn't been read.
 const reveal_room = 16 << 20
 
-// They also leave this much for each player whose game is under way. A retelling is kept as its
-// line, its words and their keys, which together take less than eight times the line.
+// Unread mail has to leave this much of that free. Then it only stays if its client is reading.
+const working_room = 12 << 20
+const stall_timeout = 2s
+
+// For a client that sends many lines at once, the listener would hold back 64 KB of replies. They'd
+// stay in memory if it stopped reading.
+const max_unflushed = 1024
+
+// New games also leave this much for each player whose game is under way. A retelling is kept as
+// its line, its words and their keys, which together take less than eight times the line.
 const player_room = story.max_retellers * 8 * max_line_size
 
 pub const options: listener.Options = listener.Options {
@@ -41,9 +49,10 @@ fn disconnect(id: SessionId) {
 pub fn handle_connection(edit connection: listener.Connection) {
   session = Session { id: shared_state.change(Shared, (state, _) => state.connect()) }
   connection.send(on_the_wire(greeting))
+  var unflushed = 0
   loop {
     piece = shared_state.change(Shared, (state, _) => state.take_piece(session.id))
-    connection.send(piece.text)
+    send(edit connection, edit unflushed, piece.text)
     if piece.is_last { return }
     if shared_state.read(Shared, state => state.has_mail(session.id)) { continue }
 
@@ -53,7 +62,7 @@ pub fn handle_connection(edit connection: listener.Connection) {
 
     connection.mark_idle()
     serve_line(edit connection, session.id) catch Refusal(refusal) {
-      connection.send(on_the_wire("sorry: {refusal.explain()}"))
+      send(edit connection, edit unflushed, on_the_wire("sorry: {refusal.explain()}"))
 
       // A stranger who sends something other than commands may be speaking another protocol, and
       // one with a wrong key may be guessing.
@@ -62,6 +71,15 @@ pub fn handle_connection(edit connection: listener.Connection) {
         return connection.send(on_the_wire("bye: Connect again to start over."))
       }
     }
+  }
+}
+
+fn send(edit connection: listener.Connection, edit unflushed: Int, text: Str) {
+  connection.send(text)
+  unflushed += text.size
+  if unflushed > max_unflushed {
+    connection.flush()
+    unflushed = 0
   }
 }
 
@@ -77,6 +95,7 @@ fn serve_line(edit connection: listener.Connection, id: SessionId) {
   }
 
   request = protocol.parse(line else return)
+  make_room_for_mail()
   if request.adds_data() and not has_room() { fail Refusal.server_full }
   if request is :join(code, _) | :rejoin(code, _) { check_code(connection.socket, code) }
   caller = Caller { session: id, source: connection.source(), now: Clock.monotonic() }
@@ -87,6 +106,17 @@ fn serve_line(edit connection: listener.Connection, id: SessionId) {
 fn has_room() -> Bool {
   players = shared_state.read(Shared, state => state.players_in_games())
   config.has_memory_for_growth(reveal_room + players * player_room)
+}
+
+// Any request adds mail, and clients that each stay under their limit can still fill the memory
+// between them. Then this waits for that mail to be read, and drops the clients who don't read it.
+fn make_room_for_mail() {
+  while not config.has_memory_for_growth(working_room)
+      and shared_state.read(Shared, state => state.is_keeping_mail())
+      and tasks.sleep(100ms) is :woke {
+    deadline = Clock.monotonic() - stall_timeout
+    shared_state.change(Shared, (state, _) => state.abandon_stalled(deadline))
+  }
 }
 
 // A code is short enough to read aloud, so strangers mustn't get to try many.
