@@ -21,12 +21,16 @@ pub data Evening { guests: List<Guest>, now: MonotonicTime }
 // Opens a party for the guests P0, P1 and so on, who join in that order.
 pub fn Evening.new(size: Size) -> Evening {
   var evening = Evening { guests: [], now: Clock.monotonic() }
-  for at in 0..size {
-    evening.guests.push(Guest { name: "P{at}", session: connect() })
-    _ = evening.say(at, if at == 0 { "host P0" } else { "join {evening.code()} P{at}" })
-  }
-
+  for at in 0..size { _ = evening.arrive("P{at}") }
   evening
+}
+
+// Adds a guest, and returns their number. The first one hosts.
+pub fn Evening.arrive(edit self, name: Str) -> Size {
+  guest = @guests.size
+  @guests.push(Guest { name, session: connect() })
+  _ = @say(guest, if guest == 0 { "host {name}" } else { "join {@code()} {name}" })
+  guest
 }
 
 fn connect() -> SessionId { shared_state.change(Shared, (hub, _) => hub.connect()) }

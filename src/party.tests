@@ -45,3 +45,80 @@ test "a player who holds a story can't put off being tucked in, except by retell
   evening.now += 1s
   expect evening.say(0, "tuck P1").starts_with("news: P0 has tucked P1 in.")
 }
+
+// ## Tucking someone in before the game
+
+fn still_awake(name: Str) -> Text {
+  "sorry: {name} is connected, and hasn't kept you waiting for three minutes.\n"
+}
+
+fn Evening.write_story(edit self, guest: Size) {
+  expect @say(guest, "story a b c d e f g").starts_with("ok:")
+}
+
+fn Evening.get_ready(edit self, guest: Size) {
+  @write_story(guest)
+  expect @say(guest, "mark a b c").starts_with("ok:")
+}
+
+test "a newcomer can't tuck in a host who is still writing" {
+  var evening = Evening(0)
+  start = evening.now
+  ann = evening.arrive("Ann")
+  evening.now = start + 2m + 50s
+  evening.write_story(ann)
+  evening.now = start + 3m + 2s
+  cy = evening.arrive("Cy")
+  expect evening.say(cy, "tuck Ann") == still_awake("Ann")
+  evening.now = start + 7m
+  expect evening.say(cy, "tuck Ann") == still_awake("Ann")
+}
+
+test "each ready player has their own three minutes, which new heirlooms don't restart" {
+  var evening = Evening(0)
+  start = evening.now
+  ann = evening.arrive("Ann")
+  bob = evening.arrive("Bob")
+  cy = evening.arrive("Cy")
+  evening.now = start + 1m
+  evening.get_ready(bob)
+  evening.now = start + 2m
+  expect evening.say(bob, "mark d e f").starts_with("ok:")
+  evening.now = start + 2m + 30s
+  evening.get_ready(cy)
+
+  evening.now = start + 3m + 59s
+  expect evening.say(bob, "tuck Ann") == still_awake("Ann")
+  evening.now = start + 4m
+  expect evening.say(cy, "tuck Ann") == still_awake("Ann")
+  expect evening.say(bob, "tuck Ann") == "news: Bob has tucked Ann in.\n"
+  expect evening.guests[ann].heard.ends_with("\nbye: Bob has tucked Ann in. Good night!\n")
+}
+
+test "a new story breaks the three minutes" {
+  var evening = Evening(0)
+  start = evening.now
+  ann = evening.arrive("Ann")
+  bob = evening.arrive("Bob")
+  for guest in [ann, bob] { evening.get_ready(guest) }
+  evening.now = start + 5m
+  evening.write_story(bob)
+  evening.now = start + 6m
+  evening.write_story(ann)
+  evening.now = start + 6m + 30s
+  _ = evening.say(ann, "mark a b c")
+
+  for time in [8m, 9m + 29s] {
+    evening.now = start + time
+    expect evening.say(ann, "tuck Bob") == still_awake("Bob")
+  }
+
+  evening.now = start + 9m + 30s
+  expect evening.say(ann, "tuck Bob") == "news: Ann has tucked Bob in.\n"
+}
+
+test "anyone can tuck in a guest who has hung up, at once" {
+  var evening = Evening(1)
+  evening.hang_up(evening.arrive("Bob"))
+  expect evening.say(evening.arrive("Cy"), "tuck Bob") == "news: Cy has tucked Bob in.\n"
+}
