@@ -122,3 +122,93 @@ test "anyone can tuck in a guest who has hung up, at once" {
   evening.hang_up(evening.arrive("Bob"))
   expect evening.say(evening.arrive("Cy"), "tuck Bob") == "news: Cy has tucked Bob in.\n"
 }
+
+type Guest = Int where 0 <= it < 3
+type Status = absent | no_story | unmarked | ready
+type LobbyMove = story | mark | get_ready | fumble | look | bed | hang_up
+
+table Pause  | length: Duration {
+  second     | 1s
+  minute     | 1m
+  nearly_all | 179s
+  all_of_it  | 3m
+}
+
+// A lobby as its guests see it. `waited[a][b]` is a stopwatch, which runs while a is ready and b is
+// there but isn't, and otherwise goes back to zero.
+data Lobby { statuses: [Status; 3], is_away: [Bool; 3], waited: [[Duration; 3]; 3] }
+
+fn Lobby.pass(edit self, time: Duration) {
+  for a in 0..3 {
+    for b in 0..3 {
+      is_waiting = @statuses[a] is :ready and @statuses[b] is :no_story | :unmarked
+      @waited[a][b] = if is_waiting { @waited[a][b] + time } else { 0s }
+    }
+  }
+}
+
+// Carries out a command as the hub does, on a draft. Returns whether it was accepted.
+fn Party.accepts(edit self, guest: Int, command: Command, now: MonotonicTime) -> Bool {
+  var draft = self, mail = Mail()
+  draft.play(edit mail, SessionId(guest), command, now) catch _ { return false }
+  self = draft
+  true
+}
+
+// A guest who is absent or away first joins or rejoins.
+fn Lobby.make_move(
+  edit self,
+  edit party: Party,
+  guest: Guest,
+  move: LobbyMove,
+  now: MonotonicTime,
+) {
+  var mail = Mail()
+  session = SessionId(guest)
+  if @statuses[guest] is :absent {
+    party.join(edit mail, session, "P{guest}", "key{guest}", now)
+    @statuses[guest] = :no_story
+  } else if @is_away[guest] {
+    party.rejoin(edit mail, session, "key{guest}")
+    @is_away[guest] = false
+  }
+
+  if move is :story | :get_ready {
+    expect party.accepts(guest, :story("a b c d e f g"), now)
+    @statuses[guest] = :unmarked
+    @pass(0s)
+  }
+
+  match move {
+    :mark | :get_ready => if party.accepts(guest, :mark("a b c"), now) { @statuses[guest] = :ready }
+    :fumble => expect not party.accepts(guest, :story("a"), now)
+      and not party.accepts(guest, :mark("z"), now)
+    :look => expect party.accepts(guest, :look, now)
+    :bed => if party.accepts(guest, :bed, now) { @statuses[guest] = :absent }
+    :hang_up => {
+      party.disconnect(edit mail, session)
+      @is_away[guest] = true
+    }
+    :story => {}
+  }
+}
+
+test "a connected guest can be tucked in just by those whom they've kept waiting three minutes" (
+  moves: List<(Guest, LobbyMove, Pause?)>,
+) {
+  var party = Party("CODE", 0), now = Clock.monotonic()
+  var lobby = Lobby { statuses: [:absent; 3], is_away: [false; 3], waited: [[0s; 3]; 3] }
+  for (guest, move, pause) in moves {
+    lobby.make_move(edit party, guest, move, now)
+    lobby.pass(pause?.length else 0s)
+    now += pause?.length else 0s
+    for a in 0..3 {
+      if lobby.statuses[a] is :absent or lobby.is_away[a] { continue }
+      for b in 0..3 {
+        var trial = copy party
+        expect trial.accepts(a, :tuck("P{b}"), now)
+          == (lobby.is_away[b] or lobby.waited[a][b] >= 3m)
+      }
+    }
+  }
+}
