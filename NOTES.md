@@ -13,9 +13,6 @@ SPEC.md is a short brief. These are the guesses that the owner is likeliest to w
   network, or behind a proxy on it, can try every code in a few minutes and join a party that hasn't
   started. With a limit, one guesser behind a proxy would hold up everyone else's `join`.
 - **Should a party be able to remove an unwanted guest?** It can't, once they're connected and ready.
-- **May `tuck` remove someone who's still writing their story?** Yes, three minutes after they
-  joined, even if whoever tucks them in has only just arrived. They lose their seat and their story.
-  The lobby could have a longer wait, or none.
 - **Is it a secret who passed me a story?** No message says, but `look` shows whose count just went
   down. `look` could leave out the counts.
 - **Should words that are run together be sent back?** "GrandpaSoldTheGoat" and "sold'the'goat" are
@@ -34,6 +31,8 @@ SPEC.md is a short brief. These are the guesses that the owner is likeliest to w
 5. When someone goes to bed, the game can still finish, and nothing that was told in it is lost.
 6. The reveal shows every word of every version, and blames the right relative for each change.
 7. Other people's failing to read never cuts me off, or keeps me from finishing my reveal.
+8. While I'm connected, nobody can tuck me in unless I've kept them waiting three minutes, or held a
+   story that long.
 
 ## Other rules
 - Hyphens and other punctuation separate words, but "didn't" and "3.50" are one word each. Each
@@ -48,11 +47,15 @@ SPEC.md is a short brief. These are the guesses that the owner is likeliest to w
   their own story, and a tie shares its place.
 - There are no rounds or timers. A player has one story at a time, and isn't told whose it is.
 - The host has no special powers. Anyone may `start`, `tuck` or `next`, and nobody joins after `start`.
-- A new `story` replaces the player's earlier one, and needs new heirlooms.
+- A new `story` replaces the player's earlier one, and they aren't ready until it has heirlooms. A new
+  `mark` leaves them ready.
+- Before `start`, a connected player can be tucked in only by someone who's ready, after three
+  unbroken minutes in which the one was ready and the other wasn't. Disconnecting and rejoining
+  doesn't break those minutes. Anyone can tuck in a player who is away.
 - A sleeper's stop goes to the least busy player who isn't on that route, who gets an extra chance to
   score. If there's nobody, the stop is skipped. The sleeper keeps their points, and their own story
   stays in play.
-- Going to bed before `start` leaves the party, story and all.
+- Going to bed or being tucked in before `start` leaves the party, story and all.
 - Disconnecting isn't going to bed. The player's stories wait until they rejoin or are tucked in.
 - `rejoin` closes the player's earlier connection.
 - Scores count only the stories revealed so far.

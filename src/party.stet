@@ -23,6 +23,7 @@ data Player {
   session: SessionId?,  // none while they aren't connected
   entry: Entry? = none,
   asked_at: MonotonicTime?,  // when the game began to wait for them, or none if it isn't waiting
+  ready_at: MonotonicTime? = none,  // when they became ready to start, or none if they aren't
 }
 
 type Phase = gathering | playing(Game) | revealing(Showing)
@@ -111,7 +112,7 @@ fn Party.carry_out(edit self, edit mail: Mail, seat: Seat, command: Command, now
       @prompt(edit mail, seat)
     }
     :story(text) => @take_story(edit mail, seat, text, now)
-    :mark(text) => @mark(edit mail, seat, text)
+    :mark(text) => @mark(edit mail, seat, text, now)
     :start => @start(edit mail, seat)
     :retell(text) => @retell(edit mail, seat, text)
     :bed => @go_to_bed(edit mail, seat, "{@players[seat].name} has gone to bed.")
@@ -138,12 +139,13 @@ fn Party.take_story(edit self, edit mail: Mail, seat: Seat, text: Str, now: Mono
     fails Refusal {
   @check_gathering()
   @players[seat].entry = Entry(text)
+  @players[seat].ready_at = none
   if @players[seat].asked_at is none { @players[seat].asked_at = now }
   @tell(edit mail, seat, "ok: I have your story.")
   @prompt(edit mail, seat)
 }
 
-fn Party.mark(edit self, edit mail: Mail, seat: Seat, text: Str) fails Refusal {
+fn Party.mark(edit self, edit mail: Mail, seat: Seat, text: Str, now: MonotonicTime) fails Refusal {
   @check_gathering()
   was_ready = @players[seat].is_ready()
   edit entry = @players[seat].entry else fail Refusal.no_story_yet
@@ -152,6 +154,7 @@ fn Party.mark(edit self, edit mail: Mail, seat: Seat, text: Str) fails Refusal {
   @tell(edit mail, seat, "ok: Your heirlooms are locked away.")
   if was_ready { return }
 
+  @players[seat].ready_at = now
   can_start = @players.size >= min_players and @players.all(player => player.is_ready())
   hint = if can_start { "If that's everyone, type: start" } else { "" }
   @announce(edit mail, "{@players[seat].name} is ready. {hint}")
@@ -316,12 +319,16 @@ fn Party.tuck_in(edit self, edit mail: Mail, seat: Seat, name: Str, now: Monoton
     fails Refusal {
   target = @seat_named(name) else fail Refusal.no_such_player
   sleeper = @players[target]
-  if not sleeper.seems_asleep(now) { fail Refusal.still_awake(sleeper.name) }
+  has_dozed_off = @waiting_since(seat, target) is some(since) and now - since >= patience
+  if sleeper.session is not none and not has_dozed_off { fail Refusal.still_awake(sleeper.name) }
   @go_to_bed(edit mail, target, "{@players[seat].name} has tucked {sleeper.name} in.")
 }
 
-fn Player.seems_asleep(self, now: MonotonicTime) -> Bool {
-  @session is none or (@asked_at is some(asked_at) and now - asked_at >= patience)
+// Since when one player has been waiting for another. Before the game, only someone who's ready is
+// kept waiting.
+fn Party.waiting_since(self, waiter: Seat, awaited: Seat) -> MonotonicTime? {
+  asked_at = try @players[awaited].asked_at
+  if @phase is :gathering { max(asked_at, try @players[waiter].ready_at) } else { asked_at }
 }
 
 // ## The reveal

@@ -28,6 +28,7 @@ spec fn Player.looks_like(self, other: Player) -> Bool {
     and @key == other.key
     and @session == other.session
     and @asked_at == other.asked_at
+    and @ready_at == other.ready_at
     and (@entry is none) == (other.entry is none)
     and @entry?.is_marked() == other.entry?.is_marked()
 }
