@@ -1,10 +1,11 @@
 // These tests run the real main on a simulated network and clock.
 import net
 import tasks
+import server/listener
 import server/scenarios { checkpoint, close, send_sigterm, wait, write_bytes }
 
 fn with_server(scenario: fn()) {
-  scenarios.run(main, settings: ["--listen", "127.0.0.1:8090"], scenario)
+  scenarios.run(main, settings: ["--listen", "0.0.0.0:8090"], scenario)
 }
 
 // Sends a line on the named connection, and returns what arrives.
@@ -133,13 +134,13 @@ test "playing at once, each relative hears only the versions just before theirs"
     _ = gather()
     _ = say("Ann", "start")
     heard = simulate(only: [], () => tasks.map(family, relative => play_as(relative.name)))
-    for at, listener in family {
+    for at, hearer in family {
       // They hear one story whole, the first half of another, and nothing of their own.
       counts =
         family.map(author => author.story.words().list().count(word => heard[at].words().has(word)))
       expect counts[at] == 0
       expect counts.sorted() == [0, 6, 12]
-      expect (heard[at] + hear(listener.name)).contains("news: Every story is home.")
+      expect (heard[at] + hear(hearer.name)).contains("news: Every story is home.")
     }
   })
 }
@@ -418,6 +419,52 @@ test "a stranger gets thirty guesses at a code, and then can't tell a right one"
       expect say("late", "join {code} Late").ends_with("sorry: That party is full.\n")
     })
   }
+}
+
+const no_such_party = "sorry: No party has that code.\n"
+const out_of_guesses = "sorry: That's too many wrong codes. Wait a minute.\n"
+
+// Sends a line from another machine, and returns the first line of the reply.
+fn say_from_next_door(line: Str) -> Text {
+  scenarios.host("next-door").run_function(() => {
+    socket = net.connect("10.0.0.1", 8090) catch _ { panic("no connection") }
+    var connection = listener.wrap_outgoing(socket.id(), 1s)
+    {
+      _ = connection.read_line(200)
+      connection.send("{line}\n")
+      connection.read_line(200).utf8_lossy()
+    } catch _ {
+      panic("no reply")
+    }
+  })
+}
+
+test "a client on this machine gets thirty guesses too, and other addresses keep theirs"
+    with scenarios {
+  with_server(() => {
+    code = host("Ann")
+    _ = hear("guesser") + hear("again")
+    expect say("guesser", "join AAAAAA Eve\n".repeat(40))
+      == no_such_party.repeat(30) + out_of_guesses.repeat(10)
+    expect say("again", "join {code} Eve") == out_of_guesses
+    expect say_from_next_door("join {code} Bob").starts_with("ok: Welcome, Bob.")
+    wait(2s)
+    expect say("again", "join {code} Eve").starts_with("ok: Welcome, Eve.")
+  })
+}
+
+test "at an address that's out of guesses, a player's key still works, and so does host"
+    with scenarios {
+  with_server(() => {
+    welcome = say("Ann", "host Ann")
+    code = word_after(welcome, "code is ")
+    _ = hear("phone")
+    _ = say("guesser", "join AAAAAA Eve\n".repeat(40))
+    expect say("phone", "rejoin {code} {"0".repeat(32)}") == out_of_guesses
+    expect say("phone", "rejoin {code} {word_after(welcome, "rejoin {code} ")}")
+      .starts_with("ok: Welcome back, Ann.\n")
+    expect say("Dot", "host Dot").contains("ok: Welcome, Dot. Your party's code is")
+  })
 }
 
 test "of several who ask for one name at once, one gets it" with scenarios {
