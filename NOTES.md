@@ -9,9 +9,6 @@ SPEC.md is a short brief. These are the guesses that the owner is likeliest to w
   "Goats" doesn't keep "goat" alive, and nor does a synonym.
 - **Can someone get out of bed?** They can watch the reveal, but they retell no more in that game.
 - **Should a game outlive the server?** It doesn't. Nothing is written to disk.
-- **Should guessing codes be limited on a private network too?** It isn't, so anyone on the same
-  network, or behind a proxy on it, can try every code in a few minutes and join a party that hasn't
-  started. With a limit, one guesser behind a proxy would hold up everyone else's `join`.
 - **Should a party be able to remove an unwanted guest?** It can't, once they're connected and ready.
 - **Is it a secret who passed me a story?** No message says, but `look` shows whose count just went
   down. `look` could leave out the counts.
@@ -66,7 +63,11 @@ SPEC.md is a short brief. These are the guesses that the owner is likeliest to w
   address may have opened 50.
 - When memory is short, `host`, `join`, `story` and `start` are refused. That leaves 16 MB for the
   games that are under way, and 128 KB more for each of their players, until their reveal is over.
-- A public address gets 30 wrong party codes, and then one more every two seconds.
+- Every address gets 30 wrong party codes, and then one more every two seconds. An IPv6 /48 is one
+  address. A right code uses no guess, even with a wrong key.
+- A `rejoin` with the right code and key is never held up by that limit. While an address is out of
+  guesses, any other `join` or `rejoin` is refused for too many wrong codes, and the connection stays
+  open. That goes for a player who has a seat too, though their other commands and `host` work.
 - A name is one word of up to 20 characters that begins with a letter. It's unique in its party,
   ignoring case.
 - Until a client is in a party, it's disconnected for a line that isn't a command, a wrong key, or five

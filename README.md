@@ -9,6 +9,9 @@ traces which relative lost or invented each detail. It's for 2 to 32 players.
 Each player connects with a plain TCP client, as in `nc 127.0.0.1 7777`. To play across the house,
 listen on `0.0.0.0:7777`. Nothing is encrypted, and games are kept only in memory.
 
+Each address gets 30 wrong party codes, and then one more every two seconds. Everyone behind one proxy
+shares that limit, so one guesser there holds up the others' `join`. Your own `rejoin` always works.
+
 ## Playing
 | Type | To |
 |-|-|
@@ -111,8 +114,7 @@ The proofs take a text's words as given, and cover the calls that return.
   checks the stories that are handed out, the revealed versions and the ledgers against what was
   typed. chart.tests reads printed charts back.
 - The rest of what happens on a connection: parsing, the lobby, who may `tuck` and `rejoin`, players
-  acting at once, the quotas on parties, and the limit on guessing codes, which only applies to
-  public addresses.
+  acting at once, the quotas on parties, and the limit on guessing codes.
 - On the built server, test/run.stet plays the largest games. test/memory.stet fills its memory, and
   checks that it refuses new games, and that every game it has started can be played to its end with
   the longest retellings. It also checks that a player who reads gets the whole reveal, while the

@@ -104,6 +104,10 @@ fn new_key() -> Text { codec.hex(Random.bytes(16)) }
 
 pub fn Hub.has_party(self, code: Str) -> Bool { @parties.has(code) }
 
+pub fn Hub.has_seat(self, code: Str, key: Str) -> Bool {
+  @parties.get(code) is some(party) and party.has_key(key)
+}
+
 // How many players the games that are under way have, whether or not they're connected.
 pub fn Hub.players_in_games(self) -> Int {
   var players = 0

@@ -362,7 +362,7 @@ test "relatives join by the code, and only their own party hears of it" with sce
   })
 }
 
-// Passes every client off as coming from one public address, since local ones may guess freely.
+// Passes every client off as coming from outside the local network.
 data Internet {}
 
 Internet is Net {

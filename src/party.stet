@@ -69,8 +69,7 @@ pub fn Party.join(
 pub fn Party.rejoin(edit self, edit mail: Mail, session: SessionId, key: Str) fails Refusal {
   require @players.all(player => player.session != session)
 
-  seat = @players.find_where(player => sha256.constant_time_eq(player.key, key))
-    else fail Refusal.wrong_key
+  seat = @seat_with_key(key) else fail Refusal.wrong_key
   if @players[seat].session.take() is some(previous) {
     mail.send_last(previous, "bye: You've rejoined from somewhere else.")
   }
@@ -412,6 +411,12 @@ fn Party.seat_of(self, session: SessionId) -> Seat {
   @players.find_where(player => player.session == session)
     else panic("the hub only passes on this party's sessions")
 }
+
+fn Party.seat_with_key(self, key: Str) -> Seat? {
+  @players.find_where(player => sha256.constant_time_eq(player.key, key))
+}
+
+pub fn Party.has_key(self, key: Str) -> Bool { @seat_with_key(key) is not none }
 
 fn Party.seat_named(self, name: Str) -> Seat? {
   @players.find_where(player => spelling_key(player.name) == spelling_key(name))

@@ -96,8 +96,13 @@ fn serve_line(edit connection: listener.Connection, id: SessionId) {
 
   request = protocol.parse(line else return)
   make_room_for_mail()
+  match request {
+    :rejoin(code, key) if shared_state.read(Shared, state => state.has_seat(code, key)) => {}
+    :join(code, _) | :rejoin(code, _) => check_code(connection, code)
+    else => {}
+  }
+
   if request.adds_data() and not has_room() { fail Refusal.server_full }
-  if request is :join(code, _) | :rejoin(code, _) { check_code(connection.socket, code) }
   caller = Caller { session: id, source: connection.source(), now: Clock.monotonic() }
   shared_state.change(Shared, (state, tx) => state.handle(edit tx, caller, request))
 }
@@ -120,8 +125,15 @@ fn make_room_for_mail() {
 }
 
 // A code is short enough to read aloud, so strangers mustn't get to try many.
-fn check_code(socket: net.Conn, code: Str) fails Refusal {
-  outcome = auth_throttle.attempt(auth_throttle.from_conn(socket), () => {
+fn check_code(connection: listener.Connection, code: Str) fails Refusal {
+  // `from_conn` would let off local and private addresses. A client that has already gone has no
+  // address, and those share one limit.
+  guesser = match connection.address() {
+    some(address) => auth_throttle.from_forwarded(address)
+    none => auth_throttle.from_request(none, limits_unknown: true)
+  }
+
+  outcome = auth_throttle.attempt(guesser, () => {
     if shared_state.read(Shared, state => state.has_party(code)) { some(true) } else { none }
   })
 
