@@ -27,6 +27,9 @@ pub fn Mail.send(edit self, to: SessionId, message: Str) {
 
 // `text` is a message as `on_the_wire` gives it.
 pub fn Mail.send_shared(edit self, to: SessionId, text: Frozen<Text>) {
+  claim @adds(old self, to, text.value)
+  claim every other: SessionId { other == to or @to(other) == (old self).to(other) }
+
   @letters.push(Letter { to, text })
 }
 

@@ -448,7 +448,15 @@ fn Party.tell_everyone(self, edit mail: Mail, message: Str) {
   }
 
   text = Frozen.of(on_the_wire(message))
-  for player in @players {
+  for seat, player in @players {
+    invariant every session: SessionId {
+      if any at in 0..seat { @players[at].session == session } {
+        mail.adds(old mail, session, text.value)
+      } else {
+        mail.to(session) == (old mail).to(session)
+      }
+    }
+
     if player.session is some(session) { mail.send_shared(session, text) }
   }
 }
