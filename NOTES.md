@@ -30,6 +30,7 @@ SPEC.md is a short brief. These are the guesses that the owner is likeliest to w
 7. Other people's failing to read never cuts me off, or keeps me from finishing my reveal.
 8. While I'm connected, nobody can tuck me in unless I've kept them waiting three minutes, or held a
    story that long.
+9. Whenever a story is mine to retell, I'm told so without asking.
 
 ## Other rules
 - Hyphens and other punctuation separate words, but "didn't" and "3.50" are one word each. Each

@@ -1,8 +1,8 @@
 // Plays whole games through the hub, and checks the rules in NOTES.md against nothing but what the
 // players typed and were sent. The proofs are each about one module, and this is about the wiring.
 import ./evening {
-  Evening, PartySize, Script, Version, eventful, played_out, prompts_in, start_game, three_words,
-  version_text,
+  Evening, Move, PartySize, Script, Version, eventful, played_out, prompts_in, start_game,
+  three_words, version_text,
 }
 import ./fixtures { printed_for }
 import ./hub { Shared }
@@ -37,6 +37,13 @@ fn play(edit evening: Evening, script: Script) -> List<List<Version>> {
         // It stays mine until I retell it, and nobody else has it meanwhile.
         expect held[seat] is none or held[seat] == prompt.received or retold?.teller == seat
         expect evening.guests.count(other => other.prompt?.received == prompt.received) == 1
+      }
+    }
+
+    // Rule 9: if I haven't been told of a story, then asking doesn't turn one up.
+    for guest in 0..size {
+      if evening.guests[guest].prompt is none {
+        expect prompts_in(evening.say(guest, "look")).is_empty()
       }
     }
   }
@@ -109,6 +116,38 @@ test "the rules hold in a quiet game and an eventful one" {
 test "the rules hold whichever seat goes to bed" {
   size = each(2..=7)
   expect_rules_hold(size, [(u8(each(0..size)), :bed)])
+}
+
+// Six is the smallest party in which a sleeper's stop can go to someone else.
+test "the rules hold whenever someone goes to bed" {
+  turns = List.filled_by(Size(each(0..24)), turn => (u8(turn % 6), Move.retell(:longest)))
+  expect_rules_hold(6, turns + [(u8(each(0..6)), Move.bed)])
+}
+
+test "a player who had finished is told of a sleeper's story, without typing anything" {
+  var evening = start_game(6, original)
+  fay = 5
+  var versions = List.filled_by(6, at => Version { teller: at, text: original(at), received: none })
+  for turn in 0..23 {
+    retold =
+      evening.make_move(u8(turn), :retell(:longest), (_, count) => version_text(6 + turn, count))
+    versions.push(retold else panic("everyone has a story in each round"))
+  }
+
+  for guest in evening.guests[..fay] { expect guest.heard.ends_with("That was your last.\n") }
+  held = evening.guests[fay].prompt?.received
+  _ = evening.say(fay, "bed")
+  [heir] = [0, 1, 2, 3, 4, 5].filter(at => evening.guests[at].prompt is not none)
+    else panic("exactly one should be told")
+  expect evening.guests[heir].prompt?.received == held
+
+  var text = held
+  while versions.first_where(version => version.text == text) is some(version) {
+    expect version.teller != heir
+    text = version.received
+  }
+
+  expect evening.say(heir, "retell one two three").contains("news: Every story is home.")
 }
 
 test "the rules hold whoever plays, hangs up or goes to bed" (size: PartySize, script: Script) {
