@@ -74,6 +74,11 @@ The proofs take a text's words as given, and cover the calls that return.
 - These proofs are about game.stet. That a party passes it each retelling and bedtime unchanged, and
   that a sleeper's stop is offered to the others at all, are only tested.
 
+**Being told** (party.stet)
+- Whenever a command leaves a connected player with a new story to retell, whoever typed it, the party
+  writes them a `turn:` with that story. Delivering it, and telling someone who was away when they
+  rejoin, are only tested.
+
 **Secrets** (privacy.stet)
 - Until every story is home, nothing that a party sends a player depends on anyone's heirlooms, or on
   any version but the one that's for them to retell. That covers joining, rejoining, disconnecting

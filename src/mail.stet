@@ -21,6 +21,10 @@ pub spec fn Mail.adds(self, before: Mail, session: SessionId, text: Str) -> Bool
   @to(session) == before.to(session) + [Letter { to: session, text: Frozen.of(copy text) }]
 }
 
+pub spec fn Mail.ends_with(self, session: SessionId, text: Str) -> Bool {
+  @to(session).last() == Letter { to: session, text: Frozen.of(copy text) }
+}
+
 pub fn Mail.send(edit self, to: SessionId, message: Str) {
   @send_shared(to, Frozen.of(on_the_wire(message)))
 }

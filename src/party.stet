@@ -37,6 +37,16 @@ pub type Party { code: Text, seed: u64, players: List<Player> = [], phase: Phase
       @players[i].session is none or @players[i].session != @players[j].session
     }
   }
+  // Nobody counts as asked who has nothing to do. They'd be passed over when a story came.
+  claim every seat, player in @players {
+    if player.asked_at is not none {
+      match @phase {
+        :gathering => not player.is_ready()
+        :playing(game) => game.task(seat) is not none
+        :revealing(_) => false
+      }
+    }
+  }
 
 pub fn Party.new(code: Str, seed: u64) -> Party { Party { code, seed } }
 
@@ -97,7 +107,19 @@ pub fn Party.play(
 ) fails Refusal {
   // privacy.stet has a proof about each of these two.
   claim never uses Mail.send except [Party.carry_out, Party.move_on]
+  claim never uses Mail.send_shared except [Party.carry_out, Party.move_on]
   claim never uses Mail.send_last except [Party.carry_out]
+
+  // **Whoever has a new story to retell is told so,** whatever the command and whoever typed it.
+  claim if succeeds {
+    every seat, player in @players {
+      if player.session is some(reader) and @task(seat) is some(task) {
+        was_told = (old self).task(seat)?.received == task.received
+          and not (reader == session and command is :retell(_))
+        was_told or mail.ends_with(reader, on_the_wire(task_prompt(task)))
+      }
+    }
+  }
 
   @carry_out(edit mail, @seat_of(session), command, now)
   @move_on(edit mail, now)
@@ -105,6 +127,16 @@ pub fn Party.play(
 
 fn Party.carry_out(edit self, edit mail: Mail, seat: Seat, command: Command, now: MonotonicTime)
     fails Refusal {
+  // Whoever still counts as asked has the version that they had, and hasn't just retold it.
+  claim if succeeds {
+    every at, player in @players {
+      if player.asked_at is not none and @task(at) is some(task) {
+        (old self).task(at)?.received == task.received
+          and not (at == seat and command is :retell(_))
+      }
+    }
+  }
+
   match command {
     :look => {
       @tell(edit mail, seat, @overview())
@@ -178,7 +210,7 @@ fn Party.start(edit self, edit mail: Mail, seat: Seat) fails Refusal {
 // Seats the players at random, and puts their stories in play. Routes follow the seats, so the
 // order of joining would otherwise say whose story anyone has.
 fn Party.deal(edit self) {
-  proved require every player in @players { player.is_ready() }
+  proved require @phase is :gathering and every player in @players { player.is_ready() }
   claim @code == old @code and @seed == old @seed and @players.size == old @players.size
   claim every seat, place in seating(@seed, @players.size) {
     @players[seat] == (old @players)[place]
@@ -190,7 +222,9 @@ fn Party.deal(edit self) {
     player.entry is some(entry) and game.has_entry(author, entry)
   }
 
+  prove every player in @players { player.asked_at is none }
   @players = rearranged(@players, seating(@seed, @players.size))
+  prove every player in @players { player.asked_at is none }
   @phase = :playing(Game(@players.map(player => player.entry else panic("everyone is ready"))))
 }
 
