@@ -1,22 +1,11 @@
 # Notes
 
 ## Open questions
-SPEC.md is a short brief. These are the guesses that the owner is likeliest to want changed.
-- **How much shorter is a retelling?** A third shorter than the version received.
-- **Does everyone retell every story?** Only in a party of up to five. A story has four retellers at
-  most, since little is left of it after that.
-- **When is an heirloom alive?** When the same word is there, whatever its case, accents or `'s`.
-  "Goats" doesn't keep "goat" alive, and nor does a synonym.
-- **Can someone get out of bed?** They can watch the reveal, but they retell no more in that game.
-- **Should a game outlive the server?** It doesn't. Nothing is written to disk.
-- **Should a party be able to remove an unwanted guest?** It can't, once they're connected and ready.
-- **Is it a secret who passed me a story?** No message says, but `look` shows whose count just went
-  down. `look` could leave out the counts.
-- **Should words that are run together be sent back?** "GrandpaSoldTheGoat" and "sold'the'goat" are
-  one word each, so they get around the limit, though they keep no heirloom alive. A longest word
-  would stop that, but would also refuse some real ones.
-- **Is a repeated word "moved"?** A chart marks an extra copy of a word with `~`, even if the first
-  stayed where it was. It could have a mark of its own.
+- **May a client that's less than 256 KiB behind be dropped to save the readers?** It is, but only when
+  unread mail is about to fill the memory, and it has read nothing for two seconds. Keeping 256 KiB
+  free for every connection would avoid that, but a small server would then take far fewer players.
+- **Does the limit on guesses hold up a seated player's `join`?** It does, or anyone could `host` and
+  then guess freely. So after a reveal, a guesser at their address can delay their next party.
 
 ## Rules that must always hold
 1. I never retell my own story, and never get the same story twice, whoever goes to bed.
@@ -34,31 +23,40 @@ SPEC.md is a short brief. These are the guesses that the owner is likeliest to w
 
 ## Other rules
 - Hyphens and other punctuation separate words, but "didn't" and "3.50" are one word each. Each
-  emoji is a word, and so is a sign such as ° or ★. Letters with nothing between them are one word,
-  so the limits don't suit Chinese, Japanese or Thai.
+  emoji is a word, and so is a sign such as ° or ★.
+- Words that are run together, as in "GrandpaSoldTheGoat" or "sold'the'goat", are one word and aren't
+  sent back. They keep no heirloom alive.
+- An heirloom is alive when the same word is there, whatever its case, accents or `'s`. "Goats" doesn't
+  keep "goat" alive, and nor does a synonym.
 - A word or a name is the same on any keyboard: with any kind of apostrophe, and whether a letter
   and its accent come as one character or two. Invisible joiners and selectors don't change a word.
 - The limit is two thirds of the words received, rounded down. From eight words down it's six, or one
   fewer than were received if that's less.
 - A retelling needs three words, plus one for each later teller, so that the story can still shrink.
+- A story has four retellers at most, so everyone retells every other story only in a party of up to
+  five.
 - An heirloom scores once in a retelling, however often it's repeated. Authors score nothing for
   their own story, and a tie shares its place.
 - There are no rounds or timers. A player has one story at a time, and isn't told whose it is.
+- `look` shows how many retellings each player has left, though that can give away who just passed a
+  story on.
 - The host has no special powers. Anyone may `start`, `tuck` or `next`, and nobody joins after `start`.
 - A new `story` replaces the player's earlier one, and they aren't ready until it has heirlooms. A new
   `mark` leaves them ready.
 - Before `start`, a connected player can be tucked in only by someone who's ready, after three
   unbroken minutes in which the one was ready and the other wasn't. Disconnecting and rejoining
   doesn't break those minutes. Anyone can tuck in a player who is away.
+- A guest who is connected and ready can't be removed from a lobby.
 - A sleeper's stop goes to the least busy player who isn't on that route, who gets an extra chance to
   score. If there's nobody, the stop is skipped. The sleeper keeps their points, and their own story
-  stays in play.
+  stays in play. They can watch the reveal, but retell no more in that game.
 - Going to bed or being tucked in before `start` leaves the party, story and all.
 - Disconnecting isn't going to bed. The player's stories wait until they rejoin or are tucked in.
 - `rejoin` closes the player's earlier connection.
 - Scores count only the stories revealed so far.
 - A word that only moved wasn't lost or invented. The lists under a chart leave out English filler
   such as "the", unless it's an heirloom.
+- A chart marks an extra copy of a word with `~`, as moved, even if the first stayed where it was.
 - After the last story is revealed, a player may `host` or `join` another party.
 - A party is forgotten after a day with nobody connected. The server holds 1,000 parties, of which one
   address may have opened 50.

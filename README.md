@@ -22,12 +22,15 @@ shares that limit, so one guesser there holds up the others' `join`. Your own `r
 | `start` | start, once everyone is ready |
 | `retell TEXT` | retell the story that you've been handed, in about a third fewer words |
 | `bed` | drop out, so that the stories are routed around you |
-| `tuck NAME` | do that for someone who has disconnected, or kept you waiting three minutes |
+| `tuck NAME` | do that for someone who has disconnected, or kept you waiting three minutes. Before `start`, those only count while you're ready |
 | `next` | reveal the next story to everyone, once they're all home |
 | `show NUMBER` | see a revealed story again |
 | `scores`, `scores NAME` | see the scores, or the word behind each of a player's points |
 | `rejoin CODE KEY` | get your seat back, with the key that you were given when you joined |
 | `look`, `help`, `quit` | see who's doing what, list the commands, or hang up |
+
+Words that are run together count as one, so the game doesn't suit languages that are written without
+spaces, such as Chinese, Japanese or Thai.
 
 You get 1 point for each heirloom in your retelling, or 3 if it had been lost before the story
 reached you. Here's part of a reveal:
