@@ -16,17 +16,18 @@ const max_line_size = 4096
 // Memory that new games have to leave free, for drawing charts and for mail that hasn't been read.
 const reveal_room = 16 << 20
 
-// Unread mail has to leave this much of that free. Then it only stays if its client is reading.
+// They also leave this much for each player whose game is under way. A retelling is kept as its
+// line, its words and their keys, which together take less than eight times the line.
+const player_room = story.max_retellers * 8 * max_line_size
+
+// The part of `reveal_room` that unread mail mustn't take. Once it does, a client that reads
+// nothing for `stall_timeout` is disconnected.
 const working_room = 12 << 20
 const stall_timeout = 2s
 
 // For a client that sends many lines at once, the listener would hold back 64 KB of replies. They'd
 // stay in memory if it stopped reading.
 const max_unflushed = 1024
-
-// New games also leave this much for each player whose game is under way. A retelling is kept as
-// its line, its words and their keys, which together take less than eight times the line.
-const player_room = story.max_retellers * 8 * max_line_size
 
 pub const options: listener.Options = listener.Options {
   shutdown_timeout: 4s,
@@ -96,6 +97,8 @@ fn serve_line(edit connection: listener.Connection, id: SessionId) {
 
   request = protocol.parse(line else return)
   make_room_for_mail()
+
+  // A player's own key always works, whatever others at their address have been guessing.
   match request {
     :rejoin(code, key) if shared_state.read(Shared, state => state.has_seat(code, key)) => {}
     :join(code, _) | :rejoin(code, _) => check_code(connection, code)
