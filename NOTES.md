@@ -1,11 +1,7 @@
 # Notes
 
 ## Open questions
-- **May a client that's less than 256 KiB behind be dropped to save the readers?** It is, but only when
-  unread mail is about to fill the memory, and it has read nothing for two seconds. Keeping 256 KiB
-  free for every connection would avoid that, but a small server would then take far fewer players.
-- **Does the limit on guesses hold up a seated player's `join`?** It does, or anyone could `host` and
-  then guess freely. So after a reveal, a guesser at their address can delay their next party.
+None.
 
 ## Rules that must always hold
 1. I never retell my own story, and never get the same story twice, whoever goes to bed.
@@ -20,6 +16,10 @@
 8. While I'm connected, nobody can tuck me in unless I've kept them waiting three minutes, or held a
    story that long.
 9. Whenever a story is mine to retell, I'm told so without asking.
+10. No ruling that I make or take back raises my own score.
+11. A ruling changes nobody's words and no other story. Once it's taken back, every page, ledger and
+    score is as if it had never been made.
+12. Trying a ruling tells me nothing about a story that hasn't been revealed.
 
 ## Other rules
 - Hyphens and other punctuation separate words, but "didn't" and "3.50" are one word each. Each
@@ -27,7 +27,7 @@
 - Words that are run together, as in "GrandpaSoldTheGoat" or "sold'the'goat", are one word and aren't
   sent back. They keep no heirloom alive.
 - An heirloom is alive when the same word is there, whatever its case, accents or `'s`. "Goats" doesn't
-  keep "goat" alive, and nor does a synonym.
+  keep "goat" alive, and nor does a synonym, unless it's allowed.
 - A word or a name is the same on any keyboard: with any kind of apostrophe, and whether a letter
   and its accent come as one character or two. Invisible joiners and selectors don't change a word.
 - The limit is two thirds of the words received, rounded down. From eight words down it's six, or one
@@ -57,6 +57,23 @@
 - A word that only moved wasn't lost or invented. The lists under a chart leave out English filler
   such as "the", unless it's an heirloom.
 - A chart marks an extra copy of a word with `~`, as moved, even if the first stayed where it was.
+- `allow` takes one word that's in a retelling of a revealed story, and isn't one of its heirlooms or
+  allowed already, and one of the three heirlooms that were marked. Several words may count as one
+  heirloom. Only an allowed word can be disallowed. Both work after the final scores too.
+- An allowed word is that heirloom in every version of that story, even the original, and keeps its
+  spelling. So a ruling can turn a later teller's 3 into 1. The heading stays as it was marked.
+- A story's author rules on it, even from bed, and may take back any ruling. While they're away, or
+  went to bed or were tucked in, so may any other player, who can't take back the author's rulings.
+  Rulings stand when the author comes back.
+- A ruling on a story that isn't revealed gets the refusal that `show` gives, whatever follows the
+  number.
+- Everyone connected gets the news of a ruling and the new scoreboard, but not the page.
+- A word is close to an heirloom if it's in a retelling, isn't in the original, isn't allowed, and
+  begins with the same four characters or differs only by a final "s". Case, accents and `'s` don't
+  count, and a letter with its marks is one character. Being close scores nothing.
+- A page ends with each heirloom's allowed words, then each one's close words, and then how to count
+  one if any is close. There and in the news, heirlooms have the heading's order and spelling, and
+  words have those of their first use in a retelling.
 - After the last story is revealed, a player may `host` or `join` another party.
 - A party is forgotten after a day with nobody connected. The server holds 1,000 parties, of which one
   address may have opened 50.
@@ -66,12 +83,14 @@
   address. A right code uses no guess, even with a wrong key.
 - A `rejoin` with the right code and key is never held up by that limit. While an address is out of
   guesses, any other `join` or `rejoin` is refused for too many wrong codes, and the connection stays
-  open. That goes for a player who has a seat too, though their other commands and `host` work.
+  open. That goes for a player who has a seat too, though their other commands and `host` work. So
+  after a reveal, a guesser at their address can delay their next party.
 - A name is one word of up to 20 characters that begins with a letter. It's unique in its party,
   ignoring case.
 - Until a client is in a party, it's disconnected for a line that isn't a command, a wrong key, or five
   quiet minutes. Any client is disconnected if it falls 256 KiB behind in reading, or reads nothing
   for a minute while the server is trying to send.
 - If unread mail is about to fill the server's memory, commands wait until there's room. Meanwhile a
-  client that reads none of its mail for two seconds is disconnected, even partway through a message.
+  client that reads none of its mail for two seconds is disconnected, even partway through a message,
+  and even if it's less than 256 KiB behind.
 - However a connection ends, `look` then shows its player as away, and they can rejoin.
