@@ -26,13 +26,13 @@ pub fn is_lost(tellings: [Telling], version: Size, key: Str) -> Bool {
 }
 
 pub spec fn uses_word(telling: Telling, key: Str) -> Bool {
-  any word in telling.words { word.key == key }
+  any word in telling.words { word.key.value == key }
 }
 
 // ## Columns
 
 // One word's life. It has a cell for each version, which is none where that version lacks it.
-pub data Column { key: Text, cells: List<Word?> }
+pub data Column { key: Frozen<Text>, cells: List<Word?> }
 
 // The words that one version has in these columns, from left to right.
 pub spec fn row_of(columns: [Column], version: Int) -> [Word] {

@@ -187,7 +187,7 @@ fn details(tale: Tale, version: Size, change: Change) -> List<Word> {
   // **A teller is blamed once for each detail that they changed, and for nothing else.**
   claim every key: Text {
     is_detail = tale.heirlooms.has(key) or not filler.has(key)
-    result.count(word => word.key == key)
+    result.count(word => word.key.value == key)
       == if is_detail and is_change(tale, version, key, change) { 1 } else { 0 }
   }
 
@@ -196,8 +196,8 @@ fn details(tale: Tale, version: Size, change: Change) -> List<Word> {
   for position, word in telling.words {
     invariant every key: Text {
       is_detail = tale.heirlooms.has(key) or not filler.has(key)
-      is_done = any earlier in 0..position { telling.words[earlier].key == key }
-      found.count(each => each.key == key)
+      is_done = any earlier in 0..position { telling.words[earlier].key.value == key }
+      found.count(each => each.key.value == key)
         == if is_done and is_detail and is_change(tale, version, key, change) { 1 } else { 0 }
     }
 

@@ -28,7 +28,7 @@ spec fn are_heirlooms(keys: [Text], original: Telling) -> Bool {
     and keys[0] != keys[2]
     and keys[1] != keys[2]
     and every key in keys {
-      any word in original.words { word.key == key }
+      any word in original.words { word.key.value == key }
     }
 }
 

@@ -2,8 +2,9 @@
 import text_search
 import unicode
 
-// Two words are the same if their keys are equal.
-pub data Word { text: Text, key: Text }
+// Two words are the same if their keys are equal. A key can take 8 KB, so it's shared and not
+// copied when other words or a chart's columns need it.
+pub data Word { text: Text, key: Frozen<Text> }
 
 // One version of a story, as it was typed and as words. The words are shared, since every command
 // works on a copy of its whole party.
@@ -12,9 +13,9 @@ pub data Telling { text: Text, words: Frozen<List<Word>> }
 pub fn Telling.new(text: Str) -> Telling { Telling { text, words: Frozen.of(split(text)) } }
 
 // Returns the position of the first word with this key.
-pub fn Telling.find(self, key: Str) -> Size? { @words.find_where(word => word.key == key) }
+pub fn Telling.find(self, key: Str) -> Size? { @words.find_where(word => word.key.value == key) }
 
-pub fn Telling.has(self, key: Str) -> Bool { @words.any(word => word.key == key) }
+pub fn Telling.has(self, key: Str) -> Bool { @words.any(word => word.key.value == key) }
 
 type Kind = letter | digit | apostrophe | decimal_mark | picture | separator
 
@@ -22,7 +23,7 @@ type Kind = letter | digit | apostrophe | decimal_mark | picture | separator
 // be used to get around a limit.
 pub fn split(text: Str) -> List<Word> {
   // Spaces go first, since a grapheme can hold one. A word with no key is only an ornament.
-  unicode.words(text).flat_map(run => split_run(run)).filter(word => word.key != "")
+  unicode.words(text).flat_map(run => split_run(run)).filter(word => word.key.value != "")
 }
 
 // Splits text that has no spaces.
@@ -78,7 +79,7 @@ fn is_emoji(c: Char) -> Bool {
 }
 
 fn Word.new(text: Str) -> Word {
-  Word { text, key: text_search.fold(spelling_key(text)).trim_suffix("'s") }
+  Word { text, key: Frozen.of(copy text_search.fold(spelling_key(text)).trim_suffix("'s")) }
 }
 
 // Two words or names have the same key if they differ only in case, or in how a keyboard encodes

@@ -115,7 +115,7 @@ test "any apostrophe does what the plain one does, wherever it is" (pieces: List
 
 test "a word has a key, and is still one word by itself" (text: Text) {
   for word in split(text) {
-    expect word.key != ""
+    expect word.key.value != ""
     expect split(word.text) == [word]
   }
 }
