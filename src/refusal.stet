@@ -28,6 +28,11 @@ pub type Refusal =
   | too_early_to_reveal
   | not_revealed
   | all_revealed
+  | not_retold(word: Text)
+  | is_an_heirloom(word: Text)
+  | already_allowed(word: Text)
+  | not_marked(word: Text)
+  | not_allowed(word: Text)
   | too_many_parties
   | too_many_guesses
 
@@ -61,6 +66,11 @@ pub fn Refusal.explain(self) -> Text {
     :too_early_to_reveal => "No peeking until every story is home."
     :not_revealed => "No story with that number has been revealed."
     :all_revealed => "Every story has been revealed."
+    :not_retold(word) => "\"{word}\" isn't in any retelling of that story."
+    :is_an_heirloom(word) => "\"{word}\" is one of that story's heirlooms."
+    :already_allowed(word) => "\"{word}\" is allowed already in that story."
+    :not_marked(word) => "\"{word}\" isn't one of the three heirlooms that were marked."
+    :not_allowed(word) => "\"{word}\" hasn't been allowed in that story."
     :too_many_parties => "Your address has opened too many parties. Try again tomorrow."
     :too_many_guesses => "That's too many wrong codes. Wait a minute."
   }

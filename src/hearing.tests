@@ -1,0 +1,48 @@
+import ./fixtures { tale_of }
+
+fn word(text: Str) -> Word { words.split(text)[0] }
+
+fn goats() -> Hearing {
+  Hearing(tale_of(["Tuesday our goats saw a Goat canoe", "GOATS saw a boat", "nanny goats' boat"]))
+}
+
+fn keys_of(tale: Tale) -> List<Text> {
+  tale.tellings.map(telling => telling.words.map(each => each.key.value).join(" "))
+}
+
+test "an allowed word is the heirloom in every version, and keeps its spelling" {
+  var hearing = goats()
+  expect hearing.allow(word("goats"), word("GOAT"), 2)
+    == Ruling { word: word("GOATS"), heirloom: word("Goat"), by: 2 }
+  _ = hearing.allow(word("nanny"), word("goat"), 0)
+
+  ruled = hearing.as_ruled()
+  expect keys_of(ruled)
+    == ["tuesday our goat saw a goat canoe", "goat saw a boat", "goat goat boat"]
+  expect ruled.tellings[1].words.map(each => each.text) == ["GOATS", "saw", "a", "boat"]
+  expect ruled.tellings[2].text == "nanny goats' boat"
+}
+
+test "a retold word can be allowed once, for an heirloom that was marked" {
+  var hearing = goats()
+  _ = hearing.allow(word("goats"), word("goat"), 0)
+  before = hearing
+  expect hearing.allow(word("Goats"), word("canoe"), 0) fails :already_allowed("Goats")
+  expect hearing.allow(word("our"), word("canoe"), 0) fails :not_retold("our")
+  expect hearing.allow(word("goat's"), word("canoe"), 0) fails :is_an_heirloom("goat's")
+  expect hearing.allow(word("boat"), word("goats"), 0) fails :not_marked("goats")
+  expect hearing.disallow(word(each("boat", "goat", "zebra"))) fails :not_allowed(_)
+  expect hearing == before
+}
+
+test "a ruling that's taken back leaves no trace, whatever was allowed since" {
+  var hearing = goats(), without = goats()
+  made = hearing.allow(word("goats"), word("goat"), 0)
+  expect hearing.allow(word("boat"), word("canoe"), 1)
+    == without.allow(word("boat"), word("canoe"), 1)
+  expect hearing.disallow(word("Goats")) == made
+  expect hearing == without
+
+  _ = hearing.disallow(word("boat"))
+  expect hearing.as_ruled() == goats().tale
+}
