@@ -7,7 +7,7 @@ import sha256
 import unicode
 import ./game { Game }
 import ./mail { Mail, SessionId, on_the_wire }
-import ./protocol { Command }
+import ./protocol { Command, Motion }
 import ./refusal { Refusal }
 import ./showing { Showing }
 import ./story { Entry, Seat, Task }
@@ -155,6 +155,7 @@ fn Party.carry_out(edit self, edit mail: Mail, seat: Seat, command: Command, now
       scorer = @seat_named(name) else fail Refusal.no_such_player
       @tell(edit mail, seat, "ok: {@showing().ledger(scorer)}")
     }
+    :rule(motion) => @rule(edit mail, seat, motion)
   }
 }
 
@@ -378,6 +379,12 @@ fn Party.reveal_next(edit self, edit mail: Mail) fails Refusal {
   @tell_everyone(edit mail, "reveal: {page}")
   if final_scores is some(scores) { @tell_everyone(edit mail, "reveal: {scores}") }
   for seat in 0..@players.size { @prompt(edit mail, seat) }
+}
+
+fn Party.rule(edit self, edit mail: Mail, seat: Seat, motion: Motion) fails Refusal {
+  :revealing(showing) = edit @phase else fail Refusal.too_early_to_reveal
+  news = showing.rule(seat, motion)
+  @announce(edit mail, "{news}\n{showing.scoreboard()}")
 }
 
 // Whether the whole game has been revealed, which frees its players for another party.

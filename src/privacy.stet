@@ -136,7 +136,7 @@ pub fn Twins.any_command(
     :retell(text) => @retell(seat, text, other_text)
     :bed => @bed(seat)
     :tuck(name) => @tuck(seat, name)
-    :next | :show(_) | :scores(_) => @peek(seat, command)
+    :next | :show(_) | :scores(_) | :rule(_) => @peek(seat, command)
   }
 }
 
@@ -245,7 +245,7 @@ fn Twins.tuck(edit self, seat: Seat, name: Text) -> ProofOnly<Bool> {
 }
 
 fn Twins.peek(edit self, seat: Seat, command: Command) -> ProofOnly<Bool> {
-  proved require @are_ready() and command is :next | :show(_) | :scores(_)
+  proved require @are_ready() and command is :next | :show(_) | :scores(_) | :rule(_)
   claim result
 
   @carry_out(seat, command, command)

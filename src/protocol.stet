@@ -26,6 +26,13 @@ pub type Command =
   | next
   | show(number: Int)
   | scores(name: Text?)
+  | rule(Motion)
+
+// A line that makes a ruling or takes one back. What follows the story's number isn't checked yet,
+// since a story that hasn't been revealed gets the same refusal whatever that is.
+pub data Motion { verb: Verb, number: Int, terms: List<Text> }
+
+pub type Verb = allow | disallow
 
 // When memory is short, these are refused, and games that are under way can still finish.
 pub fn Request.adds_data(self) -> Bool {
@@ -46,6 +53,10 @@ pub const help = """
   next                reveal the next story to everyone
   show NUMBER         see a revealed story again
   scores [NAME]       see the scores, or the word behind each of a player's points
+  allow NUMBER WORD HEIRLOOM
+                      count a word as that heirloom, in one revealed story
+  disallow NUMBER WORD
+                      take that ruling back
   look                see who's here, and what to do next
   quit                hang up, and keep your seat
   """
@@ -78,9 +89,11 @@ pub fn parse(line: [u8]) -> Request fails Refusal {
     ("bed", "") => :play(:bed)
     ("tuck", _) => :play(:tuck(parse_name(rest)))
     ("next", "") => :play(:next)
-    ("show", _) => :play(:show(rest.to_int() else fail Refusal.not_revealed))
+    ("show", _) => :play(:show(parse_story_number(rest)))
     ("scores", "") => :play(:scores(none))
     ("scores", _) => :play(:scores(parse_name(rest)))
+    ("allow", _) => :play(:rule(parse_motion(:allow, rest)))
+    ("disallow", _) => :play(:rule(parse_motion(:disallow, rest)))
     else => fail Refusal.unknown_command
   }
 }
@@ -89,6 +102,16 @@ pub fn parse(line: [u8]) -> Request fails Refusal {
 fn first_word(text: Str) -> (Str, Str) {
   (first, rest) = unicode.trim(text).cut(' ')
   (first, unicode.trim(rest else ""))
+}
+
+fn parse_story_number(text: Str) -> Int fails Refusal {
+  text.to_int() else fail Refusal.not_revealed
+}
+
+fn parse_motion(verb: Verb, text: Str) -> Motion fails Refusal {
+  (number, rest) = first_word(text)
+  terms = unicode.words(rest).map(term => copy term)
+  Motion { verb, number: parse_story_number(number), terms }
 }
 
 fn parse_name(text: Str) -> Text fails Refusal {

@@ -1,6 +1,11 @@
 expect parse("  HOST \t Zoë ") == :host("Zoë")
 expect parse("host Great-aunt-O'Neill") == :host("Great-aunt-O'Neill")
 expect parse("join bcdfgh Bob") == :join("BCDFGH", "Bob")
+
+expect parse("ALLOW 3  goats\tGoat")
+  == :play(:rule(Motion { verb: :allow, number: 3, terms: ["goats", "Goat"] }))
+
+expect parse("disallow goats") fails :not_revealed
 expect parse("dance") fails :unknown_command
 
 test "a name is one short, visible word" {

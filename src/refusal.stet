@@ -28,6 +28,9 @@ pub type Refusal =
   | too_early_to_reveal
   | not_revealed
   | all_revealed
+  | bad_ruling
+  | not_one_word(text: Text)
+  | author_is_here(name: Text)
   | not_retold(word: Text)
   | is_an_heirloom(word: Text)
   | already_allowed(word: Text)
@@ -66,6 +69,9 @@ pub fn Refusal.explain(self) -> Text {
     :too_early_to_reveal => "No peeking until every story is home."
     :not_revealed => "No story with that number has been revealed."
     :all_revealed => "Every story has been revealed."
+    :bad_ruling => "Type: allow NUMBER WORD HEIRLOOM, or: disallow NUMBER WORD"
+    :not_one_word(text) => "\"{text}\" isn't one word."
+    :author_is_here(name) => "It's {name}'s story, and {name} is here to rule on it."
     :not_retold(word) => "\"{word}\" isn't in any retelling of that story."
     :is_an_heirloom(word) => "\"{word}\" is one of that story's heirlooms."
     :already_allowed(word) => "\"{word}\" is allowed already in that story."

@@ -1,22 +1,27 @@
 // The reveal, in which the party goes through the finished stories together, one at a time.
 import unicode
 import ./chart
+import ./hearing { Hearing }
+import ./protocol { Motion }
 import ./refusal { Refusal }
 import ./scoring { Credit }
 import ./story { Seat, Tale }
+import ./words { Word }
 
-// `names` has each seat's player. Only the first `shown` tales count, so the scores spoil nothing.
-pub type Showing { names: List<Text>, tales: List<Tale>, shown: Size = 0 } where shown <= tales.size
+// `names` has each seat's player. Only the first `shown` stories count, so the scores spoil
+// nothing.
+pub type Showing { names: List<Text>, hearings: List<Hearing>, shown: Size = 0 }
+  where shown <= hearings.size
 
 pub fn Showing.new(names: [Text], tales: [Tale]) -> Showing {
-  Showing { names: copy names, tales: copy tales }
+  Showing { names: copy names, hearings: tales.map(tale => Hearing(tale)) }
 }
 
-pub fn Showing.is_over(self) -> Bool { @shown == @tales.size }
+pub fn Showing.is_over(self) -> Bool { @shown == @hearings.size }
 
 // Whether two reveals have yet to begin, and have as many stories.
 pub spec fn Showing.looks_like(self, other: Showing) -> Bool {
-  @shown == 0 and other.shown == 0 and @tales.size == other.tales.size
+  @shown == 0 and other.shown == 0 and @hearings.size == other.hearings.size
 }
 
 // Reveals one more story, and returns its page.
@@ -27,16 +32,21 @@ pub fn Showing.advance(edit self) -> Text fails Refusal {
 }
 
 // Stories are numbered from 1.
-pub fn Showing.page(self, number: Int) -> Text fails Refusal {
+fn Showing.hearing(self, number: Int) -> read Hearing fails Refusal {
   if not 1 <= number <= @shown { fail Refusal.not_revealed }
-  tale = @tales[number - 1]
+  @hearings[number - 1]
+}
+
+pub fn Showing.page(self, number: Int) -> Text fails Refusal {
+  hearing = @hearing(number)
+  tale = hearing.tale
   heirlooms = tale.tellings[0].words.filter(word => tale.heirlooms.has(word.key))
-  spellings = heirlooms.group_by(word => word.key).map((_, words) => "*{words[0].text}*")
+  spellings = heirlooms.group_by(word => word.key).map((_, uses) => "*{uses[0].text}*")
   """
-    Story {number} of {@tales.size}, by {@names[tale.tellers[0]]}. Heirlooms: {spellings.join(", ")}
+    Story {number} of {@hearings.size}, by {@names[hearing.author()]}. Heirlooms: {spellings.join(", ")}
     Key: {chart.legend}
 
-    {chart.draw(tale, @names)}
+    {chart.draw(hearing.as_ruled(), @names)}
     """
 }
 
@@ -44,14 +54,42 @@ pub fn Showing.prompt(self) -> Text {
   if @is_over() {
     "That's all. Type: show NUMBER, or: scores NAME, or to play again: host NAME"
   } else {
-    "For story {@shown + 1} of {@tales.size}, one of you type: next"
+    "For story {@shown + 1} of {@hearings.size}, one of you type: next"
   }
+}
+
+// ## Rulings
+
+// Makes a ruling or takes one back, and returns the news of it.
+pub fn Showing.rule(edit self, seat: Seat, motion: Motion) -> Text fails Refusal {
+  var hearing = copy @hearing(motion.number)
+  if seat != hearing.author() { fail Refusal.author_is_here(@names[hearing.author()]) }
+
+  deed = match (motion.verb, motion.terms) {
+    (:allow, [word, heirloom]) => {
+      made = hearing.allow(one_word(word), one_word(heirloom), seat)
+      "allows \"{made.word.text}\" for *{made.heirloom.text}*"
+    }
+    (:disallow, [word]) => "takes back \"{hearing.disallow(one_word(word)).word.text}\""
+    else => fail Refusal.bad_ruling
+  }
+
+  @hearings[motion.number - 1] = hearing
+  "{@names[seat]} {deed} in story {motion.number}."
+}
+
+fn one_word(text: Str) -> Word fails Refusal {
+  [word] = words.split(text) else fail Refusal.not_one_word(text)
+  word
 }
 
 // ## Scores
 
+// The revealed stories, as the family has ruled on them.
+fn Showing.tales(self) -> List<Tale> { @hearings[..@shown].map(hearing => hearing.as_ruled()) }
+
 // The lines of a player's ledger so far.
-fn Showing.credits(self, seat: Seat) -> List<Credit> { scoring.credits(@tales[..@shown], seat) }
+fn Showing.credits(self, seat: Seat) -> List<Credit> { scoring.credits(@tales(), seat) }
 
 // One row of the scoreboard.
 data Standing { place: Int, seat: Seat, points: Int }
@@ -68,7 +106,8 @@ fn Showing.standings(self) -> List<Standing> {
     row.place == 1 + result.count(other => other.points > row.points)
   }
 
-  scores = List.filled_by(@names.size, seat => scoring.score(@tales[..@shown], seat))
+  tales = @tales()
+  scores = List.filled_by(@names.size, seat => scoring.score(tales, seat))
   rows = List.filled_by(@names.size, seat => Standing {
     place: 1 + scores.count(score => score > scores[seat]),
     seat,
@@ -101,8 +140,7 @@ pub fn Showing.ledger(self, seat: Seat) -> Text {
       + (if total == 1 { " point." } else { " points." })
       + @credits(seat).flat_map(credit => @ledger_line(credit).bytes)
 
-  var text =
-    "{@names[seat]} has {scoring.score(@tales[..@shown], seat).with_noun("point", "points")}."
+  var text = "{@names[seat]} has {scoring.score(@tales(), seat).with_noun("point", "points")}."
   for credit in @credits(seat) { text.add(@ledger_line(credit)) }
   text
 }
@@ -111,7 +149,7 @@ fn Showing.ledger_line(self, credit: Credit) -> Text {
   // A line begins with the points that it adds.
   claim result.starts_with("\n+{credit.award.feat.points} ")
 
-  tale = @tales[credit.story]
+  tale = @hearings[credit.story].tale
   author = @names[tale.tellers[0]]
   "\n{chart.describe(tale, credit.award)} in story {credit.story + 1}, by {author}"
 }

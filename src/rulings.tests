@@ -1,0 +1,211 @@
+// What players see when the family rules on close calls, through the real parser and hub.
+import ./evening { Evening }
+import ./hub { Shared }
+
+with Shared = hub.new()
+
+const ann = 0
+const bob = 1
+const cy = 2
+
+const anns_story = "On Tuesday Grandpa traded our goat for a leaky old canoe and two oars"
+const not_revealed = "sorry: No story with that number has been revealed.\n"
+
+// Starts a game in which Ann tells this story and Bob is the first to retell it. The seating is
+// random, so that can take a few parties.
+fn start(names: [Text], story: Str, heirlooms: Str) -> Evening {
+  loop {
+    var evening = Evening(0)
+    for name in names {
+      guest = evening.arrive(name)
+      _ = evening.say(guest, "story {if guest == ann { story } else { "a b c d e f g" }}")
+      _ = evening.say(guest, "mark {if guest == ann { heirlooms } else { "a b c" }}")
+    }
+
+    _ = evening.say(ann, "start")
+    if evening.guests[bob].prompt?.received == story { return evening }
+  }
+}
+
+// Only Cy's retelling of Ann's story is still to come. Nobody scores in the other two.
+fn nearly_home() -> Evening {
+  var evening = start(["Ann", "Bob", "Cy"], anns_story, "Grandpa goat canoe")
+  for (guest, text) in [
+    (bob, "Granddad traded our goats for a leaky boat"),
+    (ann, "w x y z"),
+    (cy, "w x y z"),
+    (ann, "x y z"),
+    (bob, "x y z"),
+  ] {
+    expect evening.say(guest, "retell {text}").starts_with("ok:")
+  }
+
+  evening
+}
+
+fn Evening.reveal(edit self, count: Size) {
+  expect @say(cy, "retell Granddad traded goat for canoes").contains("Every story is home.")
+  for _ in 0..count { _ = @say(bob, "next") }
+}
+
+fn all_revealed() -> Evening {
+  var evening = nearly_home()
+  evening.reveal(3)
+  evening
+}
+
+// Bob's points and Cy's.
+fn Evening.points(edit self) -> (Int, Int) { (@points_of("Bob"), @points_of("Cy")) }
+
+fn Evening.points_of(edit self, name: Str) -> Int {
+  @say(bob, "scores {name}").words().get(3)?.to_int() else panic("a ledger begins with its total")
+}
+
+// All that can be looked up about the game.
+fn Evening.record(edit self) -> Text {
+  ["show 1", "show 2", "show 3", "scores", "scores Ann", "scores Bob", "scores Cy"]
+    .map(line => @say(bob, line))
+    .join("")
+}
+
+fn Evening.rules(edit self, guest: Size, line: Str) {
+  expect @say(guest, line).starts_with("news:")
+}
+
+// Nobody else hears of a refusal, and it changes nothing.
+fn Evening.is_refused(edit self, guest: Size, line: Str, why: Str) {
+  record = @record()
+  known = @guests.map(each => each.heard.size)
+  expect @say(guest, line) == "sorry: {why}\n"
+  for at, other in @guests { expect at == guest or other.heard.size == known[at] }
+  expect @record() == record
+}
+
+test "a ruling on a story that isn't revealed gets the refusal that show gets" {
+  var evening = nearly_home()
+  guest = each(ann, bob)
+  line =
+    each("allow 3 goats goat", "allow 3 zebra yak", "disallow 3 goats", "allow 3", "allow 0 a b")
+  expect evening.say(guest, line) == "sorry: No peeking until every story is home.\n"
+  evening.reveal(2)
+  expect evening.say(guest, line) == not_revealed
+}
+
+test "everyone hears of a ruling, and the page and the ledgers follow it" {
+  var evening = all_revealed()
+  expect evening.points() == (0, 3)
+  heard = evening.guests.map(guest => guest.heard)
+  _ = evening.say(ann, "allow 3 GOATS Goat")
+  for at, guest in evening.guests {
+    expect guest.heard == heard[at] + """
+      news: Ann allows "goats" for *goat* in story 3.
+        Final scores:
+        1.  Bob  1
+        1.  Cy   1
+        3.  Ann  0
+
+      """
+  }
+
+  expect evening.say(ann, "scores Bob")
+    == "ok: Bob has 1 point.\n  +1 kept *goats* (word 4) in story 3, by Ann\n"
+  expect evening.say(ann, "scores Cy")
+    == "ok: Cy has 1 point.\n  +1 kept *goat* (word 3) in story 3, by Ann\n"
+  expect evening.say(ann, "show 3").replace("\n  \n", "\n\n").starts_with("""
+    reveal: Story 3 of 3, by Ann. Heirlooms: *Grandpa*, *goat*, *canoe*
+      Key: *heirloom*   +invented   ^brought back   ~moved   --- lost here
+
+      Ann  On Tuesday Grandpa traded our goat for a leaky old canoe and two oars
+      Bob  Granddad traded our goats for a leaky boat
+      Cy   Granddad traded goat for canoes
+
+      Ann  On  Tuesday *Grandpa*           traded our *goat*  for a   leaky old
+      Bob  --- ---     ---       +Granddad traded our *goats* for a   leaky ---
+      Cy                         Granddad  traded --- *goat*  for --- ---
+
+      Ann  *canoe* and two oars
+      Bob  ---     --- --- ---  +boat
+      Cy                        ---   +canoes
+
+      Bob  lost: Tuesday, *Grandpa*, old, *canoe*, two, oars
+           invented: Granddad, boat
+           scored: +1 kept *goats* (word 4)
+      Cy   lost: our, leaky, boat
+           invented: canoes
+           scored: +1 kept *goat* (word 3)
+
+    """)
+}
+
+test "rulings add up, and once they're taken back everything is as it was" {
+  var evening = all_revealed()
+  record = evening.record()
+  evening.rules(ann, "allow 3 GOATS Goat")
+  evening.rules(ann, "allow 3 Granddad Grandpa")
+  expect evening.points() == (2, 2)
+  evening.rules(ann, "allow 3 canoes canoe")
+  expect evening.points() == (2, 5)
+  expect evening.say(cy, "scores Cy").contains("+3 restored *canoes* (word 5)")
+  evening.rules(ann, "allow 3 boat canoe")
+  expect evening.points() == (3, 3)
+
+  evening.rules(ann, "disallow 3 boat")
+  expect evening.points() == (2, 5)
+  for word in ["goats", "canoes", "Granddad"] { evening.rules(ann, "disallow 3 {word}") }
+  expect evening.record() == record
+}
+
+test "a ruling that's refused says why" {
+  var evening = all_revealed()
+  evening.rules(ann, "allow 3 GOATS Goat")
+  usage = "Type: allow NUMBER WORD HEIRLOOM, or: disallow NUMBER WORD"
+  for (line, why) in [
+    ("allow 3 goats canoe", `"goats" is allowed already in that story.`),
+    ("allow 3 oars canoe", `"oars" isn't in any retelling of that story.`),
+    ("allow 3 goat canoe", `"goat" is one of that story's heirlooms.`),
+    ("allow 3 boat oars", `"oars" isn't one of the three heirlooms that were marked.`),
+    ("allow 3 boat goats", `"goats" isn't one of the three heirlooms that were marked.`),
+    ("allow 3 leaky-boat canoe", `"leaky-boat" isn't one word.`),
+    ("allow 3 boat old-canoe", `"old-canoe" isn't one word.`),
+    ("allow 3 ... canoe", `"..." isn't one word.`),
+    ("allow 3 boat", usage),
+    ("allow 3 boat-canoe", usage),
+    ("allow 3 leaky boat canoe", usage),
+    ("disallow 3 goats goat", usage),
+    ("disallow 3 boat", `"boat" hasn't been allowed in that story.`),
+    ("disallow 3 goat", `"goat" hasn't been allowed in that story.`),
+  ] {
+    evening.is_refused(ann, line, why)
+  }
+
+  evening.is_refused(cy, "allow 3 boat canoe", "It's Ann's story, and Ann is here to rule on it.")
+}
+
+test "a word that's in the original can be allowed, before the other stories are revealed" {
+  story = "Our goats got out and one goat ate Aunt May's blueberry pie"
+  var evening = start(["Ann", "Bob"], story, "goat blueberry pie")
+  _ = evening.say(bob, "retell Goats escaped, one goat ate blueberries and pies")
+  _ = evening.say(ann, "retell x y z")
+  page = evening.say(ann, "next")
+  expect page.contains("scored: +1 kept *goat* (word 4)\n")
+
+  expect evening.say(ann, "allow 1 goats goat") == """
+    news: Ann allows "Goats" for *goat* in story 1.
+      Scores after 1 story:
+      1.  Bob  1
+      2.  Ann  0
+
+    """
+  expect evening.say(ann, "scores Bob")
+    == "ok: Bob has 1 point.\n  +1 kept *Goats* (word 1) in story 1, by Ann\n"
+  ruled = evening.say(ann, "show 1")
+  expect ruled.lines()[0].ends_with("Heirlooms: *goat*, *blueberry*, *pie*")
+  expect ruled.contains("Ann  Our *goats* got")
+}
+
+test "help lists both commands" {
+  var evening = Evening(1)
+  help = evening.say(0, "help")
+  expect help.contains("\n  allow NUMBER WORD HEIRLOOM\n")
+  expect help.contains("\n  disallow NUMBER WORD\n")
+}
