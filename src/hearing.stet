@@ -52,8 +52,9 @@ pub fn Hearing.allow(edit self, word: Word, heirloom: Word, by: Seat) -> Ruling 
 }
 
 // Returns the ruling that was taken back.
-pub fn Hearing.disallow(edit self, word: Word) -> Ruling fails Refusal {
+pub fn Hearing.disallow(edit self, word: Word, by: Seat) -> Ruling fails Refusal {
   ruling = @ruling_on(word.key) else fail Refusal.not_allowed(word.text)
+  if ruling.by == @author() and by != @author() { fail Refusal.authors_ruling }
   (version, position) = first_use(@tale, word.key) else panic("an allowed word was retold")
   @notes[version][position] = none
   ruling

@@ -31,7 +31,7 @@ test "a retold word can be allowed once, for an heirloom that was marked" {
   expect hearing.allow(word("our"), word("canoe"), 0) fails :not_retold("our")
   expect hearing.allow(word("goat's"), word("canoe"), 0) fails :is_an_heirloom("goat's")
   expect hearing.allow(word("boat"), word("goats"), 0) fails :not_marked("goats")
-  expect hearing.disallow(word(each("boat", "goat", "zebra"))) fails :not_allowed(_)
+  expect hearing.disallow(word(each("boat", "goat", "zebra")), 0) fails :not_allowed(_)
   expect hearing == before
 }
 
@@ -40,9 +40,9 @@ test "a ruling that's taken back leaves no trace, whatever was allowed since" {
   made = hearing.allow(word("goats"), word("goat"), 0)
   expect hearing.allow(word("boat"), word("canoe"), 1)
     == without.allow(word("boat"), word("canoe"), 1)
-  expect hearing.disallow(word("Goats")) == made
+  expect hearing.disallow(word("Goats"), 0) == made
   expect hearing == without
 
-  _ = hearing.disallow(word("boat"))
+  _ = hearing.disallow(word("boat"), 0)
   expect hearing.as_ruled() == goats().tale
 }

@@ -269,7 +269,7 @@ fn Party.retell(edit self, edit mail: Mail, seat: Seat, text: Str) fails Refusal
 fn Party.move_on(edit self, edit mail: Mail, now: MonotonicTime) {
   :playing(game) = @phase else return
   if game.tales() is some(tales) {
-    showing = Showing(@players.map(player => player.name), tales)
+    showing = Showing(@players.map(player => player.name), game.awake, tales)
     @announce(edit mail, "Every story is home.")
     @tell_everyone(edit mail, "turn: {showing.prompt()}")
     @phase = :revealing(showing)
@@ -382,8 +382,9 @@ fn Party.reveal_next(edit self, edit mail: Mail) fails Refusal {
 }
 
 fn Party.rule(edit self, edit mail: Mail, seat: Seat, motion: Motion) fails Refusal {
+  connected = @players.map(player => player.session is not none)
   :revealing(showing) = edit @phase else fail Refusal.too_early_to_reveal
-  news = showing.rule(seat, motion)
+  news = showing.rule(seat, motion, connected)
   @announce(edit mail, "{news}\n{showing.scoreboard()}")
 }
 

@@ -31,6 +31,8 @@ pub type Refusal =
   | bad_ruling
   | not_one_word(text: Text)
   | author_is_here(name: Text)
+  | authors_ruling
+  | raises_own_score
   | not_retold(word: Text)
   | is_an_heirloom(word: Text)
   | already_allowed(word: Text)
@@ -72,6 +74,8 @@ pub fn Refusal.explain(self) -> Text {
     :bad_ruling => "Type: allow NUMBER WORD HEIRLOOM, or: disallow NUMBER WORD"
     :not_one_word(text) => "\"{text}\" isn't one word."
     :author_is_here(name) => "It's {name}'s story, and {name} is here to rule on it."
+    :authors_ruling => "The story's author made that ruling, so only they can take it back."
+    :raises_own_score => "That would raise your own score, so it's for someone else to rule."
     :not_retold(word) => "\"{word}\" isn't in any retelling of that story."
     :is_an_heirloom(word) => "\"{word}\" is one of that story's heirlooms."
     :already_allowed(word) => "\"{word}\" is allowed already in that story."

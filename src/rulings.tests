@@ -9,6 +9,8 @@ const bob = 1
 const cy = 2
 
 const anns_story = "On Tuesday Grandpa traded our goat for a leaky old canoe and two oars"
+const ann_is_here = "It's Ann's story, and Ann is here to rule on it."
+const own_gain = "That would raise your own score, so it's for someone else to rule."
 const not_revealed = "sorry: No story with that number has been revealed.\n"
 
 // Starts a game in which Ann tells this story and Bob is the first to retell it. The seating is
@@ -178,7 +180,7 @@ test "a ruling that's refused says why" {
     evening.is_refused(ann, line, why)
   }
 
-  evening.is_refused(cy, "allow 3 boat canoe", "It's Ann's story, and Ann is here to rule on it.")
+  evening.is_refused(cy, "allow 3 boat canoe", ann_is_here)
 }
 
 test "a word that's in the original can be allowed, before the other stories are revealed" {
@@ -208,4 +210,67 @@ test "help lists both commands" {
   help = evening.say(0, "help")
   expect help.contains("\n  allow NUMBER WORD HEIRLOOM\n")
   expect help.contains("\n  disallow NUMBER WORD\n")
+}
+
+// ## When the author isn't there
+
+test "while the author is away the others rule, but not in their own favor" {
+  var evening = all_revealed()
+  evening.hang_up(ann)
+  evening.is_refused(bob, "allow 3 goats goat", own_gain)
+  expect evening.say(cy, "allow 3 goats goat")
+    .starts_with("news: Cy allows \"goats\" for *goat* in story 3.\n")
+  expect evening.points() == (1, 1)
+  evening.is_refused(cy, "disallow 3 goats", own_gain)
+
+  evening.rejoin(ann)
+  expect evening.points() == (1, 1)
+  evening.is_refused(bob, "disallow 3 goats", ann_is_here)
+  _ = evening.say(ann, "disallow 3 goats")
+  for guest in evening.guests {
+    expect guest.heard.ends_with("""
+      news: Ann takes back "goats" in story 3.
+        Final scores:
+        1.  Cy   3
+        2.  Ann  0
+        2.  Bob  0
+
+      """)
+  }
+}
+
+test "the author's rulings stand when they leave for another party" {
+  var evening = all_revealed()
+  evening.rules(ann, "allow 3 canoes canoe")
+  expect evening.points() == (0, 6)
+  _ = evening.say(ann, "host Ann")
+  why = "The story's author made that ruling, so only they can take it back."
+  evening.is_refused(bob, "disallow 3 canoes", why)
+  for guest in [bob, cy] {
+    evening.is_refused(guest, "allow 3 Granddad Grandpa", own_gain)
+  }
+
+  // She hears no more from her old party.
+  heard = evening.guests[ann].heard
+  evening.rules(cy, "allow 3 goats goat")
+  expect evening.guests[ann].heard == heard
+}
+
+test "an author who is in bed rules, and so do the others" {
+  var evening = nearly_home()
+  if each("goes to bed", "is tucked in") == "goes to bed" {
+    _ = evening.say(ann, "bed")
+  } else {
+    evening.hang_up(ann)
+    _ = evening.say(bob, "tuck Ann")
+    evening.rejoin(ann)
+  }
+
+  evening.reveal(3)
+  evening.rules(cy, "allow 3 goats goat")
+  expect evening.points() == (1, 1)
+  evening.rules(bob, "disallow 3 goats")
+  expect evening.points() == (0, 3)
+  evening.rules(ann, "allow 3 boat canoe")
+  expect evening.points() == (1, 3)
 }

@@ -8,13 +8,13 @@ import ./scoring { Credit }
 import ./story { Seat, Tale }
 import ./words { Word }
 
-// `names` has each seat's player. Only the first `shown` stories count, so the scores spoil
-// nothing.
-pub type Showing { names: List<Text>, hearings: List<Hearing>, shown: Size = 0 }
+// `names` has each seat's player, and `awake` the seats of those who never went to bed. Only the
+// first `shown` stories count, so the scores spoil nothing.
+pub type Showing { names: List<Text>, awake: List<Seat>, hearings: List<Hearing>, shown: Size = 0 }
   where shown <= hearings.size
 
-pub fn Showing.new(names: [Text], tales: [Tale]) -> Showing {
-  Showing { names: copy names, hearings: tales.map(tale => Hearing(tale)) }
+pub fn Showing.new(names: [Text], awake: [Seat], tales: [Tale]) -> Showing {
+  Showing { names: copy names, awake: copy awake, hearings: tales.map(tale => Hearing(tale)) }
 }
 
 pub fn Showing.is_over(self) -> Bool { @shown == @hearings.size }
@@ -60,18 +60,28 @@ pub fn Showing.prompt(self) -> Text {
 
 // ## Rulings
 
-// Makes a ruling or takes one back, and returns the news of it.
-pub fn Showing.rule(edit self, seat: Seat, motion: Motion) -> Text fails Refusal {
+// Makes a ruling or takes one back, and returns the news of it. `connected` says of each seat
+// whether its player is connected.
+pub fn Showing.rule(edit self, seat: Seat, motion: Motion, connected: [Bool]) -> Text
+    fails Refusal {
   var hearing = copy @hearing(motion.number)
-  if seat != hearing.author() { fail Refusal.author_is_here(@names[hearing.author()]) }
+  author = hearing.author()
+  if seat != author and connected[author] and @awake.has(author) {
+    fail Refusal.author_is_here(@names[author])
+  }
 
   deed = match (motion.verb, motion.terms) {
     (:allow, [word, heirloom]) => {
       made = hearing.allow(one_word(word), one_word(heirloom), seat)
       "allows \"{made.word.text}\" for *{made.heirloom.text}*"
     }
-    (:disallow, [word]) => "takes back \"{hearing.disallow(one_word(word)).word.text}\""
+    (:disallow, [word]) => "takes back \"{hearing.disallow(one_word(word), seat).word.text}\""
     else => fail Refusal.bad_ruling
+  }
+
+  before = @hearings[motion.number - 1].as_ruled()
+  if scoring.score([hearing.as_ruled()], seat) > scoring.score([before], seat) {
+    fail Refusal.raises_own_score
   }
 
   @hearings[motion.number - 1] = hearing

@@ -3,7 +3,7 @@ import ./fixtures { tale_of }
 fn two_stories() -> Showing {
   first = tale_of(["Tuesday the Goat stole a canoe, that goat", "a goat stole it", "goat in canoe"])
   second = tale_of(["goat canoe Tuesday and so on", "goat canoe Tuesday", "so on"])
-  Showing(["Ann", "Bob", "Cy"], [first, second])
+  Showing(["Ann", "Bob", "Cy"], [0, 1, 2], [first, second])
 }
 
 test "stories are revealed in order, and can then be shown again" {
@@ -47,7 +47,7 @@ test "as printed, each player's row and ledger show the sum of the ledger's line
     Tale { ..tale_of(texts), tellers: List.filled_by(3, stop => (author + stop) % 3) }
   })
 
-  var showing = Showing(names, tales)
+  var showing = Showing(names, [0, 1, 2], tales)
   while not showing.is_over() {
     _ = showing.advance()
     rows = showing.scoreboard().lines()[1..].map(row => row.words().map(cell => copy cell))
