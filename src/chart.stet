@@ -40,7 +40,7 @@ pub fn draw(tale: Tale, names: [Text]) -> Text {
 }
 
 // Wraps `text` in the space to the right of `label`.
-fn paragraph(label: Str, text: Str) -> Text {
+pub fn paragraph(label: Str, text: Str) -> Text {
   margin = unicode.display_width(label)
   rows =
     wrapping.at_spaces(text, F64(page_width - margin), word => F64(unicode.display_width(word)))

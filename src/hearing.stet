@@ -1,8 +1,11 @@
 // The family's rulings on one finished story. They're kept beside the tale, which never changes,
 // so taking one back leaves no trace.
+import unicode
 import ./refusal { Refusal }
 import ./story { Seat, Tale }
 import ./words { Telling, Word }
+
+const stem_size = 4  // Words that begin with this many of the same characters are close.
 
 // A word that counts as an heirloom. It's spelled as the retellings first have it, and the heirloom
 // as the original does.
@@ -75,4 +78,49 @@ fn Hearing.telling_as_ruled(self, telling: Telling) -> Telling {
 
 fn Hearing.counts_as(self, word: Word) -> Frozen<Text> {
   if @ruling_on(word.key) is some(ruling) { ruling.heirloom.key } else { word.key }
+}
+
+// ## What a page lists
+
+// As the original first has them.
+pub fn Hearing.heirlooms(self) -> List<Word> {
+  once_each(@tale.tellings[0].words.filter(word => @tale.heirlooms.has(word.key)))
+}
+
+fn Hearing.retold_words(self) -> List<Word> {
+  once_each(@tale.tellings[1..].flat_map(telling => telling.words[..]))
+}
+
+fn once_each(list: [Word]) -> List<Word> {
+  list.group_by(word => word.key.value).map((_, uses) => uses[0])
+}
+
+// In the order in which the retellings first have their words.
+pub fn Hearing.rulings(self) -> List<Ruling> {
+  @retold_words().filter_map(word => @ruling_on(word.key))
+}
+
+// The near misses that nobody has allowed, in the same order.
+pub fn Hearing.close_to(self, heirloom: Word) -> List<Word> {
+  @retold_words().filter(word => {
+    are_alike(word.key, heirloom.key)
+      and not @tale.tellings[0].has(word.key)
+      and @ruling_on(word.key) is none
+  })
+}
+
+fn are_alike(a: Str, b: Str) -> Bool {
+  stem(a) == stem(b) or a.strip_suffix("s") == b or b.strip_suffix("s") == a
+}
+
+// A shorter key is its own stem, so no other word shares it.
+fn stem(key: Str) -> Str {
+  var size = 0, count = 0
+  for character in unicode.graphemes(key) {
+    size += character.size
+    count += 1
+    if count == stem_size { break }
+  }
+
+  key[..size]
 }

@@ -46,3 +46,29 @@ test "a ruling that's taken back leaves no trace, whatever was allowed since" {
   _ = hearing.disallow(word("boat"), 0)
   expect hearing.as_ruled() == goats().tale
 }
+
+fn is_close(retold: Str, heirloom: Str) -> Bool {
+  tale = Tale { ..tale_of(["{heirloom} goatherd", copy retold]), heirlooms: [word(heirloom).key] }
+  not Hearing(tale).close_to(word(heirloom)).is_empty()
+}
+
+test "a close word begins with the same four characters, or differs by a final s" {
+  for (a, b, expected) in [
+    ("Granddad", "grandpa", true),
+    ("goatee", "goat", true),
+    ("goal", "goat", false),
+    ("pies", "pie", true),
+    ("PIES'", "pie's", true),
+    ("pier", "pie", false),
+    ("piess", "pie", false),
+    ("boxes", "box", false),
+    ("Canöes", "canoe", true),
+    ("коза", "козы", false),
+    ("козами", "коза", true),
+    ("दादाजी", "दादा", false),  // These share four code points, but only two characters.
+  ] {
+    expect is_close(a, b) == expected and is_close(b, a) == expected
+  }
+
+  expect not is_close(each("goatherd", "Goat"), "goat")  // They're in the original.
+}

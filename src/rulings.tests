@@ -93,6 +93,22 @@ test "a ruling on a story that isn't revealed gets the refusal that show gets" {
   expect evening.say(guest, line) == not_revealed
 }
 
+test "a page ends with its near misses, if it has any" {
+  var evening = all_revealed()
+  page = evening.say(bob, "show 3")
+  expect evening.guests[cy].heard.contains(page)
+  expect page.replace("\n  \n", "\n\n").ends_with("""
+    scored: +3 restored *goat* (word 3)
+
+      Close to *Grandpa*: Granddad
+      Close to *goat*: goats
+      Close to *canoe*: canoes
+      To count one, Ann can type: allow 3 WORD HEIRLOOM
+
+    """)
+  expect evening.say(bob, "show 1").ends_with(" scored nothing\n")
+}
+
 test "everyone hears of a ruling, and the page and the ledgers follow it" {
   var evening = all_revealed()
   expect evening.points() == (0, 3)
@@ -113,7 +129,7 @@ test "everyone hears of a ruling, and the page and the ledgers follow it" {
     == "ok: Bob has 1 point.\n  +1 kept *goats* (word 4) in story 3, by Ann\n"
   expect evening.say(ann, "scores Cy")
     == "ok: Cy has 1 point.\n  +1 kept *goat* (word 3) in story 3, by Ann\n"
-  expect evening.say(ann, "show 3").replace("\n  \n", "\n\n").starts_with("""
+  expect evening.say(ann, "show 3").replace("\n  \n", "\n\n") == """
     reveal: Story 3 of 3, by Ann. Heirlooms: *Grandpa*, *goat*, *canoe*
       Key: *heirloom*   +invented   ^brought back   ~moved   --- lost here
 
@@ -136,7 +152,12 @@ test "everyone hears of a ruling, and the page and the ledgers follow it" {
            invented: canoes
            scored: +1 kept *goat* (word 3)
 
-    """)
+      Allowed for *goat*: goats (Ann)
+      Close to *Grandpa*: Granddad
+      Close to *canoe*: canoes
+      To count one, Ann can type: allow 3 WORD HEIRLOOM
+
+    """
 }
 
 test "rulings add up, and once they're taken back everything is as it was" {
@@ -150,6 +171,7 @@ test "rulings add up, and once they're taken back everything is as it was" {
   expect evening.say(cy, "scores Cy").contains("+3 restored *canoes* (word 5)")
   evening.rules(ann, "allow 3 boat canoe")
   expect evening.points() == (3, 3)
+  expect evening.say(cy, "show 3").ends_with("\n  Allowed for *canoe*: boat (Ann), canoes (Ann)\n")
 
   evening.rules(ann, "disallow 3 boat")
   expect evening.points() == (2, 5)
@@ -190,6 +212,9 @@ test "a word that's in the original can be allowed, before the other stories are
   _ = evening.say(ann, "retell x y z")
   page = evening.say(ann, "next")
   expect page.contains("scored: +1 kept *goat* (word 4)\n")
+  expect page.contains(
+    "\n  \n  Close to *blueberry*: blueberries\n  Close to *pie*: pies\n  To count"
+  )
 
   expect evening.say(ann, "allow 1 goats goat") == """
     news: Ann allows "Goats" for *goat* in story 1.
@@ -225,6 +250,7 @@ test "while the author is away the others rule, but not in their own favor" {
 
   evening.rejoin(ann)
   expect evening.points() == (1, 1)
+  expect evening.say(ann, "show 3").contains("\n  Allowed for *goat*: goats (Cy)\n")
   evening.is_refused(bob, "disallow 3 goats", ann_is_here)
   _ = evening.say(ann, "disallow 3 goats")
   for guest in evening.guests {

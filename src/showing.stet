@@ -39,15 +39,39 @@ fn Showing.hearing(self, number: Int) -> read Hearing fails Refusal {
 
 pub fn Showing.page(self, number: Int) -> Text fails Refusal {
   hearing = @hearing(number)
-  tale = hearing.tale
-  heirlooms = tale.tellings[0].words.filter(word => tale.heirlooms.has(word.key))
-  spellings = heirlooms.group_by(word => word.key).map((_, uses) => "*{uses[0].text}*")
+  spellings = hearing.heirlooms().map(heirloom => "*{heirloom.text}*")
+  notes = @close_calls(hearing, number).map(line => chart.paragraph("", line)).join("")
   """
     Story {number} of {@hearings.size}, by {@names[hearing.author()]}. Heirlooms: {spellings.join(", ")}
     Key: {chart.legend}
 
-    {chart.draw(hearing.as_ruled(), @names)}
+    {chart.draw(hearing.as_ruled(), @names)}{if notes.is_empty() { "" } else { "\n" }}{notes}
     """
+}
+
+// The lines that end a page: what has been allowed, and what might be.
+fn Showing.close_calls(self, hearing: Hearing, number: Int) -> List<Text> {
+  rulings = hearing.rulings()
+  var allowed = List<Text>(), close = List<Text>()
+  for heirloom in hearing.heirlooms() {
+    counted = rulings
+      .filter(ruling => ruling.heirloom.key == heirloom.key)
+      .map(ruling => "{ruling.word.text} ({@names[ruling.by]})")
+    if not counted.is_empty() {
+      allowed.push("Allowed for *{heirloom.text}*: {counted.join(", ")}")
+    }
+
+    misses = hearing.close_to(heirloom).map(word => word.text)
+    if not misses.is_empty() {
+      close.push("Close to *{heirloom.text}*: {misses.join(", ")}")
+    }
+  }
+
+  if not close.is_empty() {
+    close.push("To count one, {@names[hearing.author()]} can type: allow {number} WORD HEIRLOOM")
+  }
+
+  allowed + close
 }
 
 pub fn Showing.prompt(self) -> Text {

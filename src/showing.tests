@@ -60,3 +60,50 @@ test "as printed, each player's row and ledger show the sum of the ledger's line
     }
   }
 }
+
+fn page_ending(showing: Showing) -> Text { showing.page(1).split_text("\n\n").last() else "" }
+
+test "a word may be close to two heirlooms, and is listed once as it was first retold" {
+  tale = tale_of(["Grandpa met Grandma's goat", "GRANNY grand granny", "Goats, Granny, goats"])
+  var showing = Showing(
+    ["Ann", "Bob", "Cy"],
+    [0, 1, 2],
+    [Tale { ..tale, heirlooms: ["goat", "grandma", "grandpa"] }],
+  )
+  _ = showing.advance()
+  expect page_ending(showing) == """
+    Close to *Grandpa*: GRANNY, grand
+    Close to *Grandma's*: GRANNY, grand
+    Close to *goat*: Goats
+    To count one, Ann can type: allow 1 WORD HEIRLOOM
+
+    """
+
+  motion = Motion { verb: :allow, number: 1, terms: ["granny", "grandma"] }
+  expect showing.rule(0, motion, [true; 3]) == `Ann allows "GRANNY" for *Grandma's* in story 1.`
+  expect page_ending(showing).starts_with("""
+    Allowed for *Grandma's*: GRANNY (Ann)
+    Close to *Grandpa*: grand
+    Close to *Grandma's*: grand
+
+    """)
+}
+
+test "the lines that end a page are wrapped to it" {
+  misses = List.filled_by(40, at => "goat{at}")
+  author = "祖母".repeat(10)
+  var showing = Showing([author, "Bob"], [0, 1], [tale_of(["goat", misses.join(" ")])])
+  _ = showing.advance()
+  for word in misses[20..] {
+    _ = showing.rule(0, Motion { verb: :allow, number: 1, terms: [word, "goat"] }, [true; 2])
+  }
+
+  lines = page_ending(showing).lines()
+  expect lines.all(line => unicode.display_width(line) <= 76)
+  expect lines.join(" ")
+    == [
+      "Allowed for *goat*: {misses[20..].map(word => "{word} ({author})").join(", ")}",
+      "Close to *goat*: {misses[..20].join(", ")}",
+      "To count one, {author} can type: allow 1 WORD HEIRLOOM",
+    ].join(" ")
+}
