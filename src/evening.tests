@@ -123,7 +123,16 @@ pub type PartySize = Int where 2 <= it <= 7
 
 pub type Length = shortest | longest | overlong
 
-pub type Move = retell(Length) | look | bed | tuck(other: u8) | hang_up | quit | rejoin | dawdle
+pub type Move =
+  | retell(Length)
+  | look
+  | bed
+  | tuck(other: u8)
+  | hang_up
+  | quit
+  | rejoin
+  | dawdle
+  | rule
 
 pub type Script = List<(u8, Move)> where it.size <= 24
 
@@ -133,6 +142,7 @@ pub const eventful: Script = [
   (1, :hang_up),
   (0, :retell(:longest)),
   (2, :look),
+  (0, :rule),
   (1, :rejoin),
   (1, :retell(:shortest)),
   (2, :retell(:longest)),
@@ -170,6 +180,9 @@ pub fn Evening.make_move(
     }
     :rejoin => @rejoin(guest)
     :dawdle => @now += 3m
+    :rule => for line in ["allow 1 hat goat", "disallow 1 hat"] {
+      expect @say(guest, line).starts_with("sorry:")
+    }
   }
 
   none
@@ -203,7 +216,7 @@ pub fn played_out(script: Script, size: Size) -> List<(u8, Move)> {
   script + returns + turns
 }
 
-const nouns: List<Text> = ["goat", "canoe", "hat", "pie", "nun", "piano", "pond"]
+pub const nouns: List<Text> = ["goat", "canoe", "hat", "pie", "nun", "piano", "pond"]
 
 // Versions begin with their own number. Up to six nouns follow, which depend on that number, so
 // that heirlooms get kept, lost and restored by chance.

@@ -256,7 +256,9 @@ test "nobody can peek while a story is on its way, even if they're done or in be
       _ = say("Ann", "bed")
     }
 
-    for line in ["next", "show 1", "scores", "scores Bob"] {
+    for line in [
+      "next", "show 1", "scores", "scores Bob", "allow 1 goats goat", "disallow 1 goats",
+    ] {
       expect say("Ann", line) == "sorry: No peeking until every story is home.\n"
     }
   })
@@ -291,6 +293,31 @@ test "everyone sees the same reveal, and each point is traced to its word" with 
     expect ledgers.contains("+3 restored *Dublin* (word 3)")
     expect seen.starts_with(say("Cy", "show 1"))
     expect say("Cy", "next") == "sorry: Every story has been revealed.\n"
+  })
+}
+
+test "of several who make one ruling at once, one makes it, and everyone hears of it once"
+    with scenarios {
+  with_server(() => {
+    _ = gather()
+    _ = say("Ann", "start")
+    for text in ["one two three four", "one two three"] {
+      for relative in family {
+        _ = say(relative.name, "retell {text}")
+        if relative.name == "Ann" and text == "one two three" { _ = say("Ann", "bed") }
+      }
+    }
+
+    pages = List.filled_by(3, _ => say("Ann", "next"))
+    number = 1 + (pages.find_where(page => page.contains("by Ann.")) else panic("it's lost"))
+    _ = say("Ann", "allow {number} one goat")  // Now a second word for it gains nobody a point.
+    hush()
+
+    line = "allow {number} two goat"
+    replies = simulate(only: [], () => tasks.map(family, relative => say(relative.name, line)))
+    heard = List.filled_by(3, at => replies[at] + hear(family[at].name))
+    expect heard.all(text => text.count(` allows "two" for *goat*`) == 1)
+    expect heard.count(text => text.contains(`sorry: "two" is allowed already`)) == 2
   })
 }
 

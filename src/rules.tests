@@ -1,7 +1,7 @@
 // Plays whole games through the hub, and checks the rules in NOTES.md against nothing but what the
 // players typed and were sent. The proofs are each about one module, and this is about the wiring.
 import ./evening {
-  Evening, Move, PartySize, Script, Version, eventful, played_out, prompts_in, start_game,
+  Evening, Move, PartySize, Script, Version, eventful, nouns, played_out, prompts_in, start_game,
   three_words, version_text,
 }
 import ./fixtures { printed_for }
@@ -58,17 +58,25 @@ fn story_ending_with(stories: [List<Version>], text: Text?) -> Size {
   stories.find_where(story => story.last()?.text == text) else panic("it isn't a latest version")
 }
 
+// For each allowed word of a story, its heirloom and who allowed it.
+type Allowed = Map<Text, (Text, Size)>
+
+fn words_as_ruled(version: Version, allowed: Allowed) -> List<Text> {
+  version.text.words()
+    .map(word => if allowed.get(word) is some((heirloom, _)) { heirloom } else { copy word })
+}
+
 // The ledger lines that a story owes one player, in no particular order.
-fn owed(story: [Version], number: Int, player: Size) -> List<Text> {
+fn owed(story: [Version], number: Int, player: Size, allowed: Allowed = Map()) -> List<Text> {
   var lines = List<Text>()
   for at, version in story {
     if at == 0 or version.teller != player { continue }
     for heirloom in three_words(story[0].text, 1).words() {
-      position = version.text.words().list().find(heirloom) else continue
-      feat = if story[at - 1].text.words().has(heirloom) { "+1 kept" } else { "+3 restored" }
-      lines.push(
-        "{feat} *{heirloom}* (word {position + 1}) in story {number}, by P{story[0].teller}"
-      )
+      position = words_as_ruled(version, allowed).find(heirloom) else continue
+      word = version.text.words().list()[position]
+      was_given = words_as_ruled(story[at - 1], allowed).has(heirloom)
+      feat = if was_given { "+1 kept" } else { "+3 restored" }
+      lines.push("{feat} *{word}* (word {position + 1}) in story {number}, by P{story[0].teller}")
     }
   }
 
@@ -152,4 +160,157 @@ test "a player who had finished is told of a sleeper's story, without typing any
 
 test "the rules hold whoever plays, hangs up or goes to bed" (size: PartySize, script: Script) {
   expect_rules_hold(size, script)
+}
+
+// ## Rulings
+
+type Noun = Int where 0 <= it < 7
+type Step = allow(word: Noun, heirloom: Noun) | disallow(word: Noun) | next | hang_up | rejoin
+
+// Each step is by a guest, and is about a story.
+type Steps = List<(u8, u8, Step)> where it.size <= 30
+
+// A reveal as its guests see it, with the stories that have been revealed.
+data Court { stories: List<List<Version>> = [], allowed: List<Allowed> = [], is_away: List<Bool> }
+
+fn Court.ledger(self, player: Size) -> List<Text> {
+  List
+    .filled_by(@stories.size, at => owed(@stories[at], at + 1, player, @allowed[at]))
+    .flat_map(lines => lines[..])
+}
+
+fn Court.score(self, player: Size) -> Int {
+  @ledger(player).sum(line => if line.starts_with("+1") { 1 } else { 3 })
+}
+
+// Returns the court after a ruling, or none if it's to be refused. No heirloom means `disallow`.
+fn Court.ruled(
+  self,
+  evening: Evening,
+  guest: Size,
+  at: Size,
+  word: Text,
+  heirloom: Text?,
+) -> Court? {
+  story = @stories[at]
+  author = story[0].teller
+  is_in_bed = evening.guests.any(other => evening.guests[author].is_sent_to_bed_by(other.heard))
+  if guest != author and not @is_away[author] and not is_in_bed { return none }
+
+  var after = self
+  if heirloom is some(marked) {
+    heirlooms = three_words(story[0].text, 1)
+    is_retold = story[1..].any(version => version.text.words().has(word))
+    if not is_retold or heirlooms.words().has(word) or @allowed[at].has(word) { return none }
+    if not heirlooms.words().has(marked) { return none }
+    after.allowed[at][word] = (marked, guest)
+  } else {
+    (_, by) = try after.allowed[at].swap_remove(word)
+    if by == author and guest != author { return none }
+  }
+
+  if guest != author and after.score(guest) > @score(guest) { return none }
+  after
+}
+
+fn Court.try_ruling(
+  edit self,
+  edit evening: Evening,
+  guest: Size,
+  at: Size,
+  word: Text,
+  heirloom: Text?,
+) {
+  line = match heirloom {
+    some(marked) => "allow {at + 1} {word} {marked}"
+    none => "disallow {at + 1} {word}"
+  }
+
+  pages = List.filled_by(@stories.size, each => evening.say(guest, "show {each + 1}"))
+  known = evening.guests.map(each => each.heard.size)
+  reply = evening.say(guest, line)
+  after = if at < @stories.size { @ruled(evening, guest, at, word, heirloom) } else { none }
+  expect reply.starts_with(if after is none { "sorry: " } else { "news: P{guest} " })
+  for other, hearer in evening.guests {
+    is_told = other == guest or (after is not none and not @is_away[other])
+    expect hearer.heard[known[other]..] == if is_told { reply[..] } else { "" }
+  }
+
+  // Rule 12: I learn no more than by asking for the page.
+  if at >= @stories.size { expect reply == evening.say(guest, "show {at + 1}") }
+
+  // Rule 11: a page changes just if a ruling on it was accepted.
+  for each, page in pages {
+    expect (evening.say(guest, "show {each + 1}") != page) == (each == at and after is not none)
+  }
+
+  // Rule 10
+  score = @score(guest)
+  if after is some(court) { self = court }
+  expect @score(guest) <= score
+}
+
+fn expect_rulings_hold(size: Size, script: Script, steps: [(u8, u8, Step)]) {
+  var evening = start_game(size, original)
+  stories = play(edit evening, script)
+  for guest in 0..size { evening.rejoin(guest) }
+
+  var court = Court { is_away: List.filled(size, false) }
+  for (player, story, step) in [(u8(0), u8(0), Step.next)] + steps {
+    guest = Int(player) % size
+    if court.is_away[guest] and step is not :rejoin { continue }
+
+    // This is a revealed story, or the next one.
+    at = Int(story) % (court.stories.size + 1)
+    match step {
+      :allow(word, heirloom) =>
+        court.try_ruling(edit evening, guest, at, nouns[word], nouns[heirloom])
+      :disallow(word) => court.try_ruling(edit evening, guest, at, nouns[word], none)
+      :next => {
+        page = evening.say(guest, "next")
+        if stories.first_where(each => page.contains(" by P{each[0].teller}. Heirlooms"))
+            is some(shown) {
+          court.stories.push(shown)
+          court.allowed.push(Map())
+        }
+      }
+      :hang_up => {
+        evening.hang_up(guest)
+        court.is_away[guest] = true
+        continue
+      }
+      :rejoin => {
+        evening.rejoin(guest)
+        court.is_away[guest] = false
+      }
+    }
+
+    // Rule 3
+    for scorer in 0..size {
+      printed = evening.say(guest, "scores P{scorer}").lines().map(line => copy line.trim())
+      expect printed[0].starts_with("ok: P{scorer} has {court.score(scorer)} point")
+      expect printed[1..].sorted() == court.ledger(scorer).sorted()
+    }
+  }
+}
+
+test "the rules hold whoever rules, comes or goes" (size: PartySize, script: Script, steps: Steps) {
+  expect_rulings_hold(size, script, steps)
+}
+
+// Few drawn rulings get past every check, so here each guest tries them all.
+test "the rules hold for every ruling on a story, with one guest away or in bed" {
+  absentee = u8(each(0..3))
+  is_in_bed = each(false, true)
+  var steps: List<(u8, u8, Step)> = if is_in_bed { [] } else { [(absentee, 0, :hang_up)] }
+  for guest in [u8(0), 1, 2] {
+    for word in 0..7 {
+      for turn in 0..7 { steps.push((guest, 0, :allow(word, (word + turn) % 7))) }
+    }
+
+    for word in 0..7 { steps.push(((guest + 1) % 3, 0, :disallow(word))) }
+  }
+
+  turns = List.filled_by(4, turn => (u8((Int(absentee) + turn) % 3), Move.retell(:longest)))
+  expect_rulings_hold(3, if is_in_bed { turns + [(absentee, Move.bed)] } else { [] }, steps)
 }

@@ -50,7 +50,9 @@ fn sent_to(viewer: Size, world: World, size: Size, script: Script) -> Text {
     }
 
     expect evening.is_home()
-    for line in ["look", "show 1", "scores", "scores P0", "scores P1"] {
+    for line in [
+      "look", "show 1", "allow 1 hat goat", "disallow 1 hat", "scores", "scores P0", "scores P1",
+    ] {
       _ = evening.say(viewer, line)
     }
 
@@ -65,7 +67,9 @@ fn sent_to(viewer: Size, world: World, size: Size, script: Script) -> Text {
 }
 
 fn Evening.snoop(edit self, viewer: Size) {
-  for line in ["look", "help", "next", "show 1", "scores", "scores P0"] { _ = @say(viewer, line) }
+  for line in ["look", "help", "next", "show 1", "allow 1 hat goat", "scores", "scores P0"] {
+    _ = @say(viewer, line)
+  }
 }
 
 fn expect_secrets_kept(viewer: Size, size: Size, script: Script) {
