@@ -89,7 +89,8 @@ None.
   ignoring case.
 - Until a client is in a party, it's disconnected for a line that isn't a command, a wrong key, or five
   quiet minutes. Any client is disconnected if it falls 256 KiB behind in reading, or reads nothing
-  for a minute while the server is trying to send.
+  for a minute while the server is trying to send. One message doesn't count toward that, since a page
+  can be larger: the one that it has begun, or else the largest.
 - If unread mail is about to fill the server's memory, commands wait until there's room. Meanwhile a
   client that reads none of its mail for two seconds is disconnected, even partway through a message,
   and even if it's less than 256 KiB behind.

@@ -24,9 +24,16 @@ pub fn Outbox.is_empty(self) -> Bool { @messages.is_empty() }
 pub fn Outbox.add(edit self, letter: Letter, now: MonotonicTime) {
   if @is_closed { return }
   if @is_empty() { @waiting_since = now }
-  if @backlog > max_backlog { return @cut_off() }
+  if @is_too_far_behind() { return @cut_off() }
   @push(letter.text)
   @is_closed = letter.is_last
+}
+
+// One message doesn't count, since a page alone can be over the limit. That's the one that has been
+// begun, or else the largest.
+fn Outbox.is_too_far_behind(self) -> Bool {
+  @backlog > max_backlog
+    and (@taken > 0 or @messages.all(message => @backlog - message.size > max_backlog))
 }
 
 fn Outbox.push(edit self, take message: Frozen<Text>) {

@@ -42,6 +42,19 @@ test "the limit is 256 KiB, besides a message that has been begun, which is fini
   expect rest.is_last == is_over
 }
 
+test "a page that's over the limit by itself doesn't cut off a client who is keeping up" {
+  var outbox = Outbox()
+  news = each("", "news\n")
+  if news != "" { outbox.post(news) }
+  page = message(0, 4200)
+  outbox.post(page)
+  is_over = each(false, true)
+  later = "x".repeat(max_backlog - news.size + if is_over { 1 } else { 0 })
+  outbox.post(later)
+  outbox.post("turn\n")
+  expect outbox.take_all().text == if is_over { goodbye } else { news + page + later + "turn\n" }
+}
+
 // Each step posts a message of that many lines, or takes a piece. Together they're under the limit.
 type Steps = List<u8?> where it.size <= 16
 

@@ -314,6 +314,52 @@ fn reveal_despite(port: net.Port, stall: Stall) {
   for edit players in games { hang_up_and_return(port, edit players) }
 }
 
+// ## Close calls
+
+// Every one of these words is close to every other.
+fn close_words(count: Size) -> List<Text> {
+  room = (4096 - "retell".size) / count - 1
+  List.filled_by(count, i => "goat{i}of{count}".pad_end(room, 'x'))
+}
+
+// Plays a full game up to its reveal. Everyone tells this story, and marks its first three words.
+// The names are as wide and as long as they can be.
+fn play_close_game(port: net.Port, story: [Text]) -> List<Client> {
+  var players = List<Client>(), code = ""
+  for seat in 0..32 {
+    var player = Client(port)
+    name = "{Char.of(u32(0x20000 + seat)) else panic("it's a Chinese character")}".repeat(20)
+    code = code_in(player.say(if seat == 0 { "host {name}" } else { "join {code} {name}" }))
+    player.ask("story {story.join(" ")}", "ok:")
+    player.ask("mark {story[..3].join(" ")}", "ok:")
+    players.push(player)
+  }
+
+  players[0].ask("start", "ok:")
+  for count in [66, 44, 29, 19] {
+    for edit player in players {
+      player.ask("retell {close_words(Size(count)).join(" ")}", "ok: Passed on.")
+    }
+  }
+
+  players
+}
+
+// Listing each retold word three more times takes a page past 256 KiB.
+fn reveal_the_largest_pages(port: net.Port) {
+  var players = play_close_game(port, close_words(100))
+  players[0].ask("next", "reveal: Story 1 of 32")
+  var size = 0
+  loop {
+    line = players[0].read_line()
+    if line.starts_with("turn:") { break }
+    size += line.size + 1
+  }
+
+  if size <= 256 << 10 { panic("the page has only {size} bytes") }
+  for edit player in players[1..] { player.ask("", "reveal: Story 1 of 32") }
+}
+
 // Runs a scenario on a new server that has little memory.
 fn with_server<E>(scenario: fn(net.Port) fails E) {
   program = Env.get("PROGRAM") else panic("PROGRAM isn't set")
@@ -335,6 +381,7 @@ fn main() {
   with_server(port => fill_with_stories(port))
   with_server(port => reveal_to_one_reader(port))
   with_server(port => reveal_to_a_late_reader(port))
+  with_server(port => reveal_the_largest_pages(port))
   for stall in Stall.all { with_server(port => reveal_despite(port, stall)) }
 
   // The second letter takes the most memory, since it's twice as long in a word's key.
