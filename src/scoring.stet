@@ -70,6 +70,8 @@ pub fn awards_for(tale: Tale, seat: Seat) -> List<Award> {
   // **Nobody scores from their own story,** or from one that they didn't retell.
   claim if not tale.tellers[1..].has(seat) { result.is_empty() }
 
+  // A scoreboard asks this of every player and every tale, and most of them never met.
+  if not tale.tellers[1..].has(seat) { return [] }
   awards(tale).filter(award => tale.tellers[award.version] == seat)
 }
 

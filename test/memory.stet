@@ -322,13 +322,17 @@ fn close_words(count: Size) -> List<Text> {
   List.filled_by(count, i => "goat{i}of{count}".pad_end(room, 'x'))
 }
 
-// Plays a full game up to its reveal. Everyone tells this story, and marks its first three words.
-// The names are as wide and as long as they can be.
-fn play_close_game(port: net.Port, story: [Text]) -> List<Client> {
+// As wide and as long as a name can be.
+fn wide_name(seat: Int) -> Text {
+  "{Char.of(u32(0x20000 + seat)) else panic("it's a Chinese character")}".repeat(20)
+}
+
+// Plays a game up to its reveal. Everyone tells this story, and marks its first three words.
+fn play_close_game(port: net.Port, size: Size, story: [Text]) -> List<Client> {
   var players = List<Client>(), code = ""
-  for seat in 0..32 {
+  for seat in 0..size {
     var player = Client(port)
-    name = "{Char.of(u32(0x20000 + seat)) else panic("it's a Chinese character")}".repeat(20)
+    name = wide_name(seat)
     code = code_in(player.say(if seat == 0 { "host {name}" } else { "join {code} {name}" }))
     player.ask("story {story.join(" ")}", "ok:")
     player.ask("mark {story[..3].join(" ")}", "ok:")
@@ -347,7 +351,7 @@ fn play_close_game(port: net.Port, story: [Text]) -> List<Client> {
 
 // Listing each retold word three more times takes a page past 256 KiB.
 fn reveal_the_largest_pages(port: net.Port) {
-  var players = play_close_game(port, close_words(100))
+  var players = play_close_game(port, 32, close_words(100))
   players[0].ask("next", "reveal: Story 1 of 32")
   var size = 0
   loop {
@@ -358,6 +362,44 @@ fn reveal_the_largest_pages(port: net.Port) {
 
   if size <= 256 << 10 { panic("the page has only {size} bytes") }
   for edit player in players[1..] { player.ask("", "reveal: Story 1 of 32") }
+}
+
+// The author types a ruling, and everyone should hear of it.
+fn rule(edit players: List<Client>, author: Size, line: Str) {
+  players[author].send_unheard("{line}\n")
+  for edit player in players {
+    var reply = ""
+    while reply.cut(' ').0 is not "news:" | "sorry:" | "bye:" { reply = player.read_line() }
+    if not reply.contains(" in story ") { panic("`{line}` should be news, and got: {reply}") }
+  }
+}
+
+// Every retold word is allowed for an heirloom that fills most of a line, and is then taken back.
+// The server is full by then, and has nothing in reserve for this game, which is over.
+fn rule_on_every_word(port: net.Port) {
+  heirloom = "\u{95b}".repeat(1280)
+  var players = play_close_game(port, 5, [heirloom, "b", "c"] + List.filled(97, "a"))
+  reveal_all(edit players)
+  _ = fill_memory(port)
+
+  retold = [66, 44, 29, 19].flat_map(count => close_words(Size(count)))
+  for verb in ["allow", "disallow"] {
+    for number in 1..=5 {
+      heading = players[0].say("show {number}")
+      author = [0, 1, 2, 3, 4].find_where(seat => heading.contains(wide_name(seat)))
+        else panic("no author in: {heading}")
+      for word in retold {
+        rule(
+          edit players,
+          author,
+          "{verb} {number} {word} {if verb == "allow" { heirloom[..] } else { "" }}",
+        )
+      }
+    }
+
+    total = if verb == "allow" { 4 } else { 0 }
+    players[0].ask("scores {wide_name(0)}", "ok: {wide_name(0)} has {total} points.")
+  }
 }
 
 // Runs a scenario on a new server that has little memory.
@@ -382,6 +424,7 @@ fn main() {
   with_server(port => reveal_to_one_reader(port))
   with_server(port => reveal_to_a_late_reader(port))
   with_server(port => reveal_the_largest_pages(port))
+  with_server(port => rule_on_every_word(port))
   for stall in Stall.all { with_server(port => reveal_despite(port, stall)) }
 
   // The second letter takes the most memory, since it's twice as long in a word's key.
