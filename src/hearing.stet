@@ -1,6 +1,7 @@
 // The family's rulings on one finished story. They're kept beside the tale, which never changes,
 // so taking one back leaves no trace.
 import unicode
+import ./alignment { uses_word }
 import ./refusal { Refusal }
 import ./story { Seat, Tale }
 import ./words { Telling, Word }
@@ -18,15 +19,31 @@ data Note { heirloom: u8, by: u8 }
 // first use in a retelling. The slots are there from the start, because a ruling mustn't need more
 // memory: none is held back for a game that's over.
 pub type Hearing { pub readonly tale: Tale, notes: List<List<Note?>> }
+  claim @notes.size == @tale.tellings.size and every version, slots in @notes {
+    slots.size == @tale.tellings[version].words.size and every slot in slots {
+      if slot is some(note) { note.heirloom < @tale.tellings[0].words.size }
+    }
+  }
 
 pub fn Hearing.new(tale: Tale) -> Hearing {
+  claim result.tale == tale and every key: Text { result.ruling_on(key) is none }
+
   Hearing { tale, notes: tale.tellings.map(telling => List.filled(telling.words.size, none)) }
 }
 
 pub fn Hearing.author(self) -> Seat { @tale.tellers[0] }
 
+spec fn is_retold(tale: Tale, key: Str) -> Bool {
+  any telling in tale.tellings[1..] { uses_word(telling, key) }
+}
+
 // Returns the version and the position at which the retellings first have a word.
 fn first_use(tale: Tale, key: Str) -> (Size, Size)? {
+  claim (result is not none) == is_retold(tale, key)
+  claim if result is some((version, position)) {
+    tale.tellings[version].words[position].key.value == key
+  }
+
   version = 1 + try tale.tellings[1..].find_where(telling => telling.has(key))
   (version, try tale.tellings[version].find(key))
 }
@@ -43,7 +60,28 @@ pub fn Hearing.ruling_on(self, key: Str) -> Ruling? {
 
 // ## Making and taking back rulings
 
+// Whether two hearings are about the same tale, and agree on all but this word.
+spec fn Hearing.differs_only_on(self, other: Hearing, key: Str) -> Bool {
+  @tale == other.tale
+    and every each: Text { each == key or @ruling_on(each) == other.ruling_on(each) }
+}
+
 pub fn Hearing.allow(edit self, word: Word, heirloom: Word, by: Seat) -> Ruling fails Refusal {
+  // **A retold word is allowed once, and only for an heirloom that was marked.**
+  claim succeeds
+    == (is_retold(@tale, word.key)
+      and not @tale.heirlooms.has(word.key)
+      and (old self).ruling_on(word.key) is none
+      and @tale.heirlooms.has(heirloom.key))
+  claim if succeeds {
+    @ruling_on(word.key) == result
+      and result.word.key == word.key
+      and result.heirloom.key == heirloom.key
+      and result.by == by
+  }
+
+  claim @differs_only_on(old self, word.key)
+
   if @tale.heirlooms.has(word.key) { fail Refusal.is_an_heirloom(word.text) }
   (version, position) = first_use(@tale, word.key) else fail Refusal.not_retold(word.text)
   if @notes[version][position] is not none { fail Refusal.already_allowed(word.text) }
@@ -56,6 +94,15 @@ pub fn Hearing.allow(edit self, word: Word, heirloom: Word, by: Seat) -> Ruling 
 
 // Returns the ruling that was taken back.
 pub fn Hearing.disallow(edit self, word: Word, by: Seat) -> Ruling fails Refusal {
+  // **Only the author can take back the author's ruling, and anyone can take back another's.**
+  claim succeeds
+    == ((old self).ruling_on(word.key) is some(made) and (by == @author() or made.by != @author()))
+  claim if succeeds {
+    result == (old self).ruling_on(word.key) and @ruling_on(word.key) is none
+  }
+
+  claim @differs_only_on(old self, word.key)
+
   ruling = @ruling_on(word.key) else fail Refusal.not_allowed(word.text)
   if ruling.by == @author() and by != @author() { fail Refusal.authors_ruling }
   (version, position) = first_use(@tale, word.key) else panic("an allowed word was retold")
@@ -63,15 +110,40 @@ pub fn Hearing.disallow(edit self, word: Word, by: Seat) -> Ruling fails Refusal
   ruling
 }
 
+// **A ruling that's taken back leaves no trace.** Nothing calls this, which is only a proof.
+pub fn leaves_no_trace(hearing: Hearing, word: Word, heirloom: Word, by: Seat) -> Bool {
+  claim result
+
+  var tried = hearing
+  _ = tried.allow(word, heirloom, by) catch _ { return tried == hearing }
+  _ = tried.disallow(word, hearing.author()) catch _ { return false }
+  tried == hearing
+}
+
 // ## What they change
 
 // The tale as it's charted and scored, in which each allowed word has its heirloom's key.
 pub fn Hearing.as_ruled(self) -> Tale {
+  // **A ruling changes nobody's words,** and counts in every version.
+  claim result.tellers == @tale.tellers and result.heirlooms == @tale.heirlooms
+  claim every version, typed in @tale.tellings { @is_as_ruled(result.tellings[version], typed) }
+
   if @notes.all(slots => slots.all(note => note is none)) { return @tale }
   Tale { ..@tale, tellings: @tale.tellings.map(telling => @telling_as_ruled(telling)) }
 }
 
+spec fn Hearing.is_as_ruled(self, ruled: Telling, typed: Telling) -> Bool {
+  ruled.text == typed.text
+    and ruled.words.size == typed.words.size
+    and every at, word in typed.words {
+      ruled.words[at].text == word.text
+        and ruled.words[at].key == (@ruling_on(word.key)?.heirloom.key else word.key)
+    }
+}
+
 fn Hearing.telling_as_ruled(self, telling: Telling) -> Telling {
+  claim @is_as_ruled(result, telling)
+
   words = telling.words.map(word => Word { text: word.text, key: @counts_as(word) })
   Telling { text: telling.text, words: Frozen.of(words) }
 }

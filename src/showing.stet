@@ -88,6 +88,25 @@ pub fn Showing.prompt(self) -> Text {
 // whether its player is connected.
 pub fn Showing.rule(edit self, seat: Seat, motion: Motion, connected: [Bool]) -> Text
     fails Refusal {
+  // **No ruling raises the score of whoever makes it or takes it back.**
+  claim @score(seat) <= (old self).score(seat)
+
+  // **It changes nobody's words and no other story,** and a refused one changes nothing.
+  claim identical(self, Showing { ..old self, hearings: @hearings })
+  claim @hearings.size == old @hearings.size and every at, before in old @hearings {
+    @hearings[at].tale == before.tale
+      and (@hearings[at] == before or (succeeds and at == motion.number - 1))
+  }
+
+  // **A story that hasn't been revealed gets one refusal,** whatever it holds and whoever asks.
+  claim if not 1 <= motion.number <= @shown { fails :not_revealed }
+
+  // **Nobody else rules while the author is there to.**
+  claim if succeeds {
+    teller = @hearings[motion.number - 1].tale.tellers[0]
+    seat == teller or not connected[teller] or not @awake.has(teller)
+  }
+
   var hearing = copy @hearing(motion.number)
   author = hearing.author()
   if seat != author and connected[author] and @awake.has(author) {
@@ -103,13 +122,42 @@ pub fn Showing.rule(edit self, seat: Seat, motion: Motion, connected: [Bool]) ->
     else => fail Refusal.bad_ruling
   }
 
-  before = @hearings[motion.number - 1].as_ruled()
-  if scoring.score([hearing.as_ruled()], seat) > scoring.score([before], seat) {
-    fail Refusal.raises_own_score
-  }
-
-  @hearings[motion.number - 1] = hearing
+  var ruled = self
+  ruled.hearings[motion.number - 1] = hearing
+  if ruled.score(seat) > @score(seat) { fail Refusal.raises_own_score }
+  self = ruled
   "{@names[seat]} {deed} in story {motion.number}."
+}
+
+// **Trying a ruling tells nothing about a story that hasn't been revealed.** Two reveals that
+// differ only in those give the same answer and scoreboard. Nothing calls this, which is only a
+// proof.
+pub fn spoils_nothing(
+  a: Showing,
+  b: Showing,
+  seat: Seat,
+  motion: Motion,
+  connected: [Bool],
+) -> ProofOnly<Bool> {
+  proved require a.reveals_the_same(b)
+  claim result
+
+  var first = a, second = b
+  answers = (first.answer(seat, motion, connected), second.answer(seat, motion, connected))
+  proof_only(answers.0 == answers.1 and first.reveals_the_same(second))
+}
+
+spec fn Showing.reveals_the_same(self, other: Showing) -> Bool {
+  @names == other.names
+    and @awake == other.awake
+    and @shown == other.shown
+    and @hearings.size == other.hearings.size
+    and identical(@hearings[..@shown], other.hearings[..@shown])
+}
+
+fn Showing.answer(edit self, seat: Seat, motion: Motion, connected: [Bool]) -> Text {
+  news = @rule(seat, motion, connected) catch refusal { return refusal.explain() }
+  news + @scoreboard()
 }
 
 fn one_word(text: Str) -> Word fails Refusal {
@@ -124,6 +172,12 @@ fn Showing.tales(self) -> List<Tale> { @hearings[..@shown].map(hearing => hearin
 
 // The lines of a player's ledger so far.
 fn Showing.credits(self, seat: Seat) -> List<Credit> { scoring.credits(@tales(), seat) }
+
+fn Showing.score(self, seat: Seat) -> Int {
+  claim result == @credits(seat).sum(credit => credit.award.feat.points)
+
+  scoring.score(@tales(), seat)
+}
 
 // One row of the scoreboard.
 data Standing { place: Int, seat: Seat, points: Int }
@@ -174,7 +228,7 @@ pub fn Showing.ledger(self, seat: Seat) -> Text {
       + (if total == 1 { " point." } else { " points." })
       + @credits(seat).flat_map(credit => @ledger_line(credit).bytes)
 
-  var text = "{@names[seat]} has {scoring.score(@tales(), seat).with_noun("point", "points")}."
+  var text = "{@names[seat]} has {@score(seat).with_noun("point", "points")}."
   for credit in @credits(seat) { text.add(@ledger_line(credit)) }
   text
 }
