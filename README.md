@@ -26,6 +26,8 @@ shares that limit, so one guesser there holds up the others' `join`. Your own `r
 | `next` | reveal the next story to everyone, once they're all home |
 | `show NUMBER` | see a revealed story again |
 | `scores`, `scores NAME` | see the scores, or the word behind each of a player's points |
+| `allow NUMBER WORD HEIRLOOM` | count a word as that heirloom, in one revealed story |
+| `disallow NUMBER WORD` | take that ruling back |
 | `rejoin CODE KEY` | get your seat back, with the key that you were given when you joined |
 | `look`, `help`, `quit` | see who's doing what, list the commands, or hang up |
 
@@ -48,6 +50,17 @@ reached you. Here's part of a reveal:
              brought back: *canoe*
              scored: +1 kept *goat* (word 2), +3 restored *canoe* (word 4)
 
+A page ends with the words that came close, and any that have been allowed:
+
+    Allowed for *goat*: goats (Ann)
+    Close to *canoe*: canoes
+    To count one, Ann can type: allow 3 WORD HEIRLOOM
+
+The story's author rules on those, or on any other retold word, even after the final scores. While
+the author is away or in bed, the others may too, but they can't raise their own score or take back
+the author's rulings. An allowed word is that heirloom in every version of the story, so it can also
+turn a later teller's 3 into 1.
+
 ## The protocol
 A command is one line of UTF-8, of up to 4,096 bytes. Each message from the server begins with a
 tag, and its later lines are indented by two spaces. Messages can arrive at any time.
@@ -57,7 +70,7 @@ tag, and its later lines are indented by two spaces. Messages can arrive at any 
 | `hello:`, `bye:` | the connection has opened, or is about to close |
 | `ok:`, `sorry:` | your command was carried out, or was sent back and changed nothing |
 | `turn:` | the game is waiting for you |
-| `news:`, `reveal:` | something happened at the party. To `bed`, `tuck`, `next` and `show`, this is the reply |
+| `news:`, `reveal:` | something happened at the party. To `bed`, `tuck`, `next`, `show`, `allow` and `disallow`, this is the reply |
 
 ## What's proved
 The proofs take a text's words as given, and cover the calls that return.
@@ -93,7 +106,25 @@ The proofs take a text's words as given, and cover the calls that return.
 - No connection has two seats in a party. That rests on a check at run time, at each `join` and
   `rejoin`, that the connection has none yet.
 
+**Rulings** (hearing.stet and showing.stet)
+- A story takes a ruling exactly when its word was retold and is neither an heirloom nor allowed
+  already, and its heirloom was marked. Only the author can take back the author's rulings.
+- An allowed word counts as its heirloom in every version, and every other word as itself. A ruling
+  changes nobody's words, no other word's ruling and no other story.
+- Making a ruling and taking it back leaves the story's record exactly as it was. That this holds
+  with other rulings in between, down to the pages and ledgers, is only tested.
+- No ruling raises the score of the player who makes it or takes it back. That rule is checked on
+  every call.
+- A ruling on a story that hasn't been revealed always gets the same refusal. No ruling's answer or
+  scoreboard depends on what's in such a story.
+- Nobody else rules while the author is connected and hasn't gone to bed. That the party reports
+  those two things rightly, that no other ruling is refused, and who hears the news are only tested.
+  So are which words are close, and the lines that end a page.
+
 **Points**
+
+Here and in the reveal, the proofs are about a story as it's ruled. That the page is drawn from that
+story is only tested.
 - Each award is for one heirloom word in one retelling, and each heirloom in a retelling gets exactly
   one. It's worth 3 if the version before lacked that word, and otherwise 1. Nobody gets an award
   from a story that they didn't retell.
@@ -120,15 +151,17 @@ The proofs take a text's words as given, and cover the calls that return.
   work out who passed it to them.
 - That the parts are wired together. rules.tests plays whole games, with hang-ups and bedtimes, and
   checks the stories that are handed out, the revealed versions and the ledgers against what was
-  typed. chart.tests reads printed charts back.
+  typed. It also checks each ruling against a plain model. chart.tests reads printed charts back.
 - The rest of what happens on a connection: parsing, the lobby, who may `tuck` and `rejoin`, players
   acting at once, the quotas on parties, and the limit on guessing codes.
 - On the built server, test/run.stet plays the largest games. test/memory.stet fills its memory, and
   checks that it refuses new games, and that every game it has started can be played to its end with
   the longest retellings. It also checks that a player who reads gets the whole reveal, while the
-  others stop reading in five different ways.
+  others stop reading in five different ways, that the largest page cuts nobody off, and that every
+  retold word can be allowed while the server is full.
 
 ## Where things are
 In src/, talk.stet handles a connection, protocol.stet parses its lines, and hub.stet holds the
 parties and delivers their mail, which waits in outbox.stet. party.stet runs one evening, game.stet its stories, and showing.stet
-and chart.stet its reveal. privacy.stet is only a proof. NOTES.md has the finer rules.
+and chart.stet its reveal. hearing.stet keeps the rulings on a story. privacy.stet is only a proof.
+NOTES.md has the finer rules.
