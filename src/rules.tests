@@ -302,13 +302,15 @@ test "the rules hold whoever rules, comes or goes" (size: PartySize, script: Scr
 test "the rules hold for every ruling on a story, with one guest away or in bed" {
   absentee = u8(each(0..3))
   is_in_bed = each(false, true)
-  var steps: List<(u8, u8, Step)> = if is_in_bed { [] } else { [(absentee, 0, :hang_up)] }
+  story = u8(each(0..3))
+  var steps: List<(u8, u8, Step)> = [(0, 0, :next), (0, 0, :next)]
+  if not is_in_bed { steps.push((absentee, 0, :hang_up)) }
   for guest in [u8(0), 1, 2] {
     for word in 0..7 {
-      for turn in 0..7 { steps.push((guest, 0, :allow(word, (word + turn) % 7))) }
+      for turn in 0..7 { steps.push((guest, story, :allow(word, (word + turn) % 7))) }
     }
 
-    for word in 0..7 { steps.push(((guest + 1) % 3, 0, :disallow(word))) }
+    for word in 0..7 { steps.push(((guest + 1) % 3, story, :disallow(word))) }
   }
 
   turns = List.filled_by(4, turn => (u8((Int(absentee) + turn) % 3), Move.retell(:longest)))
