@@ -107,8 +107,8 @@ The proofs take a text's words as given, and cover the calls that return.
   `rejoin`, that the connection has none yet.
 
 **Rulings** (hearing.stet and showing.stet)
-- A story takes a ruling exactly when its word was retold and is neither an heirloom nor allowed
-  already, and its heirloom was marked. Only the author can take back the author's rulings.
+- Setting aside who asks, a word can be allowed exactly when it was retold and is neither an heirloom
+  nor allowed already, and the heirloom was marked. Nobody else can take back the author's rulings.
 - An allowed word counts as its heirloom in every version, and every other word as itself. A ruling
   changes nobody's words, no other word's ruling and no other story.
 - Making a ruling and taking it back leaves the story's record exactly as it was. That this holds
@@ -118,8 +118,8 @@ The proofs take a text's words as given, and cover the calls that return.
 - A ruling on a story that hasn't been revealed always gets the same refusal. No ruling's answer or
   scoreboard depends on what's in such a story.
 - Nobody else rules while the author is connected and hasn't gone to bed. That the party reports
-  those two things rightly, that no other ruling is refused, and who hears the news are only tested.
-  So are which words are close, and the lines that end a page.
+  those two things rightly, that a line's words reach the story unchanged, that no other ruling is
+  refused, and who hears the news are only tested. So are the close words and the end of a page.
 
 **Points**
 
