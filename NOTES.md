@@ -1,10 +1,12 @@
 # Notes
 
 ## Open questions
-None.
+- Should a sleeper get back the story that they were holding when they went to bed? The ticket for
+  `wake` lets any skipped stop go on the end of its route. But they'd get that story twice, and see two
+  versions of it, against rules 1 and 2. So for now a story that they were sent never returns to them.
 
 ## Rules that must always hold
-1. I never retell my own story, and never get the same story twice, whoever goes to bed.
+1. I never retell my own story, and never get the same story twice, whoever goes to bed or gets up.
 2. Until the reveal, I see only the version just before mine, and nobody's heirlooms.
 3. Each of my points is for a particular word in one of my retellings, and I get every point that
    I've earned.
@@ -20,6 +22,9 @@ None.
 11. A ruling changes nobody's words and no other story. Once it's taken back, every page, ledger and
     score is as if it had never been made.
 12. Trying a ruling tells me nothing about a story that hasn't been revealed.
+13. Getting up never takes a story from someone who's holding it, and changes nothing that has been
+    told.
+14. However often people go to bed and get up, the game can still finish.
 
 ## Other rules
 - Hyphens and other punctuation separate words, but "didn't" and "3.50" are one word each. Each
@@ -47,9 +52,22 @@ None.
   unbroken minutes in which the one was ready and the other wasn't. Disconnecting and rejoining
   doesn't break those minutes. Anyone can tuck in a player who is away.
 - A guest who is connected and ready can't be removed from a lobby.
-- A sleeper's stop goes to the least busy player who isn't on that route, who gets an extra chance to
-  score. If there's nobody, the stop is skipped. The sleeper keeps their points, and their own story
-  stays in play. They can watch the reveal, but retell no more in that game.
+- A sleeper's stop goes to the least busy player who isn't on that route and hasn't been sent that
+  story, who gets an extra chance to score. If there's nobody, the stop is skipped. The sleeper keeps
+  their points, and their own story stays in play. They can watch the reveal, but retell no more unless
+  they get up.
+- A sleeper may `wake` until every story is home, as often as they like, even if no stop comes back.
+  They then count as awake for everything. Rejoining wakes nobody, but says how to get up while stories
+  are still out.
+- Whoever gets up gets back only stops that they began the game with. One that went to another player
+  comes back unless that player has retold the story or is its next teller, however many hands the stop
+  has been through. One that was skipped goes on the end of its route, if the story isn't home and has
+  three words plus one for each retelling to come, counting theirs. So `look` can give away whether a
+  story is that short.
+- No stop comes back on a story that the sleeper has been sent. One that only waited behind another, or
+  that came while they were away and was gone before they rejoined, hasn't been sent.
+- When getting up makes a route longer, whoever holds that story gets its `turn:` again, with the new
+  range. That doesn't restart their three minutes.
 - Going to bed or being tucked in before `start` leaves the party, story and all.
 - Disconnecting isn't going to bed. The player's stories wait until they rejoin or are tucked in.
 - `rejoin` closes the player's earlier connection.
@@ -63,8 +81,8 @@ None.
 - An allowed word is that heirloom in every version of that story, even the original, and keeps its
   spelling. So a ruling can turn a later teller's 3 into 1. The heading stays as it was marked.
 - A story's author rules on it, even from bed, and may take back any ruling. While they're away, or
-  went to bed or were tucked in, so may any other player, who can't take back the author's rulings.
-  Rulings stand when the author comes back.
+  if they were in bed when the last story came home, so may any other player, who can't take back the
+  author's rulings. Rulings stand when the author comes back.
 - A ruling on a story that isn't revealed gets the refusal that `show` gives, whatever follows the
   number.
 - Everyone connected gets the news of a ruling and the new scoreboard, but not the page.
