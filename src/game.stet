@@ -106,9 +106,9 @@ pub fn Game.retell(edit self, seat: Seat, telling: Telling) fails Refusal {
   @stories.push(story)
 }
 
-// Takes a player off every route for the rest of the game. Each of their stops goes to the least
-// busy player who could take it.
-pub fn Game.send_to_bed(edit self, sleeper: Seat) {
+// Takes a player off every route. Each of their stops goes to the least busy player who could take
+// it. `has_read` says whether they've been sent the story that they hold, if they hold one.
+pub fn Game.send_to_bed(edit self, sleeper: Seat, has_read: Bool) {
   claim @awake == (old @awake).filter(seat => seat != sleeper)
   claim @stops_left() <= (old self).stops_left()
   claim every other: Seat { other == sleeper or @still_shows(old self, other) }
@@ -120,6 +120,7 @@ pub fn Game.send_to_bed(edit self, sleeper: Seat) {
   }
 
   awake = @awake.filter(seat => seat != sleeper)
+  held = @find_story_for(sleeper)
   var stayed = List<Story>(), handed_on = List<Story>()
   var workloads = Map.of(awake, seat => (seat, @tasks_left(seat)))
   for at, story in @stories {
@@ -136,7 +137,11 @@ pub fn Game.send_to_bed(edit self, sleeper: Seat) {
     }
 
     var repaired = story
-    repaired.route_around(sleeper, awake.sorted_by(seat => workloads[seat]))
+    repaired.route_around(
+      sleeper,
+      awake.sorted_by(seat => workloads[seat]),
+      has_read and held == at,
+    )
     for seat in repaired.route {
       if not story.route.has(seat) { workloads[seat] += 1 }
     }

@@ -59,7 +59,7 @@ fn Memory.write(edit self, edit game: Game, seat: Size, count: Int) {
 }
 
 fn Memory.go_to_bed(edit self, edit game: Game, seat: Size) {
-  game.send_to_bed(seat)
+  game.send_to_bed(seat, has_read: true)
   @asleep.add(seat)
   @holding.swap_remove(seat)
 }

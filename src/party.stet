@@ -341,7 +341,7 @@ fn Party.go_to_bed(edit self, edit mail: Mail, seat: Seat, news: Str) fails Refu
     }
     :playing(game) => {
       if not game.awake.has(seat) { fail Refusal.already_in_bed(@players[seat].name) }
-      game.send_to_bed(seat)
+      game.send_to_bed(seat, has_read: true)
       @players[seat].asked_at = none
       @announce(edit mail, "{news} The stories will find another way.")
     }

@@ -72,12 +72,19 @@ fn check_length(telling: Telling, fewest: Int, most: Int) fails Refusal {
 
 // `route` has the author and then each reteller. `tellings[i]` is by `route[i]`, so the rest of the
 // route is still to come.
-pub type Story { pub readonly route: List<Seat>, tellings: List<Telling>, heirlooms: List<Text> }
+pub type Story {
+  pub readonly route: List<Seat>,
+  tellings: List<Telling>,
+  heirlooms: List<Text>,
+  pub readonly barred: List<Seat> = [],  // those who read it, and went to bed without retelling it
+}
   claim 1 <= @tellings.size <= @route.size <= 1 + max_retellers
   // **Nobody retells their own story, or the same one twice.**
   claim every i in 0..@route.size {
     every j in 0..i { @route[i] != @route[j] }
   }
+  // **Nobody who has read a story and left it gets it again.**
+  claim every seat in @barred { not @route.has(seat) }
   // **Each version is shorter than the one before.**
   claim every i in 1..@tellings.size { @tellings[i].words.size < @tellings[i - 1].words.size }
   // **The heirlooms are three different words of the original.**
@@ -116,6 +123,7 @@ pub spec fn Story.has_same_past(self, other: Story) -> Bool {
 pub spec fn Story.follows(self, before: Story, telling: Telling) -> Bool {
   @tellings == before.tellings + [telling]
     and @route == before.route
+    and @barred == before.barred
     and @heirlooms == before.heirlooms
 }
 
@@ -171,9 +179,13 @@ pub fn Story.awaits(self, seat: Seat) -> Bool {
   @route[@tellings.size..].has(seat)
 }
 
-// Gives the sleeper's stop, if it's still to come, to the first of `volunteers` who isn't on the
-// route. If there's no such player, the story skips that stop.
-pub fn Story.route_around(edit self, sleeper: Seat, volunteers: [Seat]) {
+// Whether this player could be given a stop, without getting the story twice.
+fn Story.is_new_to(self, seat: Seat) -> Bool { not @route.has(seat) and not @barred.has(seat) }
+
+// Gives the sleeper's stop, if it's still to come, to the first of `volunteers` that the story is
+// new to. If there's no such player, the story skips that stop. `has_read` says whether the sleeper
+// has been sent this story.
+pub fn Story.route_around(edit self, sleeper: Seat, volunteers: [Seat], has_read: Bool = false) {
   // **A repair loses nothing that was told,** and the story no longer waits for the sleeper.
   claim @has_same_past(old self)
   claim not @awaits(sleeper)
@@ -188,15 +200,20 @@ pub fn Story.route_around(edit self, sleeper: Seat, volunteers: [Seat]) {
   claim @stops_left() <= (old self).stops_left()
   claim if (old self).next_teller() != sleeper { @next_teller() == (old self).next_teller() }
 
-  // The route only gets shorter if every volunteer is on it already.
-  claim @route.size == old @route.size or volunteers.all(seat => (old @route).has(seat))
+  // The route only gets shorter if every volunteer is on it already, or has read the story.
+  claim @route.size == old @route.size
+    or volunteers.all(seat => (old @route).has(seat) or (old @barred).has(seat))
+  claim @barred
+    == if has_read and (old self).awaits(sleeper) { old @barred + [sleeper] } else { old @barred }
 
   stop = @route.find(sleeper) else return
   if stop < @tellings.size { return }
-  match volunteers.first_where(seat => not @route.has(seat)) {
+  match volunteers.first_where(seat => @is_new_to(seat)) {
     some(substitute) => @route[stop] = substitute
     none => _ = @route.remove(stop)
   }
+
+  if has_read { @barred.push(sleeper) }
 }
 
 // ## After the game

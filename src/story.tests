@@ -55,3 +55,11 @@ test "a sleeper's stop goes to someone new to the story, or is skipped" {
   story.route_around(1, [])
   expect story.tale()?.tellings == [Telling(goat)]
 }
+
+test "a sleeper's stop doesn't go to someone who read the story before they went to bed" {
+  var story = goat_story()
+  has_read = each(false, true)
+  story.route_around(2, [3], has_read)
+  story.route_around(1, [2, 4])
+  expect story.route == [0, 3, if has_read { 4 } else { 2 }]
+}
