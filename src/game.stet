@@ -152,6 +152,14 @@ pub fn Game.send_to_bed(edit self, sleeper: Seat, has_read: Bool) {
   self = Game { stories: stayed + handed_on, awake }
 }
 
+// Gets a sleeper up, with as many of their own stops as can come back.
+pub fn Game.wake(edit self, riser: Seat) fails Refusal {
+  if @awake.has(riser) { fail Refusal.already_awake }
+  @awake.push(riser)
+  @awake.sort()  // Of two who are equally busy, the lower seat takes a sleeper's stop.
+  for edit story in @stories { story.give_back(riser) }
+}
+
 // How many retellings this player has yet to write.
 pub fn Game.tasks_left(self, seat: Seat) -> Size { @stories.count(story => story.awaits(seat)) }
 

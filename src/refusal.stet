@@ -22,6 +22,7 @@ pub type Refusal =
   | not_ready(names: List<Text>)
   | no_such_player
   | already_in_bed(name: Text)
+  | already_awake
   | still_awake(name: Text)
   | game_is_over
   | wrong_key
@@ -65,6 +66,7 @@ pub fn Refusal.explain(self) -> Text {
     :not_ready(names) => "Not everyone is ready. Still to finish: {names.join(", ")}."
     :no_such_player => "Nobody here has that name."
     :already_in_bed(name) => "{name} is in bed already."
+    :already_awake => "You're awake already."
     :still_awake(name) => "{name} is connected, and hasn't kept you waiting for three minutes."
     :game_is_over => "The retelling is over, so nobody is holding it up."
     :wrong_key => "That isn't the key of anyone at that party."

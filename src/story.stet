@@ -71,14 +71,18 @@ fn check_length(telling: Telling, fewest: Int, most: Int) fails Refusal {
 // ## During the game
 
 // `route` has the author and then each reteller. `tellings[i]` is by `route[i]`, so the rest of the
-// route is still to come.
+// route is still to come. Each stop belongs to the player who began the game with it, whoever has
+// it now.
 pub type Story {
   pub readonly route: List<Seat>,
   tellings: List<Telling>,
   heirlooms: List<Text>,
+  owners: List<Seat>,                    // of each stop on the route
+  skipped: List<Seat> = [],              // the owners of the stops that have been dropped from it
   pub readonly barred: List<Seat> = [],  // those who read it, and went to bed without retelling it
 }
   claim 1 <= @tellings.size <= @route.size <= 1 + max_retellers
+  claim @owners.size == @route.size and @route.size + @skipped.size <= 1 + max_retellers
   // **Nobody retells their own story, or the same one twice.**
   claim every i in 0..@route.size {
     every j in 0..i { @route[i] != @route[j] }
@@ -104,7 +108,12 @@ pub fn Story.new(entry: Entry, route: [Seat]) -> Story {
 
   claim result.is_fresh_from(entry) and result.route == route
 
-  Story { route: copy route, tellings: [entry.telling], heirlooms: entry.heirlooms }
+  Story {
+    route: copy route,
+    tellings: [entry.telling],
+    heirlooms: entry.heirlooms,
+    owners: copy route,
+  }
 }
 
 // Whether this story has the entry's words and heirlooms, and has yet to be retold.
@@ -210,10 +219,29 @@ pub fn Story.route_around(edit self, sleeper: Seat, volunteers: [Seat], has_read
   if stop < @tellings.size { return }
   match volunteers.first_where(seat => @is_new_to(seat)) {
     some(substitute) => @route[stop] = substitute
-    none => _ = @route.remove(stop)
+    none => {
+      _ = @route.remove(stop)
+      @skipped.push(@owners.remove(stop))
+    }
   }
 
   if has_read { @barred.push(sleeper) }
+}
+
+// Gives a player back the stop that they began the game with, if it can come back.
+pub fn Story.give_back(edit self, riser: Seat) {
+  if not @is_new_to(riser) { return }
+  if @owners.find(riser) is some(stop) {
+    if stop > @tellings.size { @route[stop] = riser }
+  } else if @skipped.find(riser) is some(at) and @has_room_for_a_teller() {
+    @route.push(riser)
+    @owners.push(@skipped.remove(at))
+  }
+}
+
+fn Story.has_room_for_a_teller(self) -> Bool {
+  to_come = @route.size - @tellings.size
+  to_come > 0 and @tellings[@tellings.size - 1].words.size >= min_words + to_come + 1
 }
 
 // ## After the game

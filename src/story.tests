@@ -63,3 +63,31 @@ test "a sleeper's stop doesn't go to someone who read the story before they went
   story.route_around(1, [2, 4])
   expect story.route == [0, 3, if has_read { 4 } else { 2 }]
 }
+
+test "a stop comes back from whoever has it now, until they're the next teller" {
+  var story = goat_story()
+  story.route_around(1, [3])
+  story.route_around(3, [4])
+  story.give_back(3)  // It was never theirs to begin with.
+  expect story.route == [0, 2, 4]
+
+  is_too_late = each(false, true)
+  if is_too_late { story.retell(2, Telling("Grandpa traded a goat")) }
+  story.give_back(1)
+  expect story.route == [0, 2, if is_too_late { 4 } else { 1 }]
+}
+
+test "a skipped stop goes on the end, even if it had gone to someone else first" {
+  var story = goat_story()
+  story.route_around(2, [3])
+  story.route_around(3, [], has_read: true)
+  for riser in [3, 2, 2] { story.give_back(riser) }
+  expect story.route == [0, 1, 2]
+}
+
+test "a story that has been read doesn't come back to its reader" {
+  var story = goat_story()
+  story.route_around(2, [], has_read: true)
+  story.give_back(2)
+  expect story.route == [0, 1]
+}
