@@ -53,7 +53,20 @@ test "only a client that has had mail all along, and has taken none, is abandone
 }
 
 type Client = Int where 0 <= it < 4
-type Move = ready | start | retell | bed | tuck(Client) | next | look | quit | drop | rejoin | host
+
+type Move =
+  | ready
+  | start
+  | retell
+  | bed
+  | wake
+  | tuck(Client)
+  | next
+  | look
+  | quit
+  | drop
+  | rejoin
+  | host
 
 // A client's connection, and the last `rejoin` line that it was given.
 data Terminal { session: SessionId, rejoin_line: Text = "" }
@@ -101,6 +114,7 @@ test "no order of commands and hang-ups panics, or leaves a session behind" (
       :host => ["host P{client}"]
       :start => ["start"]
       :bed => ["bed"]
+      :wake => ["wake"]
       :look => ["look"]
       :quit => ["quit"]
       :drop => []

@@ -147,6 +147,7 @@ fn Party.carry_out(edit self, edit mail: Mail, seat: Seat, command: Command, now
     :start => @start(edit mail, seat)
     :retell(text) => @retell(edit mail, seat, text)
     :bed => @go_to_bed(edit mail, seat, "{@players[seat].name} has gone to bed.")
+    :wake => @wake(edit mail, seat)
     :tuck(name) => @tuck_in(edit mail, seat, name, now)
     :next => @reveal_next(edit mail)
     :show(number) => @tell(edit mail, seat, "reveal: {@showing().page(number)}")
@@ -331,7 +332,7 @@ fn Party.task(self, seat: Seat) -> Task? {
 // ## Bedtime
 
 // Before the game, a sleeper leaves the party and takes their story along. During it, their story
-// stays in play, and they can still watch the reveal.
+// stays in play, and they can get up again or just watch the reveal.
 fn Party.go_to_bed(edit self, edit mail: Mail, seat: Seat, news: Str) fails Refusal {
   match edit @phase {
     :gathering => {
@@ -363,6 +364,24 @@ fn Party.tuck_in(edit self, edit mail: Mail, seat: Seat, name: Str, now: Monoton
 fn Party.waiting_since(self, waiter: Seat, awaited: Seat) -> MonotonicTime? {
   asked_at = try @players[awaited].asked_at
   if @phase is :gathering { max(asked_at, try @players[waiter].ready_at) } else { asked_at }
+}
+
+// A longer route needs more words, so whoever holds that story is asked again. Their three minutes
+// keep running.
+fn Party.wake(edit self, edit mail: Mail, seat: Seat) fails Refusal {
+  fewest_before = List.filled_by(@players.size, holder => @task(holder)?.fewest)
+  match edit @phase {
+    :gathering => fail Refusal.too_early_to_wake
+    :playing(game) => game.wake(seat)
+    :revealing(_) => fail Refusal.too_late_to_wake
+  }
+
+  @announce(edit mail, "{@players[seat].name} is up again.")
+  for holder, fewest in fewest_before {
+    if @task(holder) is some(task) and task.fewest != fewest {
+      @tell(edit mail, holder, task_prompt(task))
+    }
+  }
 }
 
 // ## The reveal

@@ -135,6 +135,7 @@ pub fn Twins.any_command(
     :start => @start(seat)
     :retell(text) => @retell(seat, text, other_text)
     :bed => @bed(seat)
+    :wake => @wake(seat)
     :tuck(name) => @tuck(seat, name)
     :next | :show(_) | :scores(_) | :rule(_) => @peek(seat, command)
   }
@@ -223,6 +224,14 @@ fn Twins.bed(edit self, seat: Seat) -> ProofOnly<Bool> {
   prove @a.refusal == @b.refusal
   prove @a.party.has_same_players(@b.party)
   prove @a.party.is_present(@viewer) == @b.party.is_present(@viewer)
+  proof_only(@a.refusal == @b.refusal and if @are_in_step() { @look_alike() })
+}
+
+fn Twins.wake(edit self, seat: Seat) -> ProofOnly<Bool> {
+  proved require @are_ready()
+  claim result
+
+  @carry_out(seat, :wake, :wake)
   proof_only(@a.refusal == @b.refusal and if @are_in_step() { @look_alike() })
 }
 

@@ -22,6 +22,7 @@ pub type Command =
   | start
   | retell(Text)
   | bed
+  | wake
   | tuck(name: Text)
   | next
   | show(number: Int)
@@ -49,6 +50,7 @@ pub const help = """
   start               start the game, once everyone is ready
   retell TEXT         retell the story that you were given, in fewer words
   bed                 leave the game, which goes on without you
+  wake                get up again, and take back what you can of your turns
   tuck NAME           send someone to bed who has gone or dozed off
   next                reveal the next story to everyone
   show NUMBER         see a revealed story again
@@ -87,6 +89,7 @@ pub fn parse(line: [u8]) -> Request fails Refusal {
     ("start", "") => :play(:start)
     ("retell", _) => :play(:retell(rest))
     ("bed", "") => :play(:bed)
+    ("wake", "") => :play(:wake)
     ("tuck", _) => :play(:tuck(parse_name(rest)))
     ("next", "") => :play(:next)
     ("show", _) => :play(:show(parse_story_number(rest)))

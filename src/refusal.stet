@@ -23,6 +23,8 @@ pub type Refusal =
   | no_such_player
   | already_in_bed(name: Text)
   | already_awake
+  | too_early_to_wake
+  | too_late_to_wake
   | still_awake(name: Text)
   | game_is_over
   | wrong_key
@@ -67,6 +69,8 @@ pub fn Refusal.explain(self) -> Text {
     :no_such_player => "Nobody here has that name."
     :already_in_bed(name) => "{name} is in bed already."
     :already_awake => "You're awake already."
+    :too_early_to_wake => "The game hasn't started, so nobody is in bed."
+    :too_late_to_wake => "Every story is home, so it's too late to get up."
     :still_awake(name) => "{name} is connected, and hasn't kept you waiting for three minutes."
     :game_is_over => "The retelling is over, so nobody is holding it up."
     :wrong_key => "That isn't the key of anyone at that party."

@@ -8,8 +8,8 @@ import ./scoring { Credit }
 import ./story { Seat, Tale }
 import ./words { Word }
 
-// `names` has each seat's player, and `awake` the seats of those who never went to bed. Only the
-// first `shown` stories count, so the scores spoil nothing.
+// `names` has each seat's player, and `awake` the seats of those who weren't in bed at the end.
+// Only the first `shown` stories count, so the scores spoil nothing.
 pub type Showing { names: List<Text>, awake: List<Seat>, hearings: List<Hearing>, shown: Size = 0 }
   where shown <= hearings.size
 
