@@ -86,7 +86,9 @@ pub fn Party.rejoin(edit self, edit mail: Mail, session: SessionId, key: Str) fa
 
   @announce(edit mail, "{@players[seat].name} is back.")
   @players[seat].session = session
-  @tell(edit mail, seat, "ok: Welcome back, {@players[seat].name}.")
+  is_in_bed = @phase is :playing(game) and not game.awake.has(seat)
+  hint = if is_in_bed { "You're in bed. To get up, type: wake" } else { "" }
+  @tell(edit mail, seat, "ok: Welcome back, {@players[seat].name}.\n{hint}")
   @prompt(edit mail, seat)
 }
 

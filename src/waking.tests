@@ -127,6 +127,34 @@ test "a skipped stop comes back, and the story's holder is told the new range" {
   evening.plays_on_with_cy()
 }
 
+// Cy's connection drops, if it hasn't already. Returns what he's sent on a new one.
+fn Evening.cy_rejoins(edit self) -> Text {
+  cy = @guest("Cy")
+  @hang_up(cy)
+  @say(cy, "rejoin {@code()} {@key_of(cy)}")
+}
+
+test "a sleeper who rejoins is told how to get up, and stays in bed until he does" {
+  var evening = start(3)
+  evening.hang_up(evening.guest("Cy"))
+  _ = evening.types("Ann", "tuck Cy")
+  expect evening.cy_rejoins() == "ok: Welcome back, Cy.\n  You're in bed. To get up, type: wake\n"
+  expect evening.status("Cy") == "in bed"
+  evening.plays_on_with_cy()
+}
+
+test "the welcome has one line once he's up, or once every story is home" {
+  var evening = start(3)
+  _ = evening.types("Cy", "bed")
+  if each("he's up", "they're home") == "he's up" {
+    _ = evening.types("Cy", "wake")
+    expect evening.cy_rejoins() == "ok: Welcome back, Cy.\n"
+  } else {
+    _ = evening.finish()
+    expect evening.cy_rejoins().starts_with("ok: Welcome back, Cy.\nturn: That's all.")
+  }
+}
+
 // Nobody else hears of a refusal, and it changes nothing.
 fn Evening.cant_wake(edit self, name: Str, why: Str) {
   looks = names[..3].map(each => @types(each, "look"))
