@@ -24,6 +24,7 @@ data Player {
   entry: Entry? = none,
   asked_at: MonotonicTime?,  // when the game began to wait for them, or none if it isn't waiting
   ready_at: MonotonicTime? = none,  // when they became ready to start, or none if they aren't
+  missed_turn: Bool = false,  // whether they've been away ever since they were last handed a story
 }
 
 type Phase = gathering | playing(Game) | revealing(Showing)
@@ -86,6 +87,7 @@ pub fn Party.rejoin(edit self, edit mail: Mail, session: SessionId, key: Str) fa
 
   @announce(edit mail, "{@players[seat].name} is back.")
   @players[seat].session = session
+  @players[seat].missed_turn = false
   is_in_bed = @phase is :playing(game) and not game.awake.has(seat)
   hint = if is_in_bed { "You're in bed. To get up, type: wake" } else { "" }
   @tell(edit mail, seat, "ok: Welcome back, {@players[seat].name}.\n{hint}")
@@ -301,13 +303,13 @@ fn Party.hand_out_stories(edit self, edit mail: Mail, now: MonotonicTime) {
   claim @players.size == old @players.size
   claim every seat, player in old @players {
     is_asked = player.asked_at is none and @task(seat) is not none
-    @players[seat] == if is_asked { Player { ..player, asked_at: now } } else { player }
+    @players[seat] == if is_asked { player.asked(now) } else { player }
   }
 
   for seat in 0..@players.size {
     invariant every at, player in old @players {
       is_asked = at < seat and player.asked_at is none and (old self).task(at) is not none
-      @players[at] == if is_asked { Player { ..player, asked_at: now } } else { player }
+      @players[at] == if is_asked { player.asked(now) } else { player }
     }
 
     invariant every at, player in old @players {
@@ -323,8 +325,13 @@ fn Party.hand_out_stories(edit self, edit mail: Mail, now: MonotonicTime) {
     if @players[seat].asked_at is not none { continue }
     task = @task(seat) else continue
     @players[seat].asked_at = now
+    @players[seat].missed_turn = @players[seat].session is none
     @tell(edit mail, seat, task_prompt(task))
   }
+}
+
+spec fn Player.asked(self, now: MonotonicTime) -> Player {
+  Player { ..self, asked_at: now, missed_turn: @session is none }
 }
 
 fn Party.task(self, seat: Seat) -> Task? {
@@ -344,7 +351,7 @@ fn Party.go_to_bed(edit self, edit mail: Mail, seat: Seat, news: Str) fails Refu
     }
     :playing(game) => {
       if not game.awake.has(seat) { fail Refusal.already_in_bed(@players[seat].name) }
-      game.send_to_bed(seat, has_read: true)
+      game.send_to_bed(seat, has_read: not @players[seat].missed_turn)
       @players[seat].asked_at = none
       @announce(edit mail, "{news} The stories will find another way.")
     }

@@ -29,6 +29,7 @@ spec fn Player.looks_like(self, other: Player) -> Bool {
     and @session == other.session
     and @asked_at == other.asked_at
     and @ready_at == other.ready_at
+    and @missed_turn == other.missed_turn
     and (@entry is none) == (other.entry is none)
     and @entry?.is_marked() == other.entry?.is_marked()
 }

@@ -276,6 +276,32 @@ test "a story that he was holding doesn't come back, at his own stop or at anoth
   expect evening.finish()[3] == if bob_sleeps { "Dot Ann" } else { "Dot Ann Bob" }
 }
 
+test "a story that came while he was away comes back, unless he rejoined and was sent it" {
+  var evening = start(4)
+  evening.hang_up(evening.guest("Cy"))
+  evening.retells("Ann", "Dot", 8)
+  was_sent = each(false, true)
+  if was_sent {
+    expect evening.cy_rejoins().ends_with(turn("Dot", 8, "4 to 6"))
+    evening.hang_up(evening.guest("Cy"))
+  }
+
+  _ = evening.types("Ann", "tuck Cy")
+  _ = evening.cy_rejoins()
+  _ = evening.types("Cy", "wake")
+  expect evening.finish()[3] == if was_sent { "Dot Ann Bob" } else { "Dot Ann Bob Cy" }
+}
+
+test "a story that only waited behind the one that he held comes back" {
+  var evening = gather(4)
+  _ = evening.types("Ann", "start")
+  evening.retells("Ann", "Dot", 8)
+  expect evening.holds("Cy") == "Bob"
+  for line in ["bed", "wake"] { _ = evening.types("Cy", line) }
+  routes = evening.finish()
+  expect routes[1] == "Bob Ann Dot" and routes[3] == "Dot Ann Bob Cy"
+}
+
 test "help lists wake" {
   var evening = Evening(1)
   expect evening.say(0, "help").contains("\n  wake  ")
