@@ -13,6 +13,7 @@ pub data Guest {
   session: SessionId,
   heard: Text = "",  // all that they've been sent, on any connection
   prompt: Prompt? = none,
+  is_in_bed: Bool = false,  // going by the news
 }
 
 // `now` only moves when a test moves it.
@@ -51,7 +52,15 @@ pub fn Evening.say(edit self, guest: Size, line: Str) -> Text {
   }
 
   @read_mail()
-  @guests[guest].heard[known..]
+  reply = copy @guests[guest].heard[known..]
+  if reply.starts_with("news:") {
+    for edit other in @guests {
+      if other.is_sent_to_bed_by(reply) { other.is_in_bed = true }
+      if reply.starts_with("news: {other.name} is up again.") { other.is_in_bed = false }
+    }
+  }
+
+  reply
 }
 
 fn Evening.read_mail(edit self) {
@@ -67,7 +76,7 @@ fn Evening.read_mail(edit self) {
   }
 }
 
-pub fn Guest.is_sent_to_bed_by(self, text: Str) -> Bool {
+fn Guest.is_sent_to_bed_by(self, text: Str) -> Bool {
   text.contains("news: {@name} has gone to bed.") or text.contains(" has tucked {@name} in.")
 }
 
@@ -127,6 +136,7 @@ pub type Move =
   | retell(Length)
   | look
   | bed
+  | wake
   | tuck(other: u8)
   | hang_up
   | quit
@@ -136,7 +146,8 @@ pub type Move =
 
 pub type Script = List<(u8, Move)> where it.size <= 24
 
-// A script with every kind of move. Players hang up, dawdle and go to bed while they hold a story.
+// A script with every kind of move but `wake`. Players hang up, dawdle and go to bed while they
+// hold a story.
 pub const eventful: Script = [
   (0, :retell(:overlong)),
   (1, :hang_up),
@@ -156,6 +167,10 @@ pub const eventful: Script = [
   (1, :tuck(5)),
 ]
 
+// The same, and then sleepers get up and go back to bed.
+pub const restless: Script = eventful
+  + [(4, :wake), (5, :wake), (2, :bed), (3, :retell(:shortest)), (4, :bed), (2, :wake), (4, :wake)]
+
 // One version that a guest typed. `received` is what they were retelling, if it's a retelling.
 pub data Version { teller: Size, text: Text, received: Text? }
 
@@ -172,6 +187,7 @@ pub fn Evening.make_move(
     :retell(length) => return @retell(guest, length, write)
     :look => _ = @say(guest, "look")
     :bed => _ = @say(guest, "bed")
+    :wake => _ = @say(guest, "wake")
     :tuck(other) => _ = @say(guest, "tuck P{Int(other) % @guests.size}")
     :hang_up => @hang_up(guest)
     :quit => {

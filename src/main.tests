@@ -173,6 +173,36 @@ test "a retelling and a bedtime at the same moment leave a game that finishes" w
   })
 }
 
+test "of a retelling and two wakes at the same moment, each comes wholly before or after"
+    with scenarios {
+  with_server(() => {
+    _ = gather()
+    received = story_in(say("Ann", "start"))
+
+    // Whoever wrote Ann's story, the third player is the one after her on its route.
+    sleeper = if received == family[1].story { "Cy" } else { "Bob" }
+    other = if sleeper == "Cy" { "Bob" } else { "Cy" }
+    _ = say(sleeper, "bed")
+    _ = say(other, "bed")
+    hush()
+
+    lines = [("Ann", "retell one two three"), ("Bob", "wake"), ("Cy", "wake")]
+    replies = simulate(only: [], () => tasks.map(lines, ((name, line)) => say(name, line)))
+    heard = List.filled_by(3, at => replies[at] + hear(family[at].name))
+    for name in ["Bob", "Cy"] {
+      expect heard.all(text => text.count("news: {name} is up again.\n") == 1)
+    }
+
+    // Three words will do just if the story was home before the sleeper got up.
+    before_waking = heard[0].cut_text("news: {sleeper} is up again.\n").0
+    is_home = before_waking.contains("ok: Passed on.")
+    expect heard[0].contains("sorry: That's 3 words, and it needs at least 4.") == not is_home
+    expect say("Ann", "look").contains(
+      if is_home { "  {sleeper.pad_end(3)}  done" } else { "  {sleeper.pad_end(3)}  1 to retell" }
+    )
+  })
+}
+
 test "a player can be tucked in once they've gone, or held a story for three minutes"
     with scenarios {
   with_server(() => {

@@ -1,8 +1,8 @@
 // Plays whole games through the hub, and checks the rules in NOTES.md against nothing but what the
 // players typed and were sent. The proofs are each about one module, and this is about the wiring.
 import ./evening {
-  Evening, Move, PartySize, Script, Version, eventful, nouns, played_out, prompts_in, start_game,
-  three_words, version_text,
+  Evening, Move, PartySize, Script, Version, eventful, nouns, played_out, prompts_in, restless,
+  start_game, three_words, version_text,
 }
 import ./fixtures { printed_for }
 import ./hub { Shared }
@@ -15,6 +15,9 @@ fn play(edit evening: Evening, script: Script) -> List<List<Version>> {
   var stories: List<List<Version>> = List.filled_by(size, author => [
     Version { teller: author, text: original(author), received: none },
   ])
+
+  // For each guest, the stories that they've been sent, and those from before their last bedtime.
+  var sent = List.filled(size, Set<Int>()), left_behind = List.filled(size, Set<Int>())
   for at, (player, move) in played_out(script, size) {
     if evening.is_home() { break }
     known = evening.guests.map(guest => guest.heard.size)
@@ -26,13 +29,16 @@ fn play(edit evening: Evening, script: Script) -> List<List<Version>> {
 
     // Rules 1 and 2: I'm only handed the latest version of a story that's new to me.
     for seat, guest in evening.guests {
+      if guest.is_in_bed { left_behind[seat] = sent[seat] }
       for prompt in prompts_in(guest.heard[known[seat]..]) {
-        story = stories[story_ending_with(stories, prompt.received)]
-        expect story.all(version => version.teller != seat)
+        author = story_ending_with(stories, prompt.received)
+        expect stories[author].all(version => version.teller != seat)
+        expect not left_behind[seat].has(author)
+        sent[seat].add(author)
         expect prompt.most < prompt.received.words().count()  // Rule 4
 
-        // Rule 5: once anyone has heard that I'm in bed, no story comes to me.
-        expect evening.guests.all(other => not guest.is_sent_to_bed_by(other.heard))
+        // Rule 5: once anyone has heard that I'm in bed, no story comes to me until I get up.
+        expect not guest.is_in_bed
 
         // It stays mine until I retell it, and nobody else has it meanwhile.
         expect held[seat] is none or held[seat] == prompt.received or retold?.teller == seat
@@ -42,8 +48,16 @@ fn play(edit evening: Evening, script: Script) -> List<List<Version>> {
 
     // Rule 9: if I haven't been told of a story, then asking doesn't turn one up.
     for guest in 0..size {
-      if evening.guests[guest].prompt is none {
+      told = evening.guests[guest].prompt else {
         expect prompts_in(evening.say(guest, "look")).is_empty()
+        continue
+      }
+
+      // Rule 13: I still have my story, and I've been told if it needs more words.
+      if move is :wake {
+        expect prompts_in(evening.say(guest, "look")) is [shown]
+          and shown.received == held[guest]
+          and shown.fewest <= told.fewest
       }
     }
   }
@@ -126,6 +140,25 @@ test "the rules hold whichever seat goes to bed" {
   expect_rules_hold(size, [(u8(each(0..size)), :bed)])
 }
 
+test "the rules hold when sleepers get up" {
+  expect_rules_hold(each(2, 3, 4, 5, 6, 7, 32), restless)
+}
+
+test "the rules hold whenever someone is tucked in, and whenever they get up" {
+  size = each(4, 6)
+  turns = List.filled_by(12, turn => (u8(1 + turn % (size - 1)), Move.retell(:shortest)))
+  tucked_at = each(0, 2, 5)
+  up_at = tucked_at + each(0, 1, 4, 7)
+  expect_rules_hold(
+    size,
+    [(u8(0), Move.retell(:longest)), (0, :hang_up)]
+      + turns[..tucked_at]
+      + [(u8(1), Move.tuck(0))]
+      + turns[tucked_at..up_at]
+      + [(u8(0), Move.rejoin), (0, :wake)],
+  )
+}
+
 // Six is the smallest party in which a sleeper's stop can go to someone else.
 test "the rules hold whenever someone goes to bed" {
   turns = List.filled_by(Size(each(0..24)), turn => (u8(turn % 6), Move.retell(:longest)))
@@ -158,7 +191,10 @@ test "a player who had finished is told of a sleeper's story, without typing any
   expect evening.say(heir, "retell one two three").contains("news: Every story is home.")
 }
 
-test "the rules hold whoever plays, hangs up or goes to bed" (size: PartySize, script: Script) {
+test "the rules hold whoever plays, hangs up, goes to bed or gets up" (
+  size: PartySize,
+  script: Script,
+) {
   expect_rules_hold(size, script)
 }
 
@@ -194,7 +230,7 @@ fn Court.ruled(
 ) -> Court? {
   story = @stories[at]
   author = story[0].teller
-  is_in_bed = evening.guests.any(other => evening.guests[author].is_sent_to_bed_by(other.heard))
+  is_in_bed = evening.guests[author].is_in_bed
   if guest != author and not @is_away[author] and not is_in_bed { return none }
 
   var after = self

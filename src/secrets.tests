@@ -3,24 +3,28 @@
 // an order or a refusal either.
 import clock { FakeRandom }
 import ./evening {
-  Evening, PartySize, Script, eventful, played_out, prompts_in, start_game, three_words,
+  Evening, PartySize, Script, eventful, played_out, prompts_in, restless, start_game, three_words,
   version_text,
 }
 import ./hub { Shared }
 
 // The secrets of one evening. In the `other` one, everyone marks different heirlooms, and each
 // version but those that are `kept` has different words, and as many as it can.
-type World = first | other(kept: List<Text>)
+//
+// The exception is `lengths`, which are by version number. Whether a stop comes back at a `wake`
+// depends on whether the story has words enough, and everyone can see that. Six are always enough.
+type World = first | other(kept: List<Text>, lengths: Map<Int, Size>)
 
 fn World.text(self, number: Size, count: Size, most: Size) -> Text {
-  :other(kept) = self else return version_text(number, count)
+  :other(kept, lengths) = self else return version_text(number, count)
   kept.first_where(text => text.starts_with(version_text(number, 2)))
-    else List.filled_by(most, at => "other{number}w{at}").join(" ")
+    else List.filled_by(lengths.get(number) else most, at => "other{number}w{at}").join(" ")
 }
 
 // Returns all that the viewer is sent before the first story is revealed. They try every way of
-// looking, after everything that anybody does.
-fn sent_to(viewer: Size, world: World, size: Size, script: Script) -> Text {
+// looking, after everything that anybody does. It also returns the lengths that a `wake` may have
+// depended on.
+fn sent_to(viewer: Size, world: World, size: Size, script: Script) -> (Text, Map<Int, Size>) {
   with Shared = hub.new(), Random = FakeRandom.new() {
     var evening = Evening(size)
     for guest in 0..size {
@@ -39,14 +43,18 @@ fn sent_to(viewer: Size, world: World, size: Size, script: Script) -> Text {
     }
 
     _ = evening.say(0, "start")
+    var short = Map<Int, Size>(), lengths = Map<Int, Size>()
     for at, (player, move) in played_out(script, size) {
       if evening.is_home() { break }
       evening.snoop(viewer)
-      _ = evening.make_move(
+      was_in_bed = evening.guests[Int(player) % size].is_in_bed
+      retold = evening.make_move(
         player,
         move,
         (prompt, count) => world.text(size + at, count, prompt.most),
       )
+      if retold?.text.words().count() is some(count) and count < 6 { short[size + at] = count }
+      if move is :wake and was_in_bed { lengths = short }
     }
 
     expect evening.is_home()
@@ -62,7 +70,7 @@ fn sent_to(viewer: Size, world: World, size: Size, script: Script) -> Text {
       expect sent.contains(evening.key_of(guest)) == (guest == viewer)
     }
 
-    sent
+    (sent, lengths)
   }
 }
 
@@ -73,11 +81,11 @@ fn Evening.snoop(edit self, viewer: Size) {
 }
 
 fn expect_secrets_kept(viewer: Size, size: Size, script: Script) {
-  sent = sent_to(viewer, :first, size, script)
+  (sent, lengths) = sent_to(viewer, :first, size, script)
 
   // rules.tests checks that these are the right versions to hand them.
   handed = prompts_in(sent).map(prompt => prompt.received)
-  expect sent_to(viewer, :other(handed), size, script) == sent
+  expect sent_to(viewer, :other(handed, lengths), size, script).0 == sent
 }
 
 test "nothing that a player is sent depends on heirlooms, or on a version that wasn't handed to them" {
@@ -85,9 +93,14 @@ test "nothing that a player is sent depends on heirlooms, or on a version that w
   expect_secrets_kept(each(0..size), size, eventful)
 }
 
+test "secrets are kept when sleepers get up" {
+  size = each(3, 4, 6)
+  expect_secrets_kept(each(0..size), size, restless)
+}
+
 test "secrets are kept in the largest party" { expect_secrets_kept(2, 32, eventful) }
 
-test "secrets are kept whoever plays, hangs up or goes to bed" (
+test "secrets are kept whoever plays, hangs up, goes to bed or gets up" (
   size: PartySize,
   viewer: u8,
   script: Script,
