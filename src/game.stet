@@ -119,6 +119,13 @@ pub fn Game.send_to_bed(edit self, sleeper: Seat, has_read: Bool) {
     any after in @stories { after.has_same_past(before) }
   }
 
+  // **The story that they were reading is barred to them from now on.**
+  claim if has_read and (old self).find_story_for(sleeper) is some(at) {
+    any after in @stories {
+      after.has_same_past((old @stories)[at]) and after.barred.has(sleeper)
+    }
+  }
+
   awake = @awake.filter(seat => seat != sleeper)
   held = @find_story_for(sleeper)
   var stayed = List<Story>(), handed_on = List<Story>()
@@ -134,6 +141,12 @@ pub fn Game.send_to_bed(edit self, sleeper: Seat, has_read: Bool) {
 
     invariant every other: Seat {
       other == sleeper or version_for(stayed, other) == version_for(@stories[..at], other)
+    }
+
+    invariant if has_read and held is some(own) and own < at {
+      any after in handed_on {
+        after.has_same_past(@stories[own]) and after.barred.has(sleeper)
+      }
     }
 
     var repaired = story
@@ -154,6 +167,24 @@ pub fn Game.send_to_bed(edit self, sleeper: Seat, has_read: Bool) {
 
 // Gets a sleeper up, with as many of their own stops as can come back.
 pub fn Game.wake(edit self, riser: Seat) fails Refusal {
+  claim if (old @awake).has(riser) { fails :already_awake } else { succeeds }
+  claim if fails { identical(self, old self) }
+  claim every seat: Seat {
+    @awake.has(seat) == ((old @awake).has(seat) or seat == riser)
+  }
+
+  // **Getting up takes no story from anyone, and changes nothing that was told.**
+  claim every seat: Seat {
+    version_for(@stories, seat) == version_for(old @stories, seat)
+  }
+
+  claim @stories.size == old @stories.size and every at, before in old @stories {
+    @stories[at].has_same_past(before)
+      and @stories[at].next_teller() == before.next_teller()
+      and @stories[at].barred == before.barred
+      and if succeeds { @stories[at].route == before.route_with(riser) }
+  }
+
   if @awake.has(riser) { fail Refusal.already_awake }
   @awake.push(riser)
   @awake.sort()  // Of two who are equally busy, the lower seat takes a sleeper's stop.

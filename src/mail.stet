@@ -21,6 +21,20 @@ pub spec fn Mail.adds(self, before: Mail, session: SessionId, text: Str) -> Bool
   @to(session) == before.to(session) + [Letter { to: session, text: Frozen.of(copy text) }]
 }
 
+pub spec fn Mail.adds_both(
+  self,
+  before: Mail,
+  session: SessionId,
+  first: Str,
+  second: Str,
+) -> Bool {
+  @to(session)
+    == before.to(session) + [
+      Letter { to: session, text: Frozen.of(copy first) },
+      Letter { to: session, text: Frozen.of(copy second) },
+    ]
+}
+
 pub spec fn Mail.ends_with(self, session: SessionId, text: Str) -> Bool {
   @to(session).last() == Letter { to: session, text: Frozen.of(copy text) }
 }

@@ -378,6 +378,40 @@ fn Party.waiting_since(self, waiter: Seat, awaited: Seat) -> MonotonicTime? {
 // A longer route needs more words, so whoever holds that story is asked again. Their three minutes
 // keep running.
 fn Party.wake(edit self, edit mail: Mail, seat: Seat) fails Refusal {
+  claim match old @phase {
+    :gathering => fails :too_early_to_wake
+    :playing(game) => if game.awake.has(seat) { fails :already_awake } else { succeeds }
+    :revealing(_) => fails :too_late_to_wake
+  }
+
+  claim if fails {
+    identical(self, old self) and identical(mail, old mail)
+  } else {
+    @phase is :playing(_)
+  }
+
+  // **Everyone hears the news, and just those whose range has changed are asked again.**
+  claim if succeeds {
+    news = on_the_wire("news: {@players[seat].name} is up again.")
+    every at, player in @players {
+      if player.session is some(session) {
+        if @task(at) is some(task) and task.fewest != (old self).task(at)?.fewest {
+          mail.adds_both(old mail, session, news, on_the_wire(task_prompt(task)))
+        } else {
+          mail.adds(old mail, session, news)
+        }
+      }
+    }
+  }
+
+  claim every session: SessionId {
+    @is_present(session) or mail.to(session) == (old mail).to(session)
+  }
+
+  // Nobody's three minutes start again, and nobody's story is swapped.
+  claim identical(self, Party { ..old self, phase: @phase })
+  claim every at: Seat { @task(at)?.received == (old self).task(at)?.received }
+
   fewest_before = List.filled_by(@players.size, holder => @task(holder)?.fewest)
   match edit @phase {
     :gathering => fail Refusal.too_early_to_wake
@@ -386,7 +420,18 @@ fn Party.wake(edit self, edit mail: Mail, seat: Seat) fails Refusal {
   }
 
   @announce(edit mail, "{@players[seat].name} is up again.")
+  spec announced = mail
   for holder, fewest in fewest_before {
+    invariant every at, player in @players {
+      if player.session is some(session) {
+        if at < holder and @task(at) is some(task) and task.fewest != fewest_before[at] {
+          mail.adds(announced, session, on_the_wire(task_prompt(task)))
+        } else {
+          mail.to(session) == announced.to(session)
+        }
+      }
+    }
+
     if @task(holder) is some(task) and task.fewest != fewest {
       @tell(edit mail, holder, task_prompt(task))
     }

@@ -229,10 +229,42 @@ fn Twins.bed(edit self, seat: Seat) -> ProofOnly<Bool> {
 }
 
 fn Twins.wake(edit self, seat: Seat) -> ProofOnly<Bool> {
-  proved require @are_ready()
+  proved require @are_ready() and seat < @a.party.players.size
   claim result
 
+  spec a = @a.party
+  spec b = @b.party
+  spec a_mail = @a.mail
+  spec b_mail = @b.mail
+  spec own = a.players.find_where(player => player.session == @viewer)
+  prove a.is_present(@viewer) == (own is not none)
+  prove b.is_present(@viewer) == (own is not none)
+  prove if own is some(at) {
+    b.players[at].session == @viewer and a.task(at) == b.task(at)
+  }
+
+  prove if seat < a.players.size { a.players[seat].name == b.players[seat].name }
   @carry_out(seat, :wake, :wake)
+  prove @a.refusal == @b.refusal
+  prove @a.party.has_same_players(@b.party)
+  prove if @are_in_step() and own is some(at) { @a.party.task(at) == @b.party.task(at) }
+  prove if own is none { @a.mail.to(@viewer) == @b.mail.to(@viewer) }
+  prove if own is some(at) and @a.party.task(at) == @b.party.task(at) {
+    @a.mail.to(@viewer) == @b.mail.to(@viewer)
+  } by {
+    if @a.refusal is none and own is some(holder) {
+      news = on_the_wire("news: {a.players[seat].name} is up again.")
+      prove news == on_the_wire("news: {@b.party.players[seat].name} is up again.")
+      if @a.party.task(holder) is some(task) and task.fewest != a.task(holder)?.fewest {
+        prove @a.mail.adds_both(a_mail, @viewer, news, on_the_wire(task_prompt(task)))
+        prove @b.mail.adds_both(b_mail, @viewer, news, on_the_wire(task_prompt(task)))
+      } else {
+        prove @a.mail.adds(a_mail, @viewer, news)
+        prove @b.mail.adds(b_mail, @viewer, news)
+      }
+    }
+  }
+
   proof_only(@a.refusal == @b.refusal and if @are_in_step() { @look_alike() })
 }
 

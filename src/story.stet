@@ -107,6 +107,7 @@ pub fn Story.new(entry: Entry, route: [Seat]) -> Story {
   }
 
   claim result.is_fresh_from(entry) and result.route == route
+  claim result.owners == route and result.skipped.is_empty() and result.barred.is_empty()
 
   Story {
     route: copy route,
@@ -132,6 +133,8 @@ pub spec fn Story.has_same_past(self, other: Story) -> Bool {
 pub spec fn Story.follows(self, before: Story, telling: Telling) -> Bool {
   @tellings == before.tellings + [telling]
     and @route == before.route
+    and @owners == before.owners
+    and @skipped == before.skipped
     and @barred == before.barred
     and @heirlooms == before.heirlooms
 }
@@ -215,6 +218,16 @@ pub fn Story.route_around(edit self, sleeper: Seat, volunteers: [Seat], has_read
   claim @barred
     == if has_read and (old self).awaits(sleeper) { old @barred + [sleeper] } else { old @barred }
 
+  // Each stop still has its owner, whether it has changed hands or been skipped.
+  claim if @route.size == old @route.size {
+    @owners == old @owners and @skipped == old @skipped
+  } else {
+    (old @route).find(sleeper) is some(at)
+      and @route == (old @route).without(at)
+      and @owners == (old @owners).without(at)
+      and @skipped == old @skipped + [(old @owners)[at]]
+  }
+
   stop = @route.find(sleeper) else return
   if stop < @tellings.size { return }
   match volunteers.first_where(seat => @is_new_to(seat)) {
@@ -230,12 +243,35 @@ pub fn Story.route_around(edit self, sleeper: Seat, volunteers: [Seat], has_read
 
 // Gives a player back the stop that they began the game with, if it can come back.
 pub fn Story.give_back(edit self, riser: Seat) {
+  // **Nothing that was told changes, and the story stays with whoever has it,** or stays home.
+  claim @has_same_past(old self) and @next_teller() == (old self).next_teller()
+  claim @barred == old @barred
+  claim every seat: Seat {
+    if @awaits(seat) { (old self).awaits(seat) or seat == riser }
+  }
+
+  // **The stop comes back exactly when NOTES.md says so.**
+  claim @route == (old self).route_with(riser)
+
   if not @is_new_to(riser) { return }
   if @owners.find(riser) is some(stop) {
     if stop > @tellings.size { @route[stop] = riser }
   } else if @skipped.find(riser) is some(at) and @has_room_for_a_teller() {
     @route.push(riser)
     @owners.push(@skipped.remove(at))
+  }
+}
+
+// The route that this story should have once this player gets up.
+pub spec fn Story.route_with(self, riser: Seat) -> [Seat] {
+  if @route.has(riser) or @barred.has(riser) { return @route }
+  match @owners.find(riser) {
+    some(stop) if stop > @tellings.size => @route[..stop] + [riser] + @route[stop + 1..]
+    none
+      if @skipped.has(riser)
+        and @next_teller() is not none
+        and @latest().words.size >= 3 + @stops_left() + 1 => @route + [riser]
+    else => @route
   }
 }
 
