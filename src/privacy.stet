@@ -342,6 +342,7 @@ proof fn overview_is_public(a: Party, b: Party, viewer: SessionId) {
 
   prove every seat in 0..a.players.size { a.progress(seat) == b.progress(seat) } by {
     if a.phase is :playing(game) and b.phase is :playing(twin) {
+      // A row shows only whether its player is awake, and how much they have left.
       game.has_same_workloads(twin, seat)
     }
   }
