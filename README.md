@@ -23,6 +23,7 @@ shares that limit, so one guesser there holds up the others' `join`. Your own `r
 | `retell TEXT` | retell the story that you've been handed, in about a third fewer words |
 | `bed` | drop out, so that the stories are routed around you |
 | `tuck NAME` | do that for someone who has disconnected, or kept you waiting three minutes. Before `start`, those only count while you're ready |
+| `wake` | get up again, after going to bed or being tucked in during a game |
 | `next` | reveal the next story to everyone, once they're all home |
 | `show NUMBER` | see a revealed story again |
 | `scores`, `scores NAME` | see the scores, or the word behind each of a player's points |
@@ -33,6 +34,11 @@ shares that limit, so one guesser there holds up the others' `join`. Your own `r
 
 Words that are run together count as one, so the game doesn't suit languages that are written without
 spaces, such as Chinese, Japanese or Thai.
+
+When you get up, you get back what you can of the turns that you began with. One that went to another
+player comes back until they're that story's next teller. One that was skipped goes on the end of the
+story's route, if it isn't home and has words enough for one more teller. A story that you'd already
+been sent doesn't come back.
 
 You get 1 point for each heirloom in your retelling, or 3 if it had been lost before the story
 reached you. Here's part of a reveal:
@@ -70,7 +76,7 @@ tag, and its later lines are indented by two spaces. Messages can arrive at any 
 | `hello:`, `bye:` | the connection has opened, or is about to close |
 | `ok:`, `sorry:` | your command was carried out, or was sent back and changed nothing |
 | `turn:` | the game is waiting for you |
-| `news:`, `reveal:` | something happened at the party. To `bed`, `tuck`, `next`, `show`, `allow` and `disallow`, this is the reply |
+| `news:`, `reveal:` | something happened at the party. To `bed`, `tuck`, `wake`, `next`, `show`, `allow` and `disallow`, this is the reply |
 
 ## What's proved
 The proofs take a text's words as given, and cover the calls that return.
@@ -78,31 +84,40 @@ The proofs take a text's words as given, and cover the calls that return.
 **The game**
 - A story's heirlooms are three different words of it, and `mark` takes any three such words. A new
   game has one story for each player, which is the one that they entered, with its heirlooms.
-- No route has anyone on it twice, counting the author, even after repairs. As planned, any two
-  routes differ at every stop.
+- No route has anyone on it twice, counting the author, even after repairs and getting up. As planned,
+  any two routes differ at every stop.
+- Someone who goes to bed with a story that they've been sent is never on its route again. That the
+  party knows whether they'd been sent it is only tested.
 - Until every story is home, the game gives out only a story's latest version, and only for the
   player who retells it next. Nobody else's retelling or bedtime swaps it while they're reading.
 - A retelling is accepted exactly when it fits the limits in NOTES.md, and otherwise changes nothing.
   Some length always fits, and each version has fewer words than the one before.
 - No story waits for someone in bed, and going to bed loses no story or retelling. Until the game is
   over, someone who's awake has a story to retell. Each retelling leaves one fewer to come, and a
-  bedtime adds none.
-- These proofs are about game.stet. That a party passes it each retelling and bedtime unchanged, and
-  that a sleeper's stop is offered to the others at all, are only tested.
+  bedtime adds none. Getting up can bring some back, but no story ever has more than four retellers.
+- Any sleeper can get up, and nobody else. That changes no story's next teller, nothing that was told
+  and nobody else's being awake. Their stops come back exactly as NOTES.md says, going by each story's
+  record of who began with which. That this record stays right through a whole game is only tested.
+- These proofs are about game.stet. That a party passes it each retelling, bedtime and `wake`
+  unchanged, and that a sleeper's stop is offered to the others at all, are only tested.
 
 **Being told** (party.stet)
 - Whenever a command leaves a connected player with a new story to retell, whoever typed it, the party
   writes them a `turn:` with that story. Delivering it, and telling someone who was away when they
   rejoin, are only tested.
+- `wake` works exactly for a sleeper while stories are out, and otherwise changes and sends nothing.
+  It writes every connected player the news, and another `turn:` to just those whose fewest words have
+  changed. It restarts nobody's three minutes.
 
 **Secrets** (privacy.stet)
 - Until every story is home, nothing that a party sends a player depends on anyone's heirlooms, or on
   any version but the one that's for them to retell. That covers joining, rejoining, disconnecting
   and every command in a party, with their refusals. Only a refused `mark` also depends on the
   player's own story, and others can tell whether a line was accepted.
-- This proof supposes that the routes don't depend on those secrets, which is only tested. It stops
-  at the letters that a party hands to the hub, and says nothing of timing, of players' keys or of
-  whose story someone has.
+- This proof supposes that the routes don't depend on those secrets, which is only tested, and has
+  one exception. Whether a skipped stop comes back shows whether that story has words enough for it,
+  which takes six at most. The proof stops at the letters that a party hands to the hub, and says
+  nothing of timing, of players' keys or of whose story someone has.
 - No connection has two seats in a party. That rests on a check at run time, at each `join` and
   `rejoin`, that the connection has none yet.
 
@@ -117,7 +132,7 @@ The proofs take a text's words as given, and cover the calls that return.
   every call.
 - A ruling on a story that hasn't been revealed always gets the same refusal. No ruling's answer or
   scoreboard depends on what's in such a story.
-- Nobody else rules while the author is connected and hasn't gone to bed. That the party reports
+- Nobody else rules while the author is connected and isn't in bed. That the party reports
   those two things rightly, that a line's words reach the story unchanged, that no other ruling is
   refused, and who hears the news are only tested. So are the close words and the end of a page.
 
@@ -149,16 +164,17 @@ story is only tested.
   that nobody is sent another's key, that the seats are shuffled, and that no message gives the
   seating away. Players who watch when each story arrives, and compare that with `look`, can still
   work out who passed it to them.
-- That the parts are wired together. rules.tests plays whole games, with hang-ups and bedtimes, and
-  checks the stories that are handed out, the revealed versions and the ledgers against what was
-  typed. It also checks each ruling against a plain model. chart.tests reads printed charts back.
+- That the parts are wired together. rules.tests plays whole games, with hang-ups, bedtimes and
+  wakings, and checks the stories that are handed out, the revealed versions and the ledgers against
+  what was typed. It also checks each ruling against a plain model, as game.tests does for the stops
+  that come back. chart.tests reads printed charts back.
 - The rest of what happens on a connection: parsing, the lobby, who may `tuck` and `rejoin`, players
   acting at once, the quotas on parties, and the limit on guessing codes.
-- On the built server, test/run.stet plays the largest games. test/memory.stet fills its memory, and
-  checks that it refuses new games, and that every game it has started can be played to its end with
-  the longest retellings. It also checks that a player who reads gets the whole reveal, while the
-  others stop reading in five different ways, that the largest page cuts nobody off, and that every
-  retold word can be allowed while the server is full.
+- On the built server, test/run.stet plays the largest games, in one of which 31 players keep going to
+  bed and getting up. test/memory.stet fills its memory, and checks that it refuses new games, and that
+  every game it has started can be played to its end with the longest retellings. It also checks that a
+  player who reads gets the whole reveal, while the others stop reading in five different ways, that
+  the largest page cuts nobody off, and that every retold word can be allowed while the server is full.
 
 ## Where things are
 In src/, talk.stet handles a connection, protocol.stet parses its lines, and hub.stet holds the

@@ -4,7 +4,8 @@
 // both, and the parties still look alike, so the same goes for whatever happens next.
 //
 // Where a game moves on, the proofs suppose that it has got as far in both, and that the same
-// version now waits for the viewer. secrets.tests checks that the routes don't depend on a secret.
+// version now waits for the viewer. secrets.tests checks that the routes don't depend on a secret,
+// apart from whether a story has words enough for a stop to come back.
 part of party
 
 // ## What may be known
