@@ -105,7 +105,7 @@ The proofs take a text's words as given, and cover the calls that return.
 - Whenever a command leaves a connected player with a new story to retell, whoever typed it, the party
   writes them a `turn:` with that story. Delivering it, and telling someone who was away when they
   rejoin, are only tested.
-- `wake` works exactly for a sleeper while stories are out, and otherwise changes and sends nothing.
+- `wake` works exactly for a sleeper while stories are out, and otherwise it's refused and changes nothing.
   It writes every connected player the news, and another `turn:` to just those whose fewest words have
   changed. It restarts nobody's three minutes.
 
