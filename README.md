@@ -79,15 +79,14 @@ tag, and its later lines are indented by two spaces. Messages can arrive at any 
 | `news:`, `reveal:` | something happened at the party. To `bed`, `tuck`, `wake`, `next`, `show`, `allow` and `disallow`, this is the reply |
 
 ## What's proved
-The proofs take a text's words as given, and cover the calls that return.
+The proofs start from text that's already split into words, and say nothing of a command that crashes.
 
 **The game**
 - A story's heirlooms are three different words of it, and `mark` takes any three such words. A new
   game has one story for each player, which is the one that they entered, with its heirlooms.
 - No route has anyone on it twice, counting the author, even after repairs and getting up. As planned,
   any two routes differ at every stop.
-- Someone who goes to bed with a story that they've been sent is never on its route again. That the
-  party knows whether they'd been sent it is only tested.
+- Someone who goes to bed with a story that they've been sent is never on its route again.
 - Until every story is home, the game gives out only a story's latest version, and only for the
   player who retells it next. Nobody else's retelling or bedtime swaps it while they're reading.
 - A retelling is accepted exactly when it fits the limits in NOTES.md, and otherwise changes nothing.
@@ -95,35 +94,37 @@ The proofs take a text's words as given, and cover the calls that return.
 - No story waits for someone in bed, and going to bed loses no story or retelling. Until the game is
   over, someone who's awake has a story to retell. Each retelling leaves one fewer to come, and a
   bedtime adds none. Getting up can bring some back, but no story ever has more than four retellers.
-- Any sleeper can get up, and nobody else. That changes no story's next teller, nothing that was told
-  and nobody else's being awake. Their stops come back exactly as NOTES.md says, going by each story's
-  record of who began with which. That this record stays right through a whole game is only tested.
-- These proofs are about game.stet. That a party passes it each retelling, bedtime and `wake`
-  unchanged, and that a sleeper's stop is offered to the others at all, are only tested.
+- Any sleeper can get up, and nobody else. Getting up takes no story from its next teller, changes
+  nothing that was told, and wakes nobody else. The sleeper's stops, or turns on a route, come back
+  exactly as NOTES.md says.
+- These proofs go by the game's records of who began with each stop, and who has been sent each story.
+  That those records are right is only tested. So is that each retelling, bedtime and `wake` reaches
+  game.stet unchanged, and that a sleeper's stop is offered to the others at all.
 
 **Being told** (party.stet)
 - Whenever a command leaves a connected player with a new story to retell, whoever typed it, the party
-  writes them a `turn:` with that story. Delivering it, and telling someone who was away when they
-  rejoin, are only tested.
-- `wake` works exactly for a sleeper while stories are out, and otherwise it's refused and changes nothing.
-  It writes every connected player the news, and another `turn:` to just those whose fewest words have
-  changed. It restarts nobody's three minutes.
+  writes them a `turn:` for that story.
+- `wake` works for any sleeper while stories are out, and otherwise it's refused and changes nothing.
+  It writes the news to every connected player, and another `turn:` to just those whose range of words
+  has changed. It restarts nobody's three minutes.
+- That a `turn:` prints the story and its range rightly is only tested. So are delivering it, and
+  telling someone who was away when they rejoin.
 
 **Secrets** (privacy.stet)
 - Until every story is home, nothing that a party sends a player depends on anyone's heirlooms, or on
   any version but the one that's for them to retell. That covers joining, rejoining, disconnecting
   and every command in a party, with their refusals. Only a refused `mark` also depends on the
   player's own story, and others can tell whether a line was accepted.
-- This proof supposes that the routes don't depend on those secrets, which is only tested, and has
-  one exception. Whether a skipped stop comes back shows whether that story has words enough for it,
-  which takes six at most. The proof stops at the letters that a party hands to the hub, and says
-  nothing of timing, of players' keys or of whose story someone has.
+- That proof supposes that the routes give no secret away, which is only tested. There's one exception:
+  after a `wake`, `look` can show that a story had too few words left for a skipped stop to come back.
+- That proof covers the messages that a party writes, and not their delivery. It says nothing of timing, of
+  players' keys or of whose story someone has.
 - No connection has two seats in a party. That rests on a check at run time, at each `join` and
   `rejoin`, that the connection has none yet.
 
 **Rulings** (hearing.stet and showing.stet)
 - Setting aside who asks, a word can be allowed exactly when it was retold and is neither an heirloom
-  nor allowed already, and the heirloom was marked. Nobody else can take back the author's rulings.
+  nor allowed already, and the heirloom was marked. Only the author can take back the author's rulings.
 - An allowed word counts as its heirloom in every version, and every other word as itself. A ruling
   changes nobody's words, no other word's ruling and no other story.
 - Making a ruling and taking it back leaves the story's record exactly as it was. That this holds
@@ -132,14 +133,15 @@ The proofs take a text's words as given, and cover the calls that return.
   every call.
 - A ruling on a story that hasn't been revealed always gets the same refusal. No ruling's answer or
   scoreboard depends on what's in such a story.
-- Nobody else rules while the author is connected and isn't in bed. That the party reports
-  those two things rightly, that a line's words reach the story unchanged, that no other ruling is
-  refused, and who hears the news are only tested. So are the close words and the end of a page.
+- Nobody else rules while the author is connected and isn't in bed.
+- These proofs take as given who is connected, who is in bed, who typed a ruling and which words they
+  typed. Passing those on rightly is only tested. So are that no other ruling is refused, who hears the
+  news, the close words and the end of a page.
 
 **Points**
 
-Here and in the reveal, the proofs are about a story as it's ruled. That the page is drawn from that
-story is only tested.
+Here and in the reveal, the proofs are about the story that they're given. That every story reaches
+the reveal, and that its rulings are applied to its page and to the scores, are only tested.
 - Each award is for one heirloom word in one retelling, and each heirloom in a retelling gets exactly
   one. It's worth 3 if the version before lacked that word, and otherwise 1. Nobody gets an award
   from a story that they didn't retell.
@@ -151,7 +153,8 @@ story is only tested.
 **The reveal**
 - A chart's columns hold every word of every version, in order. Each word's cell has its text, and
   is marked as an heirloom, invented or brought back exactly when that's so. Breaking the columns
-  into blocks drops none. Which words are marked as moved depends on which share a column.
+  into blocks drops none. That a word marked as moved really moved isn't proved, and isn't always so
+  (see REVIEWS.md).
 - A version's lists of lost, invented and brought back words have each such word once, apart from
   filler, and no other word.
 - These proofs stop at the cells and the lists. Padding and joining them into a page, beside the
@@ -162,8 +165,8 @@ story is only tested.
 - That the hub and the connections leak nothing either. secrets.tests plays each evening through the
   hub twice, with different secrets, and compares every byte that a player is sent. It also checks
   that nobody is sent another's key, that the seats are shuffled, and that no message gives the
-  seating away. Players who watch when each story arrives, and compare that with `look`, can still
-  work out who passed it to them.
+  seating away in a game where nobody goes to bed. Players who watch when each story arrives, and
+  compare that with `look`, can still work out who passed it to them, and a `wake` can show whose it is.
 - That the parts are wired together. rules.tests plays whole games, with hang-ups, bedtimes and
   wakings, and checks the stories that are handed out, the revealed versions and the ledgers against
   what was typed. It also checks each ruling against a plain model, as game.tests does for the stops
