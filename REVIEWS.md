@@ -74,3 +74,57 @@ These follow README.md or NOTES.md, and each could hurt a player.
   those games are kept for a day.
 - **A guesser holds up everyone at their address.** Once the wrong codes were used up, a `join` with the
   right code was refused too.
+
+## 2027-01-07, second review, at c419f97
+The code is the same as above, so those bugs stand. This looked elsewhere, on the built server over TCP.
+
+- Servers with 40 to 256 MB, filled with stories, marks, idle strangers and slow readers, while another
+  family played. Both bugs below need a server that's short of memory.
+- 1,614 pages with random rulings. Their allowed and close words all matched a model of NOTES.md.
+- 60 games of 8 in which everyone retold, slept, woke, tucked and rejoined at once, and two keys were
+  each used by two clients. All reached the end of their reveal, with no panic.
+- A retelling cut short by a hang-up, a half-closed socket, stories that look like the protocol or HTTP,
+  a shutdown during a game, the limits of 50 and 1,000 parties, and 36 pairs of spellings in many scripts.
+
+### Bugs, worst first
+**1. Marking heirlooms on a full server locks everyone out, even players with their own key.**
+- Input: run with `STET_MEMORY=256M`. Ann, Bob and Cy start a game, and Cy hangs up. Strangers then fill
+  lobbies of 32 until the server has no room, which takes about 11,500 guests from eight addresses, and
+  five seconds. Each tells `story A B C d e f g`, where A, B and C are three different words of 1,351
+  letters, and hangs up. Then each rejoins, types `mark A B C` and hangs up. Cy types his `rejoin`.
+- Right: Cy is welcomed back. README.md says "Your own `rejoin` always works", and NOTES.md says that
+  16 MB is left for the games that are under way.
+- Seen: about 6,500 marks are accepted. From then on every new connection is reset, and the server logs
+  `Panic … "the shared state can't grow, because the process is near its memory limit"` for each. Cy
+  still couldn't get in two minutes after the strangers had gone, and Ann could tuck him in. Players who
+  stayed connected could finish. A restart would lose every game, and the lobbies are kept for a day.
+- With `128M` and words of 450 U+095B, three addresses are enough. It didn't happen at `40M`, which is
+  the limit that test/memory.stet uses.
+
+**2. A player who reads everything at once is cut off for falling behind, because others read slowly.**
+- Input: run with `STET_MEMORY=40M`. A family of five with 12-word stories reaches its reveal. So do two
+  other parties of 32, with the 200 KB pages of `reveal_despite` in test/memory.stet. Those 64 players
+  each send `show 1` 50 times, and read at 50 or 100 KB a second through a 16 KB receive buffer. Every
+  four seconds, Ann in the family types `next`, and Bob types `scores` just after her. Both read all the
+  while, at full speed.
+- Right: their commands may wait, but they stay connected and get every page. That's rule 7. NOTES.md
+  only lets the server drop a client that "reads none of its mail for two seconds", and they had read
+  every byte that they'd been sent.
+- Seen: in two runs of three, within 26 s, Bob got `bye: You fell too far behind.` in place of a page of
+  the reveal. In one of them Ann did too.
+- It needs no slow readers once the server is as full as in bug 1. There, Ann's `next` and Bob's `scores`
+  at the same moment got Bob cut off two seconds later, in all three runs.
+
+### For the owner to decide
+None of these is plainly against README.md or NOTES.md, but each could hurt a player.
+- **A `retell` that's sent twice is taken for the next story,** if one is waiting and the length fits.
+  The player hasn't read that story, and can't take the retelling back.
+- **An unwanted guest can hold up a lobby for good.** Typing `mark` and then `story` restarts their three
+  minutes. After 190 s with one such pair, both `tuck` and `start` were still refused.
+- **Empty parties use up the quotas.** `host` and then `bed`, 50 times, gets an address "Try again
+  tomorrow". Twenty addresses doing so closed a server with plenty of memory to all new parties.
+- **Ignoring accents and currency signs gives points for other words.** `far paid £5 for the house` kept
+  all three of the heirlooms `får` (sheep), `$5` and `thé` (tea). No ruling can take such a point away.
+- **Some ordinary text and names are refused or not matched.** A Hebrew story with a right-to-left mark
+  (U+200F) is sent back for "control characters", which its teller can't see. Persian and Sinhala names
+  that are spelled with U+200C or U+200D are refused. `tuck ipek` doesn't find `İpek`, and both can join.
