@@ -1,10 +1,5 @@
 # Notes
 
-## Open questions
-- Should a sleeper get back the story that they were holding when they went to bed? The ticket for
-  `wake` lets any skipped stop go on the end of its route. But they'd get that story twice, and see two
-  versions of it, against rules 1 and 2. So for now a story that they were sent never returns to them.
-
 ## Rules that must always hold
 1. I never retell my own story, and never get the same story twice, whoever goes to bed or gets up.
 2. Until the reveal, I see only the version just before mine, and nobody's heirlooms.
@@ -64,8 +59,9 @@
   has been through. One that was skipped goes on the end of its route, if the story isn't home and has
   three words plus one for each retelling to come, counting theirs. So `look` can give away whether a
   story is that short.
-- No stop comes back on a story that the sleeper has been sent. One that only waited behind another, or
-  that came while they were away and was gone before they rejoined, hasn't been sent.
+- No stop ever comes back on a story that the sleeper has been sent, such as the one that they were
+  holding. One that only waited behind another, or that came while they were away and was gone before
+  they rejoined, hasn't been sent.
 - When getting up makes a route longer, whoever holds that story gets its `turn:` again, with the new
   range. That doesn't restart their three minutes.
 - Going to bed or being tucked in before `start` leaves the party, story and all.
@@ -104,7 +100,8 @@
   open. That goes for a player who has a seat too, though their other commands and `host` work. So
   after a reveal, a guesser at their address can delay their next party.
 - A name is one word of up to 20 characters that begins with a letter. It's unique in its party,
-  ignoring case.
+  ignoring case. An accent that's typed separately counts toward the 20, and a plain or curly
+  apostrophe can't come first. Those limits apply wherever a name is typed, as in `tuck`.
 - Until a client is in a party, it's disconnected for a line that isn't a command, a wrong key, or five
   quiet minutes. Any client is disconnected if it falls 256 KiB behind in reading, or reads nothing
   for a minute while the server is trying to send. One message doesn't count toward that, since a page

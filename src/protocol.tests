@@ -13,6 +13,13 @@ test "a name is one short, visible word" {
   expect parse("host {name}") fails :bad_name
 }
 
+test "an accent that's typed separately counts toward the 20, and an apostrophe can't be first" {
+  expect parse("host {"é".repeat(20)}") == :host("é".repeat(20))
+  expect parse(
+    "host {each("a".repeat(19) + "e\u{301}", "'Iolani", "‘Iolani", "’Iolani")}"
+  ) fails :bad_name
+}
+
 test "text that could drive a terminal is refused" {
   expect parse("host Ann{each("\r", "\u{1b}[2J", "\u{202e}", "\u{9b}")}x") fails :unprintable
   expect parse([0xff]) fails :unprintable
