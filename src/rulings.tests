@@ -21,7 +21,8 @@ fn start(names: [Text], story: Str, heirlooms: Str) -> Evening {
     for name in names {
       guest = evening.arrive(name)
       _ = evening.say(guest, "story {if guest == ann { story } else { "a b c d e f g" }}")
-      _ = evening.say(guest, "mark {if guest == ann { heirlooms } else { "a b c" }}")
+      expect evening.say(guest, "mark {if guest == ann { heirlooms } else { "a b c" }}")
+        .starts_with("ok:")
     }
 
     _ = evening.say(ann, "start")
@@ -299,4 +300,47 @@ test "an author who is in bed rules, and so do the others" {
   expect evening.points() == (0, 3)
   evening.rules(ann, "allow 3 boat canoe")
   expect evening.points() == (1, 3)
+}
+
+// ## Pasted words
+
+const short_story = "On Tuesday Grandpa traded our goat for a canoe"
+
+// Bob retells Ann's story in a game of two. Returns both pages of the reveal.
+fn Evening.retell_and_reveal(edit self, text: Str) -> Text {
+  expect @say(bob, "retell {text}").starts_with("ok: Passed on.")
+  _ = @say(ann, "retell x y z")
+  @say(bob, "next") + @say(bob, "next")
+}
+
+test "a soft hyphen or a word joiner doesn't split a word in a retelling" {
+  var evening = start(["Ann", "Bob"], short_story, "Grandpa goat canoe")
+  for separator in ["-", "\u{200b}"] {
+    expect evening.say(bob, "retell Grand{separator}pa traded our goat for canoe")
+      == "sorry: That's 7 words, and the limit is 6. Try again.\n"
+  }
+
+  joiner = each("\u{ad}", "\u{2060}", "\u{feff}")
+  expect evening.retell_and_reveal("Grand{joiner}pa traded our goat for canoe").contains("""
+      Bob  lost: Tuesday
+           scored: +1 kept *Grandpa* (word 1), +1 kept *goat* (word 4), +1 kept
+           *canoe* (word 6)
+    """)
+}
+
+test "a soft hyphen or a word joiner doesn't split a word in a story or a mark" {
+  pasted = "Grand{each("\u{ad}", "\u{2060}", "\u{feff}")}pa"
+  (told, marked) = each((pasted, "Grandpa"), ("Grandpa", pasted))
+  var evening = start(["Ann", "Bob"], short_story.replace("Grandpa", told), "{marked} goat canoe")
+  expect evening.guests[bob].heard.contains("turn: Retell these 9 words")
+  _ = evening.retell_and_reveal("Grandpa traded goat canoe")
+  expect evening.points_of("Bob") == 3
+}
+
+test "a soft hyphen or a word joiner doesn't split a word in a ruling" {
+  var evening = all_revealed()
+  joiner = each("\u{ad}", "\u{2060}", "\u{feff}")
+  expect evening.say(ann, "allow 3 Grand{joiner}dad Grand{joiner}pa")
+    .starts_with(`news: Ann allows "Granddad" for *Grandpa*`)
+  evening.rules(ann, "disallow 3 Gr{joiner}anddad")
 }
