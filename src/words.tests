@@ -113,6 +113,28 @@ test "any apostrophe does what the plain one does, wherever it is" (pieces: List
   for apostrophe in apostrophes { expect keys(text.replace("'", apostrophe)) == keys(text) }
 }
 
+const joiners: List<Text> = ["\u{ad}", "\u{2060}", "\u{feff}"]
+
+fn expect_joiners_change_nothing(text: Str) {
+  chars = text.char_list().map(c => "{c}")
+  for joiner in joiners {
+    expect split(joiner + chars.join(joiner) + joiner) == split(text)
+    for at in 0..=chars.size {
+      expect split(chars[..at].join("") + joiner + chars[at..].join("")) == split(text)
+    }
+  }
+}
+
+test "a soft hyphen or a word joiner changes no word of any kind, wherever it is" {
+  expect_joiners_change_nothing(
+    each("Zoe\u{308}'s didn’t", "$3.50, old-goat", "दादी ने", "👨‍👩‍👧 👍🏽 1️⃣ 🇮🇪", "a\u{200b}b")
+  )
+}
+
+test "a soft hyphen or a word joiner changes no word of any text" (text: Text) {
+  expect_joiners_change_nothing(text.first_bytes(60))
+}
+
 test "a word has a key, and is still one word by itself" (text: Text) {
   for word in split(text) {
     expect word.key.value != ""
