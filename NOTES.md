@@ -30,6 +30,8 @@
   keep "goat" alive, and nor does a synonym, unless it's allowed.
 - A word or a name is the same on any keyboard: with any kind of apostrophe, and whether a letter
   and its accent come as one character or two. Invisible joiners and selectors don't change a word.
+- A soft hyphen (U+00AD) or a word joiner (U+2060 or U+FEFF) neither splits a word nor changes it, in a
+  story, a retelling, a `mark` or a ruling. A zero-width space separates words.
 - The limit is two thirds of the words received, rounded down. From eight words down it's six, or one
   fewer than were received if that's less.
 - A retelling needs three words, plus one for each later teller, so that the story can still shrink.

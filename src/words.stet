@@ -23,7 +23,14 @@ type Kind = letter | digit | apostrophe | decimal_mark | picture | separator
 // be used to get around a limit.
 pub fn split(text: Str) -> List<Word> {
   // Spaces go first, since a grapheme can hold one. A word with no key is only an ornament.
-  unicode.words(text).flat_map(run => split_run(run)).filter(word => word.key.value != "")
+  unicode.words(without_break_hints(text))
+    .flat_map(run => split_run(run))
+    .filter(word => word.key.value != "")
+}
+
+// A soft hyphen or a word joiner only says where a line may break, and can't be seen.
+fn without_break_hints(text: Str) -> Text {
+  text.replace("\u{ad}", "").replace("\u{2060}", "").replace("\u{feff}", "")
 }
 
 // Splits text that has no spaces.
