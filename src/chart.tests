@@ -57,6 +57,32 @@ test "a long story is wrapped to the page, with every word in its row" {
   }
 }
 
+// The cells of one version's row that hold its words.
+fn row(tale: Tale, version: Size) -> List<Text> {
+  printed_columns(tale).map(column => column.cells[version]).filter(cell => cell is not "" | "---")
+}
+
+fn fair_tale(first: Str, second: Str) -> Tale {
+  Tale {
+    ..tale_of(["My grandmother sold the goat at the fair last year", first, second]),
+    heirlooms: ["grandmother", "goat", "fair"],
+  }
+}
+
+test "bringing a word back doesn't make its neighbor look moved" {
+  (first, opening) =
+    each(("A lady sold the goat yesterday", "A"), ("Ma sold the goat last year", "Ma"))
+  tale = fair_tale(first, "{opening} grandmother sold goat")
+  expect row(tale, 2) == [opening, "^*grandmother*", "sold", "*goat*"]
+  expect verdict(tale, 2).last()
+    == "scored: +3 restored *grandmother* (word 2), +1 kept *goat* (word 4)"
+}
+
+test "a word that really moved is marked" {
+  expect row(fair_tale("Ma sold the goat last year", "sold the goat Ma"), 2)
+    == ["sold", "the", "*goat*", "~Ma"]
+}
+
 // Words that are plain, heirlooms, filler, twice as wide as they look, and wider than the page.
 table Token | word: Str {
   goat      | "goat"
