@@ -137,3 +137,52 @@ test "as printed, each teller's words and changes are all beside their own name"
     expect blame == if at == 0 { [] } else { expected_blame(versions, at) }
   }
 }
+
+// Whether `part` is `whole` with some words left out.
+fn is_in_order(part: [Token], whole: [Token]) -> Bool {
+  var found = 0
+  for token in whole {
+    if part.get(found) == token { found += 1 }
+  }
+
+  found == part.size
+}
+
+fn expect_fair_moves(versions: [Version]) {
+  tale = tale_of(versions.map(tokens => tokens.map(token => token.word).join(" ")))
+  for at in 1..versions.size {
+    given = versions[at - 1]
+    kept = versions[at].filter(token => given.has(token))
+    var unmarked = List<Token>()
+    for position, cell in row(tale, at) {
+      if not "+^~".has(cell[0]) { unmarked.push(versions[at][position]) }
+    }
+
+    // A teller who kept the order is never blamed, and every real move or extra copy is marked.
+    if is_in_order(kept, given) { expect not row(tale, at).any(cell => cell.starts_with("~")) }
+    expect is_in_order(unmarked, given)
+  }
+}
+
+test "a word is marked as moved just if its teller changed the order or added a copy" (
+  versions: Versions,
+) {
+  expect_fair_moves(versions)
+}
+
+// Every version of up to this many words, from these three.
+fn every_version(most: Size) -> List<Version> {
+  tokens: List<Token> = [:hat, :goat, :long]
+  singles: List<Version> = tokens.map(token => [token])
+  if most == 1 { return singles }
+  singles + every_version(most - 1).flat_map(start => singles.map(last => start + last))
+}
+
+test "that holds for every short story that's retold twice" {
+  versions = every_version(3)
+  for original in versions {
+    for first in versions {
+      for second in versions { expect_fair_moves([original, first, second]) }
+    }
+  }
+}
