@@ -8,7 +8,8 @@
 4. A retelling has fewer words than the version before it. An overlong one is sent back, and I can
    try again.
 5. When someone goes to bed, the game can still finish, and nothing that was told in it is lost.
-6. The reveal shows every word of every version, and blames the right relative for each change.
+6. The reveal shows every word of every version, and blames the right relative for each change. It
+   never says that I moved a word when I kept the order that I was given.
 7. Other people's failing to read never cuts me off, or keeps me from finishing my reveal.
 8. While I'm connected, nobody can tuck me in unless I've kept them waiting three minutes, or held a
    story that long.
@@ -73,6 +74,8 @@
 - A word that only moved wasn't lost or invented. The lists under a chart leave out English filler
   such as "the", unless it's an heirloom.
 - A chart marks an extra copy of a word with `~`, as moved, even if the first stayed where it was.
+- A word that's brought back gets a new column if its old one is out of order with the words that were
+  kept.
 - `allow` takes one word that's in a retelling of a revealed story, and isn't one of its heirlooms or
   allowed already, and one of the three heirlooms that were marked. Several words may count as one
   heirloom. Only an allowed word can be disallowed. Both work after the final scores too.

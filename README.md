@@ -153,8 +153,7 @@ the reveal, and that its rulings are applied to its page and to the scores, are 
 **The reveal**
 - A chart's columns hold every word of every version, in order. Each word's cell has its text, and
   is marked as an heirloom, invented or brought back exactly when that's so. Breaking the columns
-  into blocks drops none. That a word marked as moved really moved isn't proved, and isn't always so
-  (see REVIEWS.md).
+  into blocks drops none. Which words are marked as moved is only tested.
 - A version's lists of lost, invented and brought back words have each such word once, apart from
   filler, and no other word.
 - These proofs stop at the cells and the lists. Padding and joining them into a page, beside the

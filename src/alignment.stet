@@ -75,7 +75,8 @@ fn add_version(columns: [Column], version: Size, words: [Word]) -> List<Column> 
   claim every earlier in 0..version { row_of(result, earlier) == row_of(columns, earlier) }
   claim row_of(result, version) == words
 
-  best = best_matches(columns, words)
+  seen_weight = 1 + words.sum(word => 1 + word.key.size)
+  best = best_matches(columns, words, seen_weight)
   var merged = List<Column>(), c = 0, w = 0
   while c < columns.size or w < words.size {
     invariant 0 <= c <= columns.size and 0 <= w <= words.size
@@ -86,7 +87,12 @@ fn add_version(columns: [Column], version: Size, words: [Word]) -> List<Column> 
 
     invariant row_of(merged, version) == words[..w]
 
-    worth = if c < columns.size and w < words.size { match_worth(columns[c], words[w]) } else { 0 }
+    worth = if c < columns.size and w < words.size {
+      match_worth(columns[c], words[w], seen_weight)
+    } else {
+      0
+    }
+
     if worth > 0 and best[c][w] == worth + best[c + 1][w + 1] {
       merged.push(columns[c].with_cell(words[w]))
       c += 1
@@ -108,11 +114,11 @@ fn add_version(columns: [Column], version: Size, words: [Word]) -> List<Column> 
 fn Column.with_cell(self, cell: Word?) -> Column { Column { key: @key, cells: @cells + [cell] } }
 
 // `result[c][w]` is the most that matching `columns[c..]` with `words[w..]` in order can be worth.
-fn best_matches(columns: [Column], words: [Word]) -> List<List<Int>> {
+fn best_matches(columns: [Column], words: [Word], seen_weight: Int) -> List<List<Int>> {
   var best = List.filled(columns.size + 1, List.filled(words.size + 1, 0))
   for c in reverse 0..columns.size {
     for w in reverse 0..words.size {
-      matched = match_worth(columns[c], words[w]) + best[c + 1][w + 1]
+      matched = match_worth(columns[c], words[w], seen_weight) + best[c + 1][w + 1]
       best[c][w] = max(matched, max(best[c + 1][w], best[c][w + 1]))
     }
   }
@@ -120,10 +126,11 @@ fn best_matches(columns: [Column], words: [Word]) -> List<List<Int>> {
   best
 }
 
-// It's better to line up "goat" than "a", and a word likelier came from the version that its teller
-// saw than from one that they didn't. A plain diff can't prefer either.
-fn match_worth(column: Column, word: Word) -> Int {
+// It's better to line up "goat" than "a", which a plain diff can't prefer. But one match with the
+// version that the teller saw has to outweigh all matches with older ones, or a word that came back
+// could push one that was kept out of its column, where it would look moved.
+fn match_worth(column: Column, word: Word, seen_weight: Int) -> Int {
   if column.key != word.key { return 0 }
   was_seen = column.cells[column.cells.size - 1] is not none
-  (1 + word.key.size) * if was_seen { 3 } else { 1 }
+  (1 + word.key.size) * if was_seen { seen_weight } else { 1 }
 }
