@@ -1,66 +1,9 @@
 // Fills the built server's memory, first with stories and then with games. It should refuse new
 // games, and still let those that are under way be finished and revealed, even if most of their
 // players stop reading.
-//
-// The program's path is in PROGRAM, and a free port is in PORT.
-import exec
 import net
-import settings
 import tasks
-import server/listener { Connection }
-
-const no_room = "sorry: The server has no room for that. Try again later."
-
-// A player's socket, which stays open as long as this does.
-type Client { socket: net.Conn, connection: Connection, rejoin_line: Text = "" }
-
-fn Client.new(port: net.Port) -> Client {
-  socket = net.connect("127.0.0.1", port)
-  connection = listener.wrap_outgoing(socket.id(), 60s)
-  Client { socket, connection }
-}
-
-fn Client.read_line(edit self) -> Text {
-  @connection.read_line(1 << 16).utf8() else panic("a line isn't UTF-8")
-}
-
-// Sends a line, and returns the first line of the next reply. A blank line only listens.
-fn Client.say(edit self, line: Str) -> Text {
-  @connection.send("{line}\n")
-  loop {
-    reply = @read_line()
-    if reply.strip_prefix("  If you get cut off, type: ") is some(rest) { @rejoin_line = rest }
-    if reply.cut(' ').0 is "ok:" | "sorry:" | "bye:" | "reveal:" { return reply }
-  }
-}
-
-fn Client.ask(edit self, line: Str, wanted: Str) {
-  reply = @say(line)
-  if not reply.starts_with(wanted) { panic("`{line}` should get `{wanted}`, and got: {reply}") }
-}
-
-fn code_in(welcome: Str) -> Text {
-  (welcome.cut_text("code is ").1 else panic("no code in: {welcome}")).trim_suffix(".")
-}
-
-// Versions of different lengths share no word, which makes for a large chart.
-fn long_words(count: Size) -> Text {
-  List.filled_by(count, i => "w{i}of{count}".pad_end(39, 'x')).join(" ")
-}
-
-// Returns a party's players, who are ready to start, and its code.
-fn gather(port: net.Port, size: Size, name: Str = "P") -> (List<Client>, Text) {
-  var players = List<Client>(), code = ""
-  for seat in 0..size {
-    var player = Client(port)
-    code = code_in(player.say(if seat == 0 { "host {name}0" } else { "join {code} {name}{seat}" }))
-    player.ask("story {long_words(100)}", "ok:")
-    player.ask("mark {long_words(100).words().list()[..3].join(" ")}", "ok:")
-    players.push(player)
-  }
-
-  (players, code)
-}
+import ./clients { Client, code_in, full_line, gather, long_words, no_room, with_server }
 
 // Leaves long stories in one party after another, until the server has no room. The stories stay
 // when their authors hang up. Returns the number that it took.
@@ -146,17 +89,6 @@ fn rejoin(port: net.Port, rejoins: [Text]) -> List<Client> {
   players
 }
 
-// A retelling that fills its line, with words that are padded with this letter.
-fn full_line(count: Size, letter: Str) -> Text {
-  room = (4096 - "retell".size) / count - 1
-  List
-    .filled_by(count, i => {
-      label = "w{i}of{count}"
-      label + letter.repeat((room - label.size) / letter.size)
-    })
-    .join(" ")
-}
-
 // **Any game that the server starts can be played to its end.** This starts as many as it allows
 // one address, and only then makes them all as large as they can be.
 fn fill_with_games(port: net.Port, size: Size, letter: Str) {
@@ -204,23 +136,6 @@ fn play_full_games(port: net.Port, name: Str, retelling: fn(Size) -> Text) -> Li
   games
 }
 
-// Reveals a story, and reads all of it.
-fn Client.reveal(edit self, number: Int) {
-  @ask("next", "reveal: Story {number} of 32")
-  if number == 32 { @ask("", "reveal: Final scores") }
-  while not @read_line().starts_with("turn:") {}
-}
-
-fn Client.count_away(edit self) -> Int {
-  @ask("look", "ok: This is party")
-  var away = 0
-  for _ in 0..32 {
-    if @read_line().ends_with(" away") { away += 1 }
-  }
-
-  away
-}
-
 // All but the first player hang up. They should be shown as away, and be able to come back.
 fn hang_up_and_return(port: net.Port, edit players: List<Client>) {
   rejoin_line = players[1].rejoin_line
@@ -264,11 +179,6 @@ type Stall =
   | asking_again        // each asks for pages of their own
   | on_old_connections  // one does that over and over, and rejoins in between
   | strangers           // clients with no seat leave their replies and refusals unread
-
-fn Client.send_unheard(edit self, lines: Str) {
-  @connection.send(lines)
-  @connection.flush()
-}
 
 // Returns the extra clients that it takes.
 fn begin_stall(port: net.Port, edit players: List<Client>, stall: Stall) -> List<Client> {
@@ -402,35 +312,18 @@ fn rule_on_every_word(port: net.Port) {
   }
 }
 
-// Runs a scenario on a new server that has little memory.
-fn with_server<E>(scenario: fn(net.Port) fails E) {
-  program = Env.get("PROGRAM") else panic("PROGRAM isn't set")
-  port = settings.port("PORT") else panic("PORT isn't set")
-  command = exec.any_program(program, ["--listen", "127.0.0.1:{port}"])
-  limit: List<exec.EnvVar> = [exec.EnvVar { name: "STET_MEMORY", value: "40M" }]
-  :started(server) = exec.start(command, exec.Start {
-    output: :pipe,
-    error: :inherit,
-    settings: limit,
-  }) else panic("the server didn't start")
-
-  if Exec.stream(server, :output)?.next() is none { panic("the server didn't start") }
-  scenario(port)
-  if exec.stop(server, :term, 10s) is not :exited(0) { panic("the server didn't stop cleanly") }
-}
-
 fn main() {
-  with_server(port => fill_with_stories(port))
-  with_server(port => reveal_to_one_reader(port))
-  with_server(port => reveal_to_a_late_reader(port))
-  with_server(port => reveal_the_largest_pages(port))
-  with_server(port => rule_on_every_word(port))
-  for stall in Stall.all { with_server(port => reveal_despite(port, stall)) }
+  with_server("40M", port => fill_with_stories(port))
+  with_server("40M", port => reveal_to_one_reader(port))
+  with_server("40M", port => reveal_to_a_late_reader(port))
+  with_server("40M", port => reveal_the_largest_pages(port))
+  with_server("40M", port => rule_on_every_word(port))
+  for stall in Stall.all { with_server("40M", port => reveal_despite(port, stall)) }
 
   // The second letter takes the most memory, since it's twice as long in a word's key.
   for letter in ["x", "\u{95b}"] {
     for size in [5, 12, 32] {
-      with_server(port => fill_with_games(port, Size(size), letter))
+      with_server("40M", port => fill_with_games(port, Size(size), letter))
     }
   }
 }

@@ -1,0 +1,110 @@
+// What the scripts share: a built server with little memory, and players on real sockets.
+//
+// The program's path is in PROGRAM, and a free port is in PORT.
+import exec
+import net
+import settings
+import server/listener { Connection }
+
+pub const no_room = "sorry: The server has no room for that. Try again later."
+
+// A player's socket, which stays open as long as this does.
+pub data Client { socket: net.Conn, connection: Connection, rejoin_line: Text = "" }
+
+pub fn Client.new(port: net.Port) -> Client {
+  socket = net.connect("127.0.0.1", port)
+  connection = listener.wrap_outgoing(socket.id(), 60s)
+  Client { socket, connection }
+}
+
+pub fn Client.read_line(edit self) -> Text {
+  @connection.read_line(1 << 16).utf8() else panic("a line isn't UTF-8")
+}
+
+// Sends a line, and returns the first line of the next reply. A blank line only listens.
+pub fn Client.say(edit self, line: Str) -> Text {
+  @connection.send("{line}\n")
+  loop {
+    reply = @read_line()
+    if reply.strip_prefix("  If you get cut off, type: ") is some(rest) { @rejoin_line = rest }
+    if reply.cut(' ').0 is "ok:" | "sorry:" | "bye:" | "reveal:" { return reply }
+  }
+}
+
+pub fn Client.send_unheard(edit self, lines: Str) {
+  @connection.send(lines)
+  @connection.flush()
+}
+
+pub fn Client.ask(edit self, line: Str, wanted: Str) {
+  reply = @say(line)
+  if not reply.starts_with(wanted) { panic("`{line}` should get `{wanted}`, and got: {reply}") }
+}
+
+// Reveals a story, and reads all of it.
+pub fn Client.reveal(edit self, number: Int) {
+  @ask("next", "reveal: Story {number} of 32")
+  if number == 32 { @ask("", "reveal: Final scores") }
+  while not @read_line().starts_with("turn:") {}
+}
+
+pub fn Client.count_away(edit self) -> Int {
+  @ask("look", "ok: This is party")
+  var away = 0
+  for _ in 0..32 {
+    if @read_line().ends_with(" away") { away += 1 }
+  }
+
+  away
+}
+
+pub fn code_in(welcome: Str) -> Text {
+  (welcome.cut_text("code is ").1 else panic("no code in: {welcome}")).trim_suffix(".")
+}
+
+// Versions of different lengths share no word, which makes for a large chart.
+pub fn long_words(count: Size) -> Text {
+  List.filled_by(count, i => "w{i}of{count}".pad_end(39, 'x')).join(" ")
+}
+
+// Returns a party's players, who are ready to start, and its code.
+pub fn gather(port: net.Port, size: Size, name: Str = "P") -> (List<Client>, Text) {
+  var players = List<Client>(), code = ""
+  for seat in 0..size {
+    var player = Client(port)
+    code = code_in(player.say(if seat == 0 { "host {name}0" } else { "join {code} {name}{seat}" }))
+    player.ask("story {long_words(100)}", "ok:")
+    player.ask("mark {long_words(100).words().list()[..3].join(" ")}", "ok:")
+    players.push(player)
+  }
+
+  (players, code)
+}
+
+// A retelling that fills its line, with words that are padded with this letter.
+pub fn full_line(count: Size, letter: Str) -> Text {
+  room = (4096 - "retell".size) / count - 1
+  List
+    .filled_by(count, i => {
+      label = "w{i}of{count}"
+      label + letter.repeat((room - label.size) / letter.size)
+    })
+    .join(" ")
+}
+
+// Runs a scenario on a new server with this limit on its memory.
+pub fn with_server<E>(memory: Setting, scenario: fn(net.Port) fails E) {
+  program = Env.get("PROGRAM") else panic("PROGRAM isn't set")
+  port = settings.port("PORT") else panic("PORT isn't set")
+  command = exec.any_program(program, ["--listen", "127.0.0.1:{port}"])
+  limit: List<exec.EnvVar> = [exec.EnvVar { name: "STET_MEMORY", value: memory }]
+  :started(server) = exec.start(command, exec.Start {
+    output: :pipe,
+    error: :inherit,
+    settings: limit,
+  }) else panic("the server didn't start")
+
+  if Exec.stream(server, :output)?.next() is none { panic("the server didn't start") }
+  scenario(port)
+  if exec.stop(server, :term, 10s) is not :exited(0) { panic("the server didn't stop cleanly") }
+}
