@@ -1,0 +1,96 @@
+// Crowds of strangers fill the built server, while a family tries to finish its game.
+import net
+import sockets { Sockets }
+import server/listener
+import ./clients { Client, code_in, no_room, with_server }
+
+// Connects from one of eight addresses on this machine.
+fn stranger(port: net.Port, number: Int) -> Client {
+  addresses: List<net.Host> = [
+    "127.0.0.2", "127.0.0.3", "127.0.0.4", "127.0.0.5",
+    "127.0.0.6", "127.0.0.7", "127.0.0.8", "127.0.0.9",
+  ]
+  :ok(socket) = Sockets.open(:ipv4) else panic("there's no socket to be had")
+  _ = Sockets.set_option(socket, :reuse_address, :on)
+  if Sockets.bind(socket, addresses[number % 8], 0) is not :done
+      or Sockets.connect(socket, "127.0.0.1", port) is not :connected {
+    panic("stranger {number} couldn't connect")
+  }
+
+  connection = listener.wrap_outgoing(socket.id(), 60s)
+  Client { socket, connection }
+}
+
+// Starts a game in which everyone tells the same story of 12 words.
+fn start_family(port: net.Port, size: Size) -> List<Client> {
+  var family = List<Client>(), code = ""
+  for seat in 0..size {
+    var player = Client(port)
+    code = code_in(player.say(if seat == 0 { "host P0" } else { "join {code} P{seat}" }))
+    player.ask("story a b c d e f g h i j k l", "ok:")
+    player.ask("mark a b c", "ok:")
+    family.push(player)
+  }
+
+  family[0].ask("start", "ok:")
+  family
+}
+
+fn retell_all(edit family: List<Client>) {
+  for text in ["a b c d e f", "a b c d e", "a b c d", "a b c"][..family.size - 1] {
+    for edit player in family { player.ask("retell {text}", "ok: Passed on.") }
+  }
+}
+
+// The last of a family of three hangs up while `crowd` does its worst, and then comes back.
+fn finish_despite<E>(port: net.Port, crowd: fn() -> List<Client> fails E) {
+  var family = start_family(port, 3)
+  rejoin_line = family[2].rejoin_line
+  family.truncate(2)
+  strangers = crowd()
+
+  family.push(Client(port))
+  family[2].ask(rejoin_line, "ok: Welcome back, P2.")
+  if not family[2].read_line().starts_with("turn: Retell") { panic("P2 should have a story") }
+  retell_all(edit family)
+  for number in 1..=3 {
+    family[0].ask("next", "reveal: Story {number} of 3")
+    for edit player in family[1..] { player.ask("", "reveal: Story {number} of 3") }
+  }
+
+  for edit player in family { player.ask("", "reveal: Final scores") }
+  Console.print("The family finished, with {strangers.size} strangers still connected.")
+}
+
+// ## Lobbies
+
+const heirlooms: Text = "x".repeat(1351) + " " + "y".repeat(1351) + " " + "z".repeat(1351)
+
+// Strangers leave stories in lobbies until there's no room. Returns the lines that they rejoin
+// with.
+fn fill_lobbies(port: net.Port) -> List<Text> {
+  var rejoins = List<Text>(), code = ""
+  loop {
+    count = rejoins.size
+    var guest = stranger(port, count / 32)
+    welcome = guest.say(if count % 32 == 0 { "host P0" } else { "join {code} P{count}" })
+    if welcome == no_room or guest.say("story {heirlooms} d e f g") == no_room { return rejoins }
+    code = code_in(welcome)
+    rejoins.push(guest.rejoin_line)
+  }
+}
+
+fn fill_and_mark(port: net.Port) -> List<Client> {
+  for at, line in fill_lobbies(port) {
+    var guest = stranger(port, at)
+    guest.ask(line, "ok: Welcome back")
+    reply = guest.say("mark {heirlooms}")
+    if reply != no_room and not reply.starts_with("ok:") { panic("a mark got: {reply}") }
+  }
+
+  []
+}
+
+fn main() {
+  with_server("256M", port => finish_despite(port, () => fill_and_mark(port)))
+}
