@@ -7,7 +7,7 @@ import sha256
 import unicode
 import ./game { Game }
 import ./mail { Mail, SessionId, on_the_wire }
-import ./protocol { Command, Motion }
+import ./protocol { Command, Motion, Request }
 import ./refusal { Refusal }
 import ./showing { Showing }
 import ./story { Entry, Seat, Task }
@@ -138,6 +138,13 @@ fn Party.carry_out(edit self, edit mail: Mail, seat: Seat, command: Command, now
         (old self).task(at)?.received == task.received
           and not (at == seat and command is :retell(_))
       }
+    }
+  }
+
+  // **A command that a full server still takes stores no story or heirloom, and starts no game.**
+  claim if old @phase is :gathering and not Request.play(command).adds_data() {
+    @phase is :gathering and @players.size <= old @players.size and every player in @players {
+      any before in old @players { player.entry == before.entry }
     }
   }
 
