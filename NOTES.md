@@ -21,6 +21,7 @@
 13. Getting up never takes a story from someone who's holding it, and changes nothing that has been
     told.
 14. However often people go to bed and get up, the game can still finish.
+15. However strangers fill the server, I can rejoin my game with my key and finish it.
 
 ## Other rules
 - Hyphens and other punctuation separate words, but "didn't" and "3.50" are one word each. Each
@@ -96,8 +97,8 @@
 - After the last story is revealed, a player may `host` or `join` another party.
 - A party is forgotten after a day with nobody connected. The server holds 1,000 parties, of which one
   address may have opened 50.
-- When memory is short, `host`, `join`, `story` and `start` are refused. That leaves 16 MB for the
-  games that are under way, and 128 KB more for each of their players, until their reveal is over.
+- When memory is short, `host`, `join`, `story`, `mark` and `start` are refused. That leaves 16 MB for
+  the games that are under way, and 128 KB more for each of their players, until their reveal is over.
 - Every address gets 30 wrong party codes, and then one more every two seconds. An IPv6 /48 is one
   address. A right code uses no guess, even with a wrong key.
 - A `rejoin` with the right code and key is never held up by that limit. While an address is out of

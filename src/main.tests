@@ -1,5 +1,6 @@
 // These tests run the real main on a simulated network and clock.
 import net
+import runtime
 import tasks
 import server/listener
 import server/scenarios { checkpoint, close, send_sigterm, wait, write_bytes }
@@ -702,6 +703,27 @@ test "however a connection ends, its player is shown as away and can rejoin" wit
       .any(line => line.words().list() == ["Ann", "writing", "away"])
     expect say("phone", "rejoin {code} {word_after(welcome, "rejoin {code} ")}")
       .contains("ok: Welcome back, Ann.")
+  })
+}
+
+const no_room = "sorry: The server has no room for that. Try again later.\n"
+
+test "a mark that there's no room for changes nothing" with scenarios {
+  with_server(() => {
+    _ = gather()
+    _ = say("Ann", "story {family[0].story}")
+    hush()
+    runtime.simulate_memory_shortage(true)
+    expect say("Ann", "mark goat canoe leaky") == no_room
+    expect say("Bob", "mark burnt inside until") == no_room
+    expect hear("Cy") == ""
+    expect say("Cy", "look").contains("  Ann  writing\n  Bob  ready\n")
+
+    runtime.simulate_memory_shortage(false)
+    expect say("Ann", "mark goat canoe leaky").starts_with("ok: Your heirlooms")
+    _ = say("Ann", "start")
+    for relative in family { _ = say(relative.name, "bed") }
+    expect say("Ann", "next\nnext\nnext").contains("Heirlooms: *turkey*, *piano*, *Easter*")
   })
 }
 

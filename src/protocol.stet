@@ -37,7 +37,7 @@ pub type Verb = allow | disallow
 
 // When memory is short, these are refused, and games that are under way can still finish.
 pub fn Request.adds_data(self) -> Bool {
-  self is :host(_) | :join(_, _) | :play(:story(_) | :start)
+  self is :host(_) | :join(_, _) | :play(:story(_) | :mark(_) | :start)
 }
 
 pub const help = """
