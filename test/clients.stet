@@ -41,6 +41,15 @@ pub fn Client.ask(edit self, line: Str, wanted: Str) {
   if not reply.starts_with(wanted) { panic("`{line}` should get `{wanted}`, and got: {reply}") }
 }
 
+// Reads up to a line that begins with `wanted`.
+pub fn Client.wait_for(edit self, wanted: Str) {
+  loop {
+    line = @read_line()
+    if line.starts_with(wanted) { return }
+    if line.cut(' ').0 is "sorry:" | "bye:" { panic("`{wanted}` should have come before: {line}") }
+  }
+}
+
 // Reveals a story, and reads all of it.
 pub fn Client.reveal(edit self, number: Int) {
   @ask("next", "reveal: Story {number} of 32")

@@ -1,18 +1,21 @@
 // Crowds of strangers fill the built server, while a family tries to finish its game.
 import net
 import sockets { Sockets }
+import tasks
 import server/listener
-import ./clients { Client, code_in, no_room, with_server }
+import ./clients { Client, code_in, full_line, gather, no_room, with_server }
 
-// Connects from one of eight addresses on this machine.
+const addresses: List<net.Host> = [
+  "127.0.0.2", "127.0.0.3", "127.0.0.4", "127.0.0.5", "127.0.0.6", "127.0.0.7", "127.0.0.8",
+  "127.0.0.9",
+]
+
+// Connects from one of those addresses, with a receive buffer of 16 KB.
 fn stranger(port: net.Port, number: Int) -> Client {
-  addresses: List<net.Host> = [
-    "127.0.0.2", "127.0.0.3", "127.0.0.4", "127.0.0.5",
-    "127.0.0.6", "127.0.0.7", "127.0.0.8", "127.0.0.9",
-  ]
   :ok(socket) = Sockets.open(:ipv4) else panic("there's no socket to be had")
-  _ = Sockets.set_option(socket, :reuse_address, :on)
-  if Sockets.bind(socket, addresses[number % 8], 0) is not :done
+  if Sockets.set_option(socket, :reuse_address, :on) is not :done
+      or Sockets.set_option(socket, :receive_buffer, :number(16 << 10)) is not :done
+      or Sockets.bind(socket, addresses[number % addresses.size], 0) is not :done
       or Sockets.connect(socket, "127.0.0.1", port) is not :connected {
     panic("stranger {number} couldn't connect")
   }
@@ -91,6 +94,64 @@ fn fill_and_mark(port: net.Port) -> List<Client> {
   []
 }
 
+// ## Slow readers
+
+// Two parties of 32 reach the first page of their reveals. It has about 200 KB.
+fn large_parties(port: net.Port) -> List<Client> {
+  var everyone = List<Client>()
+  var parties = List<List<Client>>()
+  for _ in 0..2 { parties.push(gather(port, 32, "\u{1d400}".repeat(18)).0) }
+  for edit players in parties { players[0].ask("start", "ok:") }
+  for edit players in parties {
+    for count in [66, 44, 29, 19] {
+      for edit player in players { player.ask("retell {full_line(Size(count), "x")}", "ok:") }
+    }
+
+    players[0].reveal(1)
+    for player in players {
+      var reader = stranger(port, 0)
+      reader.ask(player.rejoin_line, "ok: Welcome back")
+      everyone.push(reader)
+    }
+  }
+
+  everyone
+}
+
+// Reads 50 KB a second until it's canceled.
+fn read_pages_slowly(edit reader: Client) {
+  reader.send_unheard("show 1\n".repeat(50)) catch _ { panic("a reader couldn't ask for pages") }
+  while tasks.sleep(100ms) is :woke {
+    _ = reader.connection.read_some(5000) catch _ { return }
+  }
+}
+
+// Every four seconds, one of the family types `next`, and another types `scores` just after her.
+fn watch_reveal(edit family: List<Client>) {
+  for number in 1..=5 {
+    _ = tasks.sleep(4s)
+    family[0].send_unheard("next\n")
+    family[1].send_unheard("scores\n")
+    for edit player in family { player.wait_for("reveal: Story {number} of 5") }
+  }
+
+  for edit player in family { player.wait_for("reveal: Final scores") }
+}
+
+fn reveal_beside_slow_readers(port: net.Port) {
+  var family = start_family(port, 5)
+  retell_all(edit family)
+  var readers = large_parties(port)
+  began = Clock.monotonic()
+  tasks.cancel_when_with(
+    edit readers,
+    () => watch_reveal(edit family),
+    lent => tasks.each(edit lent, (_, reader) => read_pages_slowly(edit reader)),
+  )
+  Console.print("The family's reveal took {Clock.monotonic() - began}.")
+}
+
 fn main() {
+  with_server("40M", port => reveal_beside_slow_readers(port))
   with_server("256M", port => finish_despite(port, () => fill_and_mark(port)))
 }
