@@ -121,3 +121,61 @@ test "a player whose command is waiting for memory is still sent his mail" with 
     expect not clients.any(client => client.is_cut_off())
   })
 }
+
+table Line | text: Str {
+  next     | "next"
+  scores   | "scores"
+  show     | "show 1"
+  look     | "look"
+  typo     | "lok"
+  ruling   | "allow 1 goats c"
+}
+
+type Pair = Int where 0 <= it < 2
+type Tenths = Int where 0 <= it <= 30
+type Event = types(player: Pair, line: Line) | cy_hangs_up | pause(Tenths)
+type Events = List<Event> where it.size <= 8
+
+// While memory is short, whoever reads gets every page and every reply. A stranger holds their
+// commands up, and is dropped just if he isn't reading.
+fn expect_readers_are_served(events: [Event], is_stranger_reading: Bool) {
+  with_server(() => {
+    var clients = reach_reveal()
+    hold_memory(edit clients, if is_stranger_reading { 20_000 } else { 0 })
+    for event in events {
+      match event {
+        :types(player, line) => clients[player].send("{line.text}\nhelp")
+        :cy_hangs_up => Net.shutdown(clients[2].socket)
+        :pause(tenths) => pass(edit clients, tick * tenths)
+      }
+
+      pass(edit clients, tick)
+    }
+
+    clients[0].send("next\nnext\nnext")
+    pass(edit clients, 20s)
+    for player, client in clients[..2] {
+      expect client.count("ok: The commands are:")
+        == events.count(event => event is :types(typist, _) and typist == player)
+      for number in 1..=3 { expect client.count("reveal: Story {number} of 3") >= 1 }
+      expect client.count("reveal: Final scores:") == 1
+    }
+
+    expect not clients[..3].any(client => client.is_cut_off())
+    clients[3].pace = full_speed
+    pass(edit clients, 1s)
+    expect clients[3].is_cut_off() == not is_stranger_reading
+  })
+}
+
+test "readers are served while memory is short, whichever command is waiting" with scenarios {
+  waiting = Event.types(1, each(Line.all))
+  expect_readers_are_served([waiting, :cy_hangs_up, :types(0, :next)], each(true, false))
+}
+
+test "readers are served while memory is short, whatever they all do" (
+  events: Events,
+  is_stranger_reading: Bool,
+) with scenarios {
+  expect_readers_are_served(events, is_stranger_reading)
+}
