@@ -112,7 +112,10 @@
   quiet minutes. Any client is disconnected if it falls 256 KiB behind in reading, or reads nothing
   for a minute while the server is trying to send. One message doesn't count toward that, since a page
   can be larger: the one that it has begun, or else the largest.
-- If unread mail is about to fill the server's memory, commands wait until there's room. Meanwhile a
-  client that reads none of its mail for two seconds is disconnected, even partway through a message,
-  and even if it's less than 256 KiB behind.
+- A client has stalled if the server has tried for five seconds to send it the next 8 KB or so. Time in
+  which the server sends it nothing doesn't count.
+- If unread mail is about to fill the server's memory, commands wait until there's room, and their
+  senders still get their mail. A party that has been sent all of its own goes ahead of those that
+  haven't. Meanwhile a client that stalls is disconnected, even partway through a message, and even if
+  it's less than 256 KiB behind.
 - However a connection ends, `look` then shows its player as away, and they can rejoin.

@@ -66,7 +66,7 @@ pub fn Evening.say(edit self, guest: Size, line: Str) -> Text {
 fn Evening.read_mail(edit self) {
   for edit guest in @guests {
     var text = ""
-    while shared_state.read(Shared, hub => hub.has_mail(guest.session)) {
+    while shared_state.read(Shared, hub => hub.unsent(guest.session) > 0) {
       text += shared_state.change(Shared, (hub, _) => hub.take_piece(guest.session)).text
     }
 

@@ -176,28 +176,35 @@ pub fn sweep_regularly() {
 
 pub fn mail_arrived(session: SessionId) -> tasks.Notify { outbox_changed.derive(Int(session)) }
 
-pub fn Hub.has_mail(self, session: SessionId) -> Bool { not @outboxes.at(session).is_empty() }
+// How many bytes a client has yet to be sent.
+pub fn Hub.unsent(self, session: SessionId) -> Size { @outboxes.at(session).unsent() }
 
 pub fn Hub.take_piece(edit self, session: SessionId) -> Piece {
-  @outboxes.at_to_edit(session).take_piece(Clock.monotonic())
+  @outboxes.at_to_edit(session).take_piece()
 }
 
-fn Hub.deliver(edit self, edit tx: Tx, mail: Mail) {
-  now = Clock.monotonic()
+pub fn Hub.deliver(edit self, edit tx: Tx, mail: Mail) {
   for letter in mail.letters {
-    @outboxes.at_to_edit(letter.to).add(letter, now)
+    @outboxes.at_to_edit(letter.to).add(letter)
     if letter.is_last { @party_codes.remove(letter.to) }
     tx.wake_all(mail_arrived(letter.to))
   }
 }
 
-pub fn Hub.is_keeping_mail(self) -> Bool {
-  @outboxes.any((_, outbox) => outbox.waiting_since is not none)
+pub fn Hub.abandon(edit self, session: SessionId) { @outboxes.at_to_edit(session).abandon() }
+
+pub fn Hub.is_keeping_mail(self) -> Bool { @outboxes.any((_, outbox) => outbox.is_keeping_mail()) }
+
+pub fn Hub.is_keeping_mail_for(self, session: SessionId, request: Request) -> Bool {
+  @audience(session, request).any(hearer => @outboxes.at(hearer).is_keeping_mail())
 }
 
-// Gives up on each client that has had mail since `deadline`, and has taken none of it.
-pub fn Hub.abandon_stalled(edit self, deadline: MonotonicTime) {
-  stalled =
-    @outboxes.keys_where((_, outbox) => outbox.waiting_since is some(since) and since <= deadline)
-  for session in stalled { @outboxes.at_to_edit(session).abandon() }
+// Whoever is connected at the party that a request is for.
+fn Hub.audience(self, session: SessionId, request: Request) -> List<SessionId> {
+  party = match request {
+    :join(code, _) | :rejoin(code, _) => @parties.get(code)
+    else => @parties.get(@party_codes.get(session) else return [])
+  }
+
+  party?.sessions() else []
 }

@@ -28,28 +28,16 @@ test "room is kept for a game's players from its start to the end of its reveal"
   }
 }
 
-test "only a client that has had mail all along, and has taken none, is abandoned" {
-  var hub = Hub {}, tx = Tx.for_test()
-  stalled = hub.connect()
-  slow = hub.connect()
-  idle = hub.connect()
-  just_told = hub.connect()
-  var mail = Mail(), later = Mail()
-  for session in [stalled, slow] { mail.send(session, "a line\n".repeat(9000)) }
-  for session in [stalled, just_told] { later.send(session, "news") }
-
+test "only a client that has mail is abandoned, and then none is kept for it" {
+  var hub = Hub {}, tx = Tx.for_test(), mail = Mail()
+  (stalled, idle) = (hub.connect(), hub.connect())
+  mail.send(stalled, "a line\n".repeat(9000))
   hub.deliver(edit tx, mail)
-  deadline = Clock.monotonic()
-  _ = tasks.sleep(1s)
-  _ = hub.take_piece(slow)
-  hub.deliver(edit tx, later)
-  hub.abandon_stalled(deadline)
-  expect [stalled, slow, idle, just_told].map(session => hub.take_piece(session).is_last)
-    == [true, false, false, false]
-
   expect hub.is_keeping_mail()
-  hub.abandon_stalled(Clock.monotonic())
+
+  for session in [stalled, idle] { hub.abandon(session) }
   expect not hub.is_keeping_mail()
+  expect [stalled, idle].map(session => hub.take_piece(session).is_last) == [true, false]
 }
 
 type Client = Int where 0 <= it < 4

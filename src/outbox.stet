@@ -13,17 +13,22 @@ pub type Outbox {
   taken: Size = 0,    // how much of the first message has been taken
   backlog: Size = 0,  // the bytes in the messages that haven't been begun
   is_closed: Bool = false,
-  // Since when the client has had mail and taken none. It's none once the client is abandoned.
-  pub readonly waiting_since: MonotonicTime? = none,
+  is_abandoned: Bool = false,
 }
 
 pub fn Outbox.new() -> Outbox { Outbox {} }
 
 pub fn Outbox.is_empty(self) -> Bool { @messages.is_empty() }
 
-pub fn Outbox.add(edit self, letter: Letter, now: MonotonicTime) {
+pub fn Outbox.unsent(self) -> Size {
+  if @taken > 0 { @backlog + @messages[0].size - @taken } else { @backlog }
+}
+
+// Whether reading this mail, or abandoning it, would free any memory.
+pub fn Outbox.is_keeping_mail(self) -> Bool { not @is_empty() and not @is_abandoned }
+
+pub fn Outbox.add(edit self, letter: Letter) {
   if @is_closed { return }
-  if @is_empty() { @waiting_since = now }
   if @is_too_far_behind() { return @cut_off() }
   @push(letter.text)
   @is_closed = letter.is_last
@@ -49,13 +54,14 @@ fn Outbox.cut_off(edit self) {
   @is_closed = true
 }
 
-// Cuts the client off and frees all of its mail, even partway through a message.
+// Cuts the client off and frees all of its mail, if it has any, even partway through a message.
 pub fn Outbox.abandon(edit self) {
-  self = Outbox {}
+  if not @is_keeping_mail() { return }
+  self = Outbox { is_abandoned: true }
   @cut_off()
 }
 
-pub fn Outbox.take_piece(edit self, now: MonotonicTime) -> Piece {
+pub fn Outbox.take_piece(edit self) -> Piece {
   var text = "", finished = 0
   while text.size < piece_size and @messages.get(finished) is some(message) {
     if @taken == 0 { @backlog -= message.size }
@@ -69,7 +75,6 @@ pub fn Outbox.take_piece(edit self, now: MonotonicTime) -> Piece {
   }
 
   @messages.remove_range(0, finished)
-  @waiting_since = if @is_empty() { none } else { now }
   Piece { text, is_last: @is_closed and @is_empty() }
 }
 

@@ -3,7 +3,7 @@ import ./mail { SessionId }
 const goodbye = "bye: You fell too far behind.\n"
 
 fn Outbox.post(edit self, text: Str, is_last: Bool = false) {
-  @add(Letter { to: SessionId(1), text: Frozen.of(copy text), is_last }, Clock.monotonic())
+  @add(Letter { to: SessionId(1), text: Frozen.of(copy text), is_last })
 }
 
 // Lines of 64 bytes, which say which message they're in, and where.
@@ -15,7 +15,7 @@ fn Outbox.take_all(edit self) -> Piece {
   var all = Piece { text: "", is_last: false }
   while not @is_empty() {
     expect not all.is_last
-    piece = @take_piece(Clock.monotonic())
+    piece = @take_piece()
     all = Piece { text: all.text + piece.text, is_last: piece.is_last }
   }
 
@@ -32,7 +32,7 @@ test "the limit is 256 KiB, besides a message that has been begun, which is fini
   var outbox = Outbox()
   page = message(0, 3000)
   outbox.post(page)
-  begun = outbox.take_piece(Clock.monotonic()).text
+  begun = outbox.take_piece().text
   is_over = each(false, true)
   later = message(1, 4096) + if is_over { "\n" } else { "" }
   outbox.post(later)
@@ -65,11 +65,13 @@ test "pieces are small, end with their lines, and add up to the mail" (steps: St
       outbox.post(message(at, Int(lines) + 1))
       posted += message(at, Int(lines) + 1)
     } else {
-      piece = outbox.take_piece(Clock.monotonic())
+      piece = outbox.take_piece()
       expect piece.text.size <= 9000 and piece.text.size % 64 == 0 and not piece.is_last
       expect piece.text.is_empty() == (taken == posted)
       taken += piece.text
     }
+
+    expect outbox.unsent() == posted.size - taken.size
   }
 
   outbox.post("bye\n", is_last: true)
@@ -81,9 +83,9 @@ test "pieces are small, end with their lines, and add up to the mail" (steps: St
 test "an abandoned client gets a goodbye on a line of its own, and nothing more is kept for it" {
   var outbox = Outbox()
   outbox.post(message(0, 3000), is_last: each(false, true))
-  expect outbox.take_piece(Clock.monotonic()).text.ends_with("\n")
+  expect outbox.take_piece().text.ends_with("\n")
   outbox.abandon()
   outbox.post("news\n")
-  expect outbox.waiting_since is none
+  expect not outbox.is_keeping_mail()
   expect outbox.take_all() == Piece { text: goodbye, is_last: true }
 }

@@ -538,6 +538,8 @@ fn Party.seat_with_key(self, key: Str) -> Seat? {
   @players.find_where(player => sha256.constant_time_eq(player.key, key))
 }
 
+pub fn Party.sessions(self) -> List<SessionId> { @players.filter_map(player => player.session) }
+
 pub fn Party.has_key(self, key: Str) -> Bool { @seat_with_key(key) is not none }
 
 fn Party.seat_named(self, name: Str) -> Seat? {

@@ -6,7 +6,7 @@ import server/auth_throttle
 import server/config
 import server/listener
 import ./hub { Caller, Shared }
-import ./mail { SessionId, on_the_wire }
+import ./mail { Mail, SessionId, on_the_wire }
 import ./protocol { Request }
 import ./refusal { Refusal }
 import ./story
@@ -20,14 +20,16 @@ const reveal_room = 16 << 20
 // line, its words and their keys, which together take less than eight times the line.
 const player_room = story.max_retellers * 8 * max_line_size
 
-// The part of `reveal_room` that unread mail mustn't take. Once it does, a client that reads
-// nothing for `stall_timeout` is disconnected.
+// The part of `reveal_room` that unread mail mustn't take.
 const working_room = 12 << 20
-const stall_timeout = 2s
 
-// For a client that sends many lines at once, the listener would hold back 64 KB of replies. They'd
-// stay in memory if it stopped reading.
-const max_unflushed = 1024
+// A client has stalled if it doesn't take a piece of its mail in this time. One that reads 200 KB a
+// second can seem to stop for over two seconds, since its system reports progress in large steps.
+const stall_timeout = 5s
+const write_timeout = 60s
+
+// How soon a write or a command that has to wait is tried again.
+const retry_interval = 100ms
 
 pub const options: listener.Options = listener.Options {
   shutdown_timeout: 4s,
@@ -49,13 +51,9 @@ fn disconnect(id: SessionId) {
 
 pub fn handle_connection(edit connection: listener.Connection) {
   session = Session { id: shared_state.change(Shared, (state, _) => state.connect()) }
-  connection.send(on_the_wire(greeting))
-  var unflushed = 0
-  loop {
-    piece = shared_state.change(Shared, (state, _) => state.take_piece(session.id))
-    send(edit connection, edit unflushed, piece.text)
-    if piece.is_last { return }
-    if shared_state.read(Shared, state => state.has_mail(session.id)) { continue }
+  send(connection, session.id, on_the_wire(greeting))
+  while send_mail(connection, session.id) {
+    if shared_state.read(Shared, state => state.unsent(session.id) > 0) { continue }
 
     // A player may only listen for a long time. TCP keepalive drops a dead connection.
     is_player = shared_state.read(Shared, state => state.is_in_party(session.id))
@@ -63,24 +61,53 @@ pub fn handle_connection(edit connection: listener.Connection) {
 
     connection.mark_idle()
     serve_line(edit connection, session.id) catch Refusal(refusal) {
-      send(edit connection, edit unflushed, on_the_wire("sorry: {refusal.explain()}"))
+      var reply = Mail()
+      reply.send(session.id, "sorry: {refusal.explain()}")
 
       // A stranger who sends something other than commands may be speaking another protocol, and
       // one with a wrong key may be guessing.
       if not is_player
           and refusal is :unknown_command | :unprintable | :line_too_long | :wrong_key {
-        return connection.send(on_the_wire("bye: Connect again to start over."))
+        reply.send_last(session.id, "bye: Connect again to start over.")
       }
+
+      shared_state.change(Shared, (state, tx) => state.deliver(edit tx, reply))
     }
   }
 }
 
-fn send(edit connection: listener.Connection, edit unflushed: Int, text: Str) {
-  connection.send(text)
-  unflushed += text.size
-  if unflushed > max_unflushed {
-    connection.flush()
-    unflushed = 0
+// Sends the mail that's waiting now. Returns false once the client has been sent its last.
+fn send_mail(connection: listener.Connection, id: SessionId) -> Bool {
+  var left: Int = shared_state.read(Shared, state => state.unsent(id))
+  loop {
+    piece = shared_state.change(Shared, (state, _) => state.take_piece(id))
+    send(connection, id, piece.text)
+    left -= piece.text.size
+    if piece.is_last or left <= 0 { return not piece.is_last }
+  }
+}
+
+// Only a write that has just been tried can show that a client has stalled, so time in which the
+// server sends it nothing never counts. The listener's `send` would wait until a third of the
+// system's buffer was free, which can take a steady reader many seconds.
+fn send(connection: listener.Connection, id: SessionId, text: Str) fails listener.EndReason {
+  began = Clock.monotonic()
+  var sent = 0
+  while sent < text.size {
+    waited = Clock.monotonic() - began
+    (outcome, count) = tasks.limit_waits(
+      retry_interval,
+      () => net.write_counted(connection.socket, text.bytes[sent..], forever),
+    )
+    sent += count
+    if sent == text.size { return }
+    if outcome is not :timed_out or tasks.is_canceled() or waited >= write_timeout {
+      fail listener.EndReason.aborted
+    }
+
+    if waited >= stall_timeout and not config.has_memory_for_growth(working_room) {
+      shared_state.change(Shared, (state, _) => state.abandon(id))
+    }
   }
 }
 
@@ -89,20 +116,24 @@ fn serve_line(edit connection: listener.Connection, id: SessionId) {
   line = connection.read_line_or(
     max_line_size,
     hub.mail_arrived(id),
-    () => shared_state.read(Shared, state => state.has_mail(id)),
+    () => shared_state.read(Shared, state => state.unsent(id) > 0),
   ) catch :too_long {
     connection.skip_line()
     fail Refusal.line_too_long
   }
 
   request = protocol.parse(line else return)
-  make_room_for_mail()
 
   // A player's own key always works, whatever others at their address have been guessing.
   match request {
     :rejoin(code, key) if shared_state.read(Shared, state => state.has_seat(code, key)) => {}
     :join(code, _) | :rejoin(code, _) => check_code(connection, code)
     else => {}
+  }
+
+  while not has_room_for_mail(id, request) {
+    if not send_mail(connection, id) { return }
+    if hub.mail_arrived(id).wait(retry_interval) is :canceled { fail listener.EndReason.draining }
   }
 
   if request.adds_data() and not has_room() { fail Refusal.server_full }
@@ -117,14 +148,21 @@ fn has_room() -> Bool {
 }
 
 // Any request adds mail, and clients that each stay under their limit can still fill the memory
-// between them. Then this waits for that mail to be read, and drops the clients who don't read it.
-fn make_room_for_mail() {
-  while not config.has_memory_for_growth(working_room)
-      and shared_state.read(Shared, state => state.is_keeping_mail())
-      and tasks.sleep(100ms) is :woke {
-    deadline = Clock.monotonic() - stall_timeout
-    shared_state.change(Shared, (state, _) => state.abandon_stalled(deadline))
+// between them. Then requests wait for that mail to be read or abandoned.
+fn has_room_for_mail(id: SessionId, request: Request) -> Bool {
+  config.has_memory_for_growth(working_room) or {
+    is_party_behind = shared_state.read(Shared, state => state.is_keeping_mail_for(id, request))
+    config.has_memory_for_growth(room_needed(is_party_behind, request is :play(:show(_))))
+      or not shared_state.read(Shared, state => state.is_keeping_mail())
   }
+}
+
+// A party that has been sent all its mail may use some of the working room, or slow readers
+// elsewhere would take each byte as it came free. `show` may use less, since it can be repeated.
+table room_needed(is_party_behind: Bool, is_show: Bool) -> Int {
+  true  | _     => working_room
+  false | true  => working_room * 2 / 3
+  false | false => working_room / 3
 }
 
 // A code is short enough to read aloud, so strangers mustn't get to try many.
