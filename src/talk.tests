@@ -179,3 +179,89 @@ test "readers are served while memory is short, whatever they all do" (
 ) with scenarios {
   expect_readers_are_served(events, is_stranger_reading)
 }
+
+// ## Floods
+
+const steady = 200_000
+
+// Sends these lines in one write, and reads until they've all been answered.
+fn send_all(socket: net.ConnId, lines: Str) {
+  var tail = List<u8>()
+  _ = tasks.all(
+    () => while not tail.ends_with("hang up, and keep your seat\n") {
+      tail = copy tail.last_items(100)
+      expect tasks.limit_waits(30s, () => Net.read(socket, edit tail, 1 << 16)) is :ok(_)
+    },
+    () => Net.write(socket, "{lines}help\n"),
+  )
+}
+
+// Everyone reads at their own pace until `work` is done, and for long enough to catch up after it.
+fn read_during(edit clients: List<Client>, work: fn()) {
+  tasks.cancel_when_with(edit clients, work, lent => pass(edit lent, 1h))
+  pass(edit clients, 3s)
+}
+
+// The last client sends these lines, and nobody is cut off.
+fn flood(edit clients: List<Client>, lines: Str) {
+  flooder = clients.pop() else panic("there's no client")
+  read_during(edit clients, () => send_all(flooder.socket.id(), lines))
+  clients.push(flooder)
+  expect not clients.any(client => client.is_cut_off())
+}
+
+fn numbered_words(count: Size) -> Text { List.filled_by(count, i => "word{i}").join(" ") }
+
+const still_awake = "is connected, and hasn't kept you waiting for three minutes.\n"
+
+// Cy has retold his first story. Ann and Bob read steadily, and one of them holds Cy's other one.
+fn start_long_game() -> List<Client> {
+  var family = gather(trio, numbered_words(100))
+  _ = family[0].say("start")
+  expect family[2].say("retell {numbered_words(66)}").contains("ok: Passed on.")
+  for edit reader in family[..2] { reader.pace = steady }
+  family
+}
+
+test "going to bed and getting up over and over costs nobody their story" with scenarios {
+  with_server(() => {
+    var family = start_long_game()
+    flood(edit family, "bed\nwake\n".repeat(2000))
+    var phone = Client()
+    expect phone.say("rejoin {family[2].key}").contains("ok: Welcome back, Cy.")
+    for at, name in trio[..2] {
+      expect family[at].count("news: Cy is up again.\n") == 2000
+      expect phone.say("tuck {name}").ends_with("sorry: {name} {still_awake}")
+      expect family[at].say("look").ends_with("  {numbered_words(100)}\n")
+      expect family[at].say("retell {numbered_words(66)}").contains("ok: Passed on.")
+    }
+  })
+}
+
+test "getting ready over and over doesn't remove a guest from the lobby" with scenarios {
+  with_server(() => {
+    var pair = gather(["Ann", "Bob"], letters)
+    pair[0].pace = steady
+    flood(edit pair, "story {letters}\nmark a b c\n".repeat(7000))
+    expect pair[0].count("news: Bob is ready.") == 7001
+    expect pair[1].say("tuck Ann") == "sorry: Ann {still_awake}"
+  })
+}
+
+// The two players of a game in which the last one wrote the story that has been revealed.
+fn author_and_reader() -> List<Client> {
+  var pair = gather(["Ann", "Bob"], "a b goat d e f g")
+  _ = pair[0].say("start")
+  for edit player in pair { _ = player.say("retell a b goats") }
+  if pair[0].say("next").contains("by Ann.") { pair.reverse() }
+  pair[0].pace = steady
+  pair
+}
+
+test "a reader hears of every ruling, however many are made" with scenarios {
+  with_server(() => {
+    var pair = author_and_reader()
+    flood(edit pair, "allow 1 goats goat\ndisallow 1 goats\n".repeat(3000))
+    expect pair[0].count(` allows "goats"`) == 3000 and pair[0].count(` takes back "goats"`) == 3000
+  })
+}
