@@ -188,9 +188,11 @@ const steady = 200_000
 fn send_all(socket: net.ConnId, lines: Str) {
   var tail = List<u8>()
   _ = tasks.all(
-    () => while not tail.ends_with("hang up, and keep your seat\n") {
+    () => while not tail.contains("ok: The commands are:") {
       tail = copy tail.last_items(100)
-      expect tasks.limit_waits(30s, () => Net.read(socket, edit tail, 1 << 16)) is :ok(_)
+      outcome = tasks.limit_waits(60s, () => Net.read(socket, edit tail, 1 << 16))
+      if tasks.is_canceled() { return }
+      expect outcome is :ok(_)
     },
     () => Net.write(socket, "{lines}help\n"),
   )
@@ -263,5 +265,123 @@ test "a reader hears of every ruling, however many are made" with scenarios {
     var pair = author_and_reader()
     flood(edit pair, "allow 1 goats goat\ndisallow 1 goats\n".repeat(3000))
     expect pair[0].count(` allows "goats"`) == 3000 and pair[0].count(` takes back "goats"`) == 3000
+  })
+}
+
+// Opens a connection for these lines, and waits for the server to close it.
+fn visit(lines: Str) {
+  var visitor = Client()
+  visitor.send(lines)
+  Net.shutdown(visitor.socket)
+  while tasks.limit_waits(60s, () => Net.read(visitor.socket, edit visitor.heard, 1 << 16))
+    is :ok(_) {}
+  expect visitor.heard.contains("ok: Welcome")
+}
+
+// Words that fill a line, and are in no version of another length.
+fn long_words(count: Size) -> Text {
+  List.filled_by(count, i => "w{i}of{count}".pad_end(4000 / count - 1, 'x')).join(" ")
+}
+
+// The ways of sending news to the others at a party, over and over.
+type Nuisance = getting_ready | joining | rejoining | getting_up | revealing | ruling
+
+// Returns Ann, Bob and three pests with long names, who are about to be this nuisance.
+fn party_for(nuisance: Nuisance) -> List<Client> {
+  pests = List.filled_by(3, at => "{long_name[4..]}{at}")
+  var party = gather(trio[..2] + pests, long_words(100))
+  if nuisance is :getting_ready | :joining | :rejoining { return party }
+  _ = party[0].say("start")
+  if nuisance is :getting_up { return party }
+  for count in [66, 44, 29, 19] {
+    for edit player in party { _ = player.say("retell {long_words(Size(count))}") }
+  }
+
+  if nuisance is :ruling { _ = party[0].say("next\nnext\nnext\nnext\nnext") }
+  party
+}
+
+// Between them, three pests who do this at once make over 400 KB of news.
+fn pester(pest: Client, nuisance: Nuisance) {
+  socket = pest.socket.id()
+  match nuisance {
+    :getting_ready => send_all(socket, "story {letters}\nmark a b c\n".repeat(1200))
+    :joining => for _ in 0..650 {
+      visit("{pest.join_line(long_name[16..] + pest.key.last_bytes(4))}\nbed")
+    }
+    :rejoining => for _ in 0..700 { visit("rejoin {pest.key}") }
+    :getting_up => send_all(socket, "bed\nwake\n".repeat(700))
+    :revealing => send_all(socket, "next\n".repeat(5))
+    :ruling => {
+      // Only the rulings on a pest's own story are made.
+      (word, heirloom) = (long_words(19).cut(' ').0, long_words(100).cut(' ').0)
+      lines =
+        List.filled_by(5, at => "allow {at + 1} {word} {heirloom}\ndisallow {at + 1} {word}\n")
+      send_all(socket, lines.join("").repeat(130))
+    }
+  }
+}
+
+// Ann reads at this pace, and Bob at full speed. Returns the two of them, with what they've heard
+// since the nuisance began.
+fn suffer(nuisance: Nuisance, pace: Int) -> List<Client> {
+  var party = party_for(nuisance)
+  pass(edit party, 1s)
+  pests = party.split_off(2)
+  for edit client in party { client.heard.clear() }
+  party[0].pace = pace
+  read_during(edit party, () => _ = tasks.map(pests, pest => pester(pest, nuisance)))
+  party[0].pace = full_speed
+  pass(edit party, 5s)
+  party
+}
+
+// The lines that begin with this tag.
+fn Client.messages(self, tag: Str) -> List<Text> {
+  @heard.utf8_lossy().lines().filter(line => line.starts_with(tag)).map(line => copy line)
+}
+
+test "whatever the others send, a player who keeps reading misses nothing" with scenarios {
+  set_time_limit(120s)
+  nuisance = each(Nuisance.all)
+  pace = each(steady, 20_000)
+  with_server(() => {
+    pair = suffer(nuisance, pace)
+    expect not pair.any(client => client.is_cut_off())
+    expect pair[0].heard.size > 400_000
+    for tag in ["news:", "reveal:"] { expect pair[0].messages(tag) == pair[1].messages(tag) }
+  })
+}
+
+test "whatever the others send, a player who stops reading is dropped, and they go on"
+    with scenarios {
+  set_time_limit(120s)
+  nuisance = each(Nuisance.all)
+  with_server(() => {
+    pair = suffer(nuisance, pace: 0)
+    expect pair[0].heard.ends_with("\nbye: You fell too far behind.\n")
+    expect not pair[1].is_cut_off() and pair[1].heard.size > 400_000
+  })
+}
+
+test "a flood that never ends keeps nobody from playing" with scenarios {
+  with_server(() => {
+    var family = start_long_game()
+    cy = family.pop() else panic("there are three")
+    tasks.cancel_when(
+      () => {
+        pass(edit family, 3s)
+        for player in family { player.send("retell {numbered_words(66)}\nbed") }
+        pass(edit family, 8s)
+      },
+      () => while tasks.sleep(tick) is :woke {
+        send_all(cy.socket.id(), "bed\nwake\n".repeat(500))
+      },
+    )
+    for at, player in family {
+      expect not player.is_cut_off()
+      expect player.count("ok: Passed on.") == 1
+      expect player.count("news: {trio[at]} has gone to bed.") == 1
+    }
   })
 }
