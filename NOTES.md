@@ -10,7 +10,8 @@
 5. When someone goes to bed, the game can still finish, and nothing that was told in it is lost.
 6. The reveal shows every word of every version, and blames the right relative for each change. It
    never says that I moved a word when I kept the order that I was given.
-7. Other people's failing to read never cuts me off, or keeps me from finishing my reveal.
+7. If I keep reading, nothing that other people type or leave unread gets me cut off, or keeps me from
+   finishing my reveal.
 8. While I'm connected, nobody can tuck me in unless I've kept them waiting three minutes, or held a
    story that long.
 9. Whenever a story is mine to retell, I'm told so without asking.
@@ -109,11 +110,15 @@
   ignoring case. An accent that's typed separately counts toward the 20, and a plain or curly
   apostrophe can't come first. Those limits apply wherever a name is typed, as in `tuck`.
 - Until a client is in a party, it's disconnected for a line that isn't a command, a wrong key, or five
-  quiet minutes. Any client is disconnected if it falls 256 KiB behind in reading, or reads nothing
-  for a minute while the server is trying to send. One message doesn't count toward that, since a page
-  can be larger: the one that it has begun, or else the largest.
+  quiet minutes.
 - A client has stalled if the server has tried for five seconds to send it the next 8 KB or so. Time in
-  which the server sends it nothing doesn't count.
+  which the server sends it nothing doesn't count. Any client is disconnected after a minute of that.
+- One message doesn't count toward the 256 KiB that a player may be behind, since a page can be larger:
+  the one that they've begun, or else the largest.
+- The commands that wait for a player who's too far behind are `join`, `rejoin`, `mark`, `start`, `bed`,
+  `wake`, `tuck`, `next`, `allow` and `disallow`. Each waits only for those who were behind when it was
+  read, and its sender's later lines wait with it. A player's own lines are read even while news keeps
+  coming.
 - If unread mail is about to fill the server's memory, commands wait until there's room, and their
   senders still get their mail. A party that has been sent all of its own goes ahead of those that
   haven't. Meanwhile a client that stalls is disconnected, even partway through a message, and even if

@@ -78,6 +78,10 @@ tag, and its later lines are indented by two spaces. Messages can arrive at any 
 | `turn:` | the game is waiting for you |
 | `news:`, `reveal:` | something happened at the party. To `bed`, `tuck`, `wake`, `next`, `show`, `allow` and `disallow`, this is the reply |
 
+**While a player is more than 256 KiB behind in reading, a command that would make news at their party
+waits for them to read back down to that.** If they read nothing for five seconds meanwhile, they're
+disconnected. That slows down a flood, and an ordinary game never meets it.
+
 ## What's proved
 The proofs start from text that's already split into words, and say nothing of a command that crashes.
 

@@ -184,14 +184,32 @@ pub fn Hub.take_piece(edit self, session: SessionId) -> Piece {
 }
 
 pub fn Hub.deliver(edit self, edit tx: Tx, mail: Mail) {
+  now = Clock.monotonic()
   for letter in mail.letters {
-    @outboxes.at_to_edit(letter.to).add(letter)
+    @outboxes.at_to_edit(letter.to).add(letter, now)
     if letter.is_last { @party_codes.remove(letter.to) }
     tx.wake_all(mail_arrived(letter.to))
   }
 }
 
-pub fn Hub.abandon(edit self, session: SessionId) { @outboxes.at_to_edit(session).abandon() }
+// A client that has stalled is only dropped if others could be waiting for it.
+pub fn Hub.drop_stalled(edit self, session: SessionId, is_memory_short: Bool) {
+  edit outbox = @outboxes.at_to_edit(session)
+  if is_memory_short {
+    outbox.abandon()
+  } else if outbox.behind_since is not none {
+    outbox.cut_off()
+  }
+}
+
+// Whether a request has to wait for someone who was too far behind when it was made. Falling behind
+// again doesn't count, or one flood could hold the others up for good. So each connection can add
+// one request's mail over the limit.
+pub fn Hub.is_held_up(self, session: SessionId, request: Request, made_at: MonotonicTime) -> Bool {
+  request.can_flood() and @audience(session, request).any(hearer => {
+    @outboxes.at(hearer).behind_since is some(since) and since <= made_at
+  })
+}
 
 pub fn Hub.is_keeping_mail(self) -> Bool { @outboxes.any((_, outbox) => outbox.is_keeping_mail()) }
 

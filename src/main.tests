@@ -664,6 +664,9 @@ fn make_news(connection: Str, batches: Int) {
   for _ in 0..batches {
     _ = say(connection, "story a b c d e f g\nmark a b c\n".repeat(256))
   }
+
+  wait(6s)  // Whoever hasn't read any of it has now stalled.
+  _ = hear(connection)
 }
 
 const long_name = "\u{1d400}".repeat(20)

@@ -2,7 +2,7 @@
 // a client that has stopped reading stays here, where it's shared with others and can be dropped.
 import ./mail { Letter, on_the_wire }
 
-const max_backlog = 256 << 10  // A client with more unsent bytes than this is disconnected.
+const max_backlog = 256 << 10  // A client with more unsent bytes than this is too far behind.
 const piece_size = 8 << 10
 
 // Some whole lines to send. If `is_last` is set, the connection ends after them.
@@ -14,6 +14,7 @@ pub type Outbox {
   backlog: Size = 0,  // the bytes in the messages that haven't been begun
   is_closed: Bool = false,
   is_abandoned: Bool = false,
+  pub readonly behind_since: MonotonicTime? = none,  // since when it has been too far behind
 }
 
 pub fn Outbox.new() -> Outbox { Outbox {} }
@@ -27,11 +28,16 @@ pub fn Outbox.unsent(self) -> Size {
 // Whether reading this mail, or abandoning it, would free any memory.
 pub fn Outbox.is_keeping_mail(self) -> Bool { not @is_empty() and not @is_abandoned }
 
-pub fn Outbox.add(edit self, letter: Letter) {
+pub fn Outbox.add(edit self, letter: Letter, now: MonotonicTime) {
+  // **No amount of mail closes an outbox, or takes anything out of it.**
+  claim if not old @is_closed {
+    @messages == old @messages + [letter.text] and @is_closed == letter.is_last
+  }
+
   if @is_closed { return }
-  if @is_too_far_behind() { return @cut_off() }
   @push(letter.text)
   @is_closed = letter.is_last
+  if @behind_since is none and @is_too_far_behind() { @behind_since = now }
 }
 
 // One message doesn't count, since a page alone can be over the limit. That's the one that has been
@@ -47,9 +53,10 @@ fn Outbox.push(edit self, take message: Frozen<Text>) {
 }
 
 // The client only gets the rest of a message that it has begun, and a goodbye.
-fn Outbox.cut_off(edit self) {
+pub fn Outbox.cut_off(edit self) {
   @messages.truncate(if @taken > 0 { 1 } else { 0 })
   @backlog = 0
+  @behind_since = none
   @push(Frozen.of(on_the_wire("bye: You fell too far behind.")))
   @is_closed = true
 }
@@ -75,6 +82,7 @@ pub fn Outbox.take_piece(edit self) -> Piece {
   }
 
   @messages.remove_range(0, finished)
+  if not @is_too_far_behind() { @behind_since = none }
   Piece { text, is_last: @is_closed and @is_empty() }
 }
 

@@ -1,9 +1,10 @@
+import tasks
 import ./mail { SessionId }
 
 const goodbye = "bye: You fell too far behind.\n"
 
 fn Outbox.post(edit self, text: Str, is_last: Bool = false) {
-  @add(Letter { to: SessionId(1), text: Frozen.of(copy text), is_last })
+  @add(Letter { to: SessionId(1), text: Frozen.of(copy text), is_last }, Clock.monotonic())
 }
 
 // Lines of 64 bytes, which say which message they're in, and where.
@@ -22,9 +23,17 @@ fn Outbox.take_all(edit self) -> Piece {
   all
 }
 
+// What the hub does with a client that has stalled.
+fn Outbox.stall(edit self) {
+  if @behind_since is not none { @cut_off() }
+}
+
 test "a client that stops reading is cut off, and its mail stops growing" {
   var outbox = Outbox()
   for _ in 0..300 { outbox.post("x".repeat(1024)) }
+  outbox.stall()
+  for _ in 0..300 { outbox.post("x".repeat(1024)) }
+  expect outbox.behind_since is none
   expect outbox.take_all() == Piece { text: goodbye, is_last: true }
 }
 
@@ -36,6 +45,7 @@ test "the limit is 256 KiB, besides a message that has been begun, which is fini
   is_over = each(false, true)
   later = message(1, 4096) + if is_over { "\n" } else { "" }
   outbox.post(later)
+  outbox.stall()
   outbox.post("news\n")
   rest = outbox.take_all()
   expect begun + rest.text == page + if is_over { goodbye } else { later + "news\n" }
@@ -51,8 +61,23 @@ test "a page that's over the limit by itself doesn't cut off a client who is kee
   is_over = each(false, true)
   later = "x".repeat(max_backlog - news.size + if is_over { 1 } else { 0 })
   outbox.post(later)
+  outbox.stall()
   outbox.post("turn\n")
   expect outbox.take_all().text == if is_over { goodbye } else { news + page + later + "turn\n" }
+}
+
+test "a client is behind from when it passes the limit until it has read enough" {
+  var outbox = Outbox()
+  for number in 0..40 { outbox.post(message(number, 128)) }
+  since = Clock.monotonic()
+  _ = tasks.sleep(1s)
+  outbox.post(message(40, 128))
+  for _ in 0..8 {
+    expect outbox.behind_since == since
+    _ = outbox.take_piece()
+  }
+
+  expect outbox.behind_since is none
 }
 
 // Each step posts a message of that many lines, or takes a piece. Together they're under the limit.

@@ -40,6 +40,13 @@ pub fn Request.adds_data(self) -> Bool {
   self is :host(_) | :join(_, _) | :play(:story(_) | :mark(_) | :start)
 }
 
+// Whether this waits for a player who's too far behind. The rest send the others nothing, or only
+// once for each seat or story.
+pub fn Request.can_flood(self) -> Bool {
+  self is not :blank | :help | :quit | :host(_)
+    and self is not :play(:look | :story(_) | :retell(_) | :show(_) | :scores(_))
+}
+
 pub const help = """
   ok: The commands are:
   host NAME           open a party, and get its code

@@ -53,8 +53,6 @@ pub fn handle_connection(edit connection: listener.Connection) {
   session = Session { id: shared_state.change(Shared, (state, _) => state.connect()) }
   send(connection, session.id, on_the_wire(greeting))
   while send_mail(connection, session.id) {
-    if shared_state.read(Shared, state => state.unsent(session.id) > 0) { continue }
-
     // A player may only listen for a long time. TCP keepalive drops a dead connection.
     is_player = shared_state.read(Shared, state => state.is_in_party(session.id))
     if is_player { connection.idle_timeout = forever }
@@ -76,7 +74,8 @@ pub fn handle_connection(edit connection: listener.Connection) {
   }
 }
 
-// Sends the mail that's waiting now. Returns false once the client has been sent its last.
+// Sends the mail that's waiting now, and not all that follows, so that the client's own lines get
+// their turn in a flood. Returns false once the client has been sent its last.
 fn send_mail(connection: listener.Connection, id: SessionId) -> Bool {
   var left: Int = shared_state.read(Shared, state => state.unsent(id))
   loop {
@@ -105,8 +104,9 @@ fn send(connection: listener.Connection, id: SessionId, text: Str) fails listene
       fail listener.EndReason.aborted
     }
 
-    if waited >= stall_timeout and not config.has_memory_for_growth(working_room) {
-      shared_state.change(Shared, (state, _) => state.abandon(id))
+    if waited >= stall_timeout {
+      is_memory_short = not config.has_memory_for_growth(working_room)
+      shared_state.change(Shared, (state, _) => state.drop_stalled(id, is_memory_short))
     }
   }
 }
@@ -131,7 +131,9 @@ fn serve_line(edit connection: listener.Connection, id: SessionId) {
     else => {}
   }
 
-  while not has_room_for_mail(id, request) {
+  made_at = Clock.monotonic()
+  while shared_state.read(Shared, state => state.is_held_up(id, request, made_at))
+      or not has_room_for_mail(id, request) {
     if not send_mail(connection, id) { return }
     if hub.mail_arrived(id).wait(retry_interval) is :canceled { fail listener.EndReason.draining }
   }

@@ -305,8 +305,8 @@ fn party_for(nuisance: Nuisance) -> List<Client> {
 fn pester(pest: Client, nuisance: Nuisance) {
   socket = pest.socket.id()
   match nuisance {
-    :getting_ready => send_all(socket, "story {letters}\nmark a b c\n".repeat(1200))
-    :joining => for _ in 0..650 {
+    :getting_ready => send_all(socket, "story {letters}\nmark a b c\n".repeat(1400))
+    :joining => for _ in 0..760 {
       visit("{pest.join_line(long_name[16..] + pest.key.last_bytes(4))}\nbed")
     }
     :rejoining => for _ in 0..700 { visit("rejoin {pest.key}") }
@@ -365,6 +365,7 @@ test "whatever the others send, a player who stops reading is dropped, and they 
 }
 
 test "a flood that never ends keeps nobody from playing" with scenarios {
+  set_time_limit(120s)
   with_server(() => {
     var family = start_long_game()
     cy = family.pop() else panic("there are three")
