@@ -1,9 +1,8 @@
 // What the scripts share: a built server with little memory, and players on real sockets.
 //
-// The program's path is in PROGRAM, and a free port is in PORT.
+// The program's path is in PROGRAM. Each server picks its own port, so several can run at once.
 import exec
 import net
-import settings
 import server/listener { Connection }
 
 pub const no_room = "sorry: The server has no room for that. Try again later."
@@ -104,8 +103,7 @@ pub fn full_line(count: Size, letter: Str) -> Text {
 // Runs a scenario on a new server with this limit on its memory.
 pub fn with_server<E>(memory: Setting, scenario: fn(net.Port) fails E) {
   program = Env.get("PROGRAM") else panic("PROGRAM isn't set")
-  port = settings.port("PORT") else panic("PORT isn't set")
-  command = exec.any_program(program, ["--listen", "127.0.0.1:{port}"])
+  command = exec.any_program(program, ["--listen", "127.0.0.1:0"])
   limit: List<exec.EnvVar> = [exec.EnvVar { name: "STET_MEMORY", value: memory }]
   :started(server) = exec.start(command, exec.Start {
     output: :pipe,
@@ -113,7 +111,8 @@ pub fn with_server<E>(memory: Setting, scenario: fn(net.Port) fails E) {
     settings: limit,
   }) else panic("the server didn't start")
 
-  if Exec.stream(server, :output)?.next() is none { panic("the server didn't start") }
-  scenario(port)
+  listening = Exec.stream(server, :output)?.next() else panic("the server didn't start")
+  number = listening.trim().cut_last(':').1?.to_int() else panic("the server named no port")
+  scenario(net.Port.of(number) else panic("{number} isn't a port"))
   if exec.stop(server, :term, 10s) is not :exited(0) { panic("the server didn't stop cleanly") }
 }
