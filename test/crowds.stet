@@ -7,7 +7,8 @@ import ./clients { Client, code_in, full_line, gather, no_room, with_server }
 
 const addresses: List<net.Host> = [
   "127.0.0.2", "127.0.0.3", "127.0.0.4", "127.0.0.5", "127.0.0.6", "127.0.0.7", "127.0.0.8",
-  "127.0.0.9",
+  "127.0.0.9", "127.0.0.10", "127.0.0.11", "127.0.0.12", "127.0.0.13", "127.0.0.14", "127.0.0.15",
+  "127.0.0.16", "127.0.0.17",
 ]
 
 // Connects from one of those addresses, with a receive buffer of 16 KB.
@@ -94,6 +95,29 @@ fn fill_and_mark(port: net.Port) -> List<Client> {
   []
 }
 
+// What strangers can say before they sit on a connection.
+type Squat = nothing | help | typo | rejoin
+
+// They open more connections than the server has places for, and keep those that it lets them keep.
+fn fill_and_squat(port: net.Port, squat: Squat, count: Size) -> List<Client> {
+  rejoins = fill_lobbies(port)
+  var squatters = List<Client>()
+  for at in 0..count {
+    var guest = stranger(port, at)
+    reply = match squat {
+      :nothing => guest.read_line()
+      :help => guest.say("help")
+      :typo => guest.say("host 9")
+      :rejoin => guest.say(rejoins[at])
+    }
+
+    if reply != "bye: The server is full." { squatters.push(guest) }
+  }
+
+  _ = tasks.sleep(2s)  // The server's reading of its memory takes a moment to catch up.
+  squatters
+}
+
 // ## Slow readers
 
 // Two parties of 32 reach the first page of their reveals. It has about 200 KB.
@@ -151,7 +175,20 @@ fn reveal_beside_slow_readers(port: net.Port) {
   Console.print("The family's reveal took {Clock.monotonic() - began}.")
 }
 
-fn main() {
-  with_server("40M", port => reveal_beside_slow_readers(port))
+fn fill_in_every_way() {
   with_server("256M", port => finish_despite(port, () => fill_and_mark(port)))
+
+  // A small server runs out of places for connections first, and a large one out of memory.
+  for squat in Squat.all {
+    with_server("40M", port => finish_despite(port, () => fill_and_squat(port, squat, 400)))
+  }
+
+  with_server("512M", port => finish_despite(port, () => fill_and_squat(port, :rejoin, 4080)))
+}
+
+fn main() {
+  _ = tasks.all(
+    () => with_server("40M", port => reveal_beside_slow_readers(port)),
+    fill_in_every_way,
+  )
 }
