@@ -100,6 +100,9 @@
   address may have opened 50.
 - When memory is short, `host`, `join`, `story`, `mark` and `start` are refused. That leaves 16 MB for
   the games that are under way, and 128 KB more for each of their players, until their reveal is over.
+- The server is crowded once seven eighths of its places for connections are in use, or it hasn't 20 KB
+  to spare for each one. A new client then gets `bye: The server is full.`, unless its first line is a
+  `rejoin` with a key to a game that's under way. Clients that haven't sent a line don't count.
 - Every address gets 30 wrong party codes, and then one more every two seconds. An IPv6 /48 is one
   address. A right code uses no guess, even with a wrong key.
 - A `rejoin` with the right code and key is never held up by that limit. While an address is out of

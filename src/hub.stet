@@ -67,6 +67,8 @@ fn Hub.leave_party(edit self, edit mail: Mail, session: SessionId) {
   @party_codes.remove(session)
 }
 
+pub fn Hub.session_count(self) -> Size { @outboxes.size() }
+
 pub fn Hub.is_in_party(self, session: SessionId) -> Bool { @party_codes.has(session) }
 
 // ## Requests
@@ -106,6 +108,10 @@ pub fn Hub.has_party(self, code: Str) -> Bool { @parties.has(code) }
 
 pub fn Hub.has_seat(self, code: Str, key: Str) -> Bool {
   @parties.get(code) is some(party) and party.has_key(key)
+}
+
+pub fn Hub.has_seat_in_game(self, code: Str, key: Str) -> Bool {
+  @has_seat(code, key) and @parties.at(code).players_in_game() > 0
 }
 
 // How many players the games that are under way have, whether or not they're connected.

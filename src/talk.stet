@@ -20,6 +20,10 @@ const reveal_room = 16 << 20
 // line, its words and their keys, which together take less than eight times the line.
 const player_room = story.max_retellers * 8 * max_line_size
 
+// About what a connection holds between lines. Newcomers have to leave this much free for each one
+// that's open, so that they can't take more than half of the room that's kept for games.
+const session_room = 20 << 10
+
 // The part of `reveal_room` that unread mail mustn't take.
 const working_room = 12 << 20
 
@@ -50,8 +54,10 @@ fn disconnect(id: SessionId) {
 }
 
 pub fn handle_connection(edit connection: listener.Connection) {
+  connection.send(on_the_wire(greeting))
+  connection.flush()
+  admit(edit connection)
   session = Session { id: shared_state.change(Shared, (state, _) => state.connect()) }
-  send(connection, session.id, on_the_wire(greeting))
   while send_mail(connection, session.id) {
     // A player may only listen for a long time. TCP keepalive drops a dead connection.
     is_player = shared_state.read(Shared, state => state.is_in_party(session.id))
@@ -72,6 +78,31 @@ pub fn handle_connection(edit connection: listener.Connection) {
       shared_state.change(Shared, (state, tx) => state.deliver(edit tx, reply))
     }
   }
+}
+
+// Waits for a client's first line, and leaves it to be read. Until then, the listener can give the
+// client's place to another. A crowded server is only for those who are coming back to a game.
+fn admit(edit connection: listener.Connection) fails listener.EndReason {
+  connection.mark_idle()
+  while not connection.buffered().has('\n') and connection.buffered_size() <= max_line_size {
+    connection.fill_buffer()
+  }
+
+  if is_crowded() and not is_coming_back(connection.buffered().cut('\n').0.trim_end()) {
+    fail listener.EndReason.full
+  }
+}
+
+fn is_crowded() -> Bool {
+  sessions = shared_state.read(Shared, state => state.session_count())
+  sessions >= options.effective_max_connections() * 7 / 8
+    or not config.has_memory_for_growth(sessions * session_room)
+}
+
+fn is_coming_back(line: [u8]) -> Bool {
+  request = protocol.parse(line) catch _ { return false }
+  request is :rejoin(code, key)
+    and shared_state.read(Shared, state => state.has_seat_in_game(code, key))
 }
 
 // Sends the mail that's waiting now, and not all that follows, so that the client's own lines get
