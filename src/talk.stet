@@ -165,8 +165,9 @@ fn serve_line(edit connection: listener.Connection, id: SessionId) {
   made_at = Clock.monotonic()
   while shared_state.read(Shared, state => state.is_held_up(id, request, made_at))
       or not has_room_for_mail(id, request) {
+    // Waking for each new message would keep this in step with a flood, and always just after it.
+    if tasks.sleep(retry_interval) is not :woke { fail listener.EndReason.draining }
     if not send_mail(connection, id) { return }
-    if hub.mail_arrived(id).wait(retry_interval) is :canceled { fail listener.EndReason.draining }
   }
 
   if request.adds_data() and not has_room() { fail Refusal.server_full }
