@@ -10,7 +10,8 @@ Each player connects with a plain TCP client, as in `nc 127.0.0.1 7777`. To play
 listen on `0.0.0.0:7777`. Nothing is encrypted, and games are kept only in memory.
 
 Each address gets 30 wrong party codes, and then one more every two seconds. Everyone behind one proxy
-shares that limit, so one guesser there holds up the others' `join`. Your own `rejoin` always works.
+shares that limit, so one guesser there holds up the others' `join`, though never their `rejoin`.
+A server that's nearly out of memory or connections keeps the rest for games that are under way.
 
 ## Playing
 | Type | To |
@@ -78,9 +79,10 @@ tag, and its later lines are indented by two spaces. Messages can arrive at any 
 | `turn:` | the game is waiting for you |
 | `news:`, `reveal:` | something happened at the party. To `bed`, `tuck`, `wake`, `next`, `show`, `allow` and `disallow`, this is the reply |
 
-**While a player is more than 256 KiB behind in reading, a command that would make news at their party
-waits for them to read back down to that.** If they read nothing for five seconds meanwhile, they're
-disconnected. That slows down a flood, and an ordinary game never meets it.
+**While a player is more than 256 KiB behind in reading, commands that make news at their party wait
+until they've read back down to that.** That includes `join`, `rejoin` and `next`, but not `retell`. If
+the player stops reading for five seconds meanwhile, they're disconnected. This slows down a flood, and
+an ordinary game never meets it.
 
 ## What's proved
 The proofs start from text that's already split into words, and say nothing of a command that crashes.
@@ -113,6 +115,12 @@ The proofs start from text that's already split into words, and say nothing of a
   has changed. It restarts nobody's three minutes.
 - That a `turn:` prints the story and its range rightly is only tested. So are delivering it, and
   telling someone who was away when they rejoin.
+
+**A busy server**
+- Adding a message to an open outbox keeps all that's in it, and closes it only if that message is a
+  goodbye. When a client is dropped, and when a command waits, are only tested.
+- In a lobby, a player's command that isn't checked for room stores no story or heirloom, and starts no
+  game. Making that check, and how much memory anything takes, are only tested.
 
 **Secrets** (privacy.stet)
 - Until every story is home, nothing that a party sends a player depends on anyone's heirlooms, or on
@@ -173,14 +181,24 @@ the reveal, and that its rulings are applied to its page and to the scores, are 
 - That the parts are wired together. rules.tests plays whole games, with hang-ups, bedtimes and
   wakings, and checks the stories that are handed out, the revealed versions and the ledgers against
   what was typed. It also checks each ruling against a plain model, as game.tests does for the stops
-  that come back. chart.tests reads printed charts back.
+  that come back. chart.tests reads printed charts back, and checks that a teller who kept the order
+  has no word marked as moved.
 - The rest of what happens on a connection: parsing, the lobby, who may `tuck` and `rejoin`, players
   acting at once, the quotas on parties, and the limit on guessing codes.
-- On the built server, test/run.stet plays the largest games, in one of which 31 players keep going to
-  bed and getting up. test/memory.stet fills its memory, and checks that it refuses new games, and that
-  every game it has started can be played to its end with the longest retellings. It also checks that a
-  player who reads gets the whole reveal, while the others stop reading in five different ways, that
-  the largest page cuts nobody off, and that every retold word can be allowed while the server is full.
+- Reading speeds. talk.tests floods a party in six ways, and checks that a player who reads 200 KB or
+  20 KB a second misses nothing, and that one who stops is dropped. It also has players type while
+  memory is short.
+- On the built server:
+  - test/run.stet plays the largest games, in one of which 31 players keep going to bed and getting up.
+  - test/memory.stet fills its memory, and checks that it refuses new games, and that every game it has
+    started can be played to its end with the longest retellings. It also checks that the largest page
+    cuts nobody off, and that every retold word can be allowed while the server is full.
+  - test/stalls.stet checks that a player who reads gets the whole reveal, while the others stop reading
+    in five different ways.
+  - test/floods.stet sends thousands of commands, or a whole reveal, at a player who reads 200 KB a
+    second.
+  - test/crowds.stet has a family finish while strangers fill the server with stories, marks, idle
+    connections or pages that they read slowly.
 
 ## Where things are
 In src/, talk.stet handles a connection, protocol.stet parses its lines, and hub.stet holds the
