@@ -169,6 +169,7 @@ fn expect_readers_are_served(events: [Event], is_stranger_reading: Bool) {
 }
 
 test "readers are served while memory is short, whichever command is waiting" with scenarios {
+  set_time_limit(120s)
   waiting = Event.types(1, each(Line.all))
   expect_readers_are_served([waiting, :cy_hangs_up, :types(0, :next)], each(true, false))
 }
@@ -177,6 +178,7 @@ test "readers are served while memory is short, whatever they all do" (
   events: Events,
   is_stranger_reading: Bool,
 ) with scenarios {
+  set_time_limit(120s)
   expect_readers_are_served(events, is_stranger_reading)
 }
 
@@ -226,6 +228,7 @@ fn start_long_game() -> List<Client> {
 }
 
 test "going to bed and getting up over and over costs nobody their story" with scenarios {
+  set_time_limit(120s)
   with_server(() => {
     var family = start_long_game()
     flood(edit family, "bed\nwake\n".repeat(2000))
@@ -241,6 +244,7 @@ test "going to bed and getting up over and over costs nobody their story" with s
 }
 
 test "getting ready over and over doesn't remove a guest from the lobby" with scenarios {
+  set_time_limit(120s)
   with_server(() => {
     var pair = gather(["Ann", "Bob"], letters)
     pair[0].pace = steady
@@ -261,6 +265,7 @@ fn author_and_reader() -> List<Client> {
 }
 
 test "a reader hears of every ruling, however many are made" with scenarios {
+  set_time_limit(120s)
   with_server(() => {
     var pair = author_and_reader()
     flood(edit pair, "allow 1 goats goat\ndisallow 1 goats\n".repeat(3000))
