@@ -1,12 +1,5 @@
 # Notes
 
-## Open questions
-- Should one address be limited to some share of a crowded server? Rule 15 holds against strangers in
-  lobbies, or in no party. But the last places are open to anyone with a seat in a game that's under way,
-  so strangers who start enough games of their own can take them. For now there's no such limit.
-- Should a player who reads very slowly be dropped? One who takes just 8 KB every five seconds stays, by
-  rule 7. Once they're 256 KiB behind, their own party's `next` goes at that pace.
-
 ## Rules that must always hold
 1. I never retell my own story, and never get the same story twice, whoever goes to bed or gets up.
 2. Until the reveal, I see only the version just before mine, and nobody's heirlooms.
@@ -29,7 +22,8 @@
 13. Getting up never takes a story from someone who's holding it, and changes nothing that has been
     told.
 14. However often people go to bed and get up, the game can still finish.
-15. However strangers fill the server, I can rejoin my game with my key and finish it.
+15. However strangers fill the server, I can rejoin my game with my key and finish it. That ends where
+    strangers with seats in games of their own have taken the last connections, as README.md says.
 
 ## Other rules
 - Hyphens and other punctuation separate words, but "didn't" and "3.50" are one word each. Each

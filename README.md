@@ -12,6 +12,8 @@ listen on `0.0.0.0:7777`. Nothing is encrypted, and games are kept only in memor
 Each address gets 30 wrong party codes, and then one more every two seconds. Everyone behind one proxy
 shares that limit, so one guesser there holds up the others' `join`, though never their `rejoin`.
 A server that's nearly out of memory or connections keeps the rest for games that are under way.
+There's no limit on connections per address, so strangers with enough seats in games of their own can
+take the last places. A `rejoin` then gets `bye: The server is full.` until one is free.
 
 ## Playing
 | Type | To |
@@ -82,7 +84,8 @@ tag, and its later lines are indented by two spaces. Messages can arrive at any 
 **While a player is more than 256 KiB behind in reading, commands that make news at their party wait
 until they've read back down to that.** That includes `join`, `rejoin` and `next`, but not `retell`. If
 the player stops reading for five seconds meanwhile, they're disconnected. This slows down a flood, and
-an ordinary game never meets it.
+an ordinary game never meets it. A player who reads very slowly is kept, and may slow their own party's
+news.
 
 ## What's proved
 The proofs start from text that's already split into words, and say nothing of a command that crashes.
