@@ -49,17 +49,17 @@ pub fn Client.wait_for(edit self, wanted: Str) {
   }
 }
 
-// Reveals a story, and reads all of it.
-pub fn Client.reveal(edit self, number: Int) {
-  @ask("next", "reveal: Story {number} of 32")
-  if number == 32 { @ask("", "reveal: Final scores") }
+// Reveals a story, and reads all of it. A party has as many stories as players.
+pub fn Client.reveal(edit self, number: Int, party_size: Size) {
+  @ask("next", "reveal: Story {number} of {party_size}")
+  if number == party_size { @ask("", "reveal: Final scores") }
   while not @read_line().starts_with("turn:") {}
 }
 
-pub fn Client.count_away(edit self) -> Int {
+pub fn Client.count_away(edit self, party_size: Size) -> Int {
   @ask("look", "ok: This is party")
   var away = 0
-  for _ in 0..32 {
+  for _ in 0..party_size {
     if @read_line().ends_with(" away") { away += 1 }
   }
 
@@ -68,36 +68,6 @@ pub fn Client.count_away(edit self) -> Int {
 
 pub fn code_in(welcome: Str) -> Text {
   (welcome.cut_text("code is ").1 else panic("no code in: {welcome}")).trim_suffix(".")
-}
-
-// Versions of different lengths share no word, which makes for a large chart.
-pub fn long_words(count: Size) -> Text {
-  List.filled_by(count, i => "w{i}of{count}".pad_end(39, 'x')).join(" ")
-}
-
-// Returns a party's players, who are ready to start, and its code.
-pub fn gather(port: net.Port, size: Size, name: Str = "P") -> (List<Client>, Text) {
-  var players = List<Client>(), code = ""
-  for seat in 0..size {
-    var player = Client(port)
-    code = code_in(player.say(if seat == 0 { "host {name}0" } else { "join {code} {name}{seat}" }))
-    player.ask("story {long_words(100)}", "ok:")
-    player.ask("mark {long_words(100).words().list()[..3].join(" ")}", "ok:")
-    players.push(player)
-  }
-
-  (players, code)
-}
-
-// A retelling that fills its line, with words that are padded with this letter.
-pub fn full_line(count: Size, letter: Str) -> Text {
-  room = (4096 - "retell".size) / count - 1
-  List
-    .filled_by(count, i => {
-      label = "w{i}of{count}"
-      label + letter.repeat((room - label.size) / letter.size)
-    })
-    .join(" ")
 }
 
 // Runs a scenario on a new server with this limit on its memory.

@@ -3,7 +3,8 @@ import net
 import sockets { Sockets }
 import tasks
 import server/listener
-import ./clients { Client, code_in, full_line, gather, no_room, with_server }
+import ./clients { Client, code_in, no_room, with_server }
+import ./parties { full_line, gather, longest_retellings, retell_all, reveal_all }
 
 const addresses: List<net.Host> = [
   "127.0.0.2", "127.0.0.3", "127.0.0.4", "127.0.0.5", "127.0.0.6", "127.0.0.7", "127.0.0.8",
@@ -40,10 +41,9 @@ fn start_family(port: net.Port, size: Size) -> List<Client> {
   family
 }
 
-fn retell_all(edit family: List<Client>) {
-  for text in ["a b c d e f", "a b c d e", "a b c d", "a b c"][..family.size - 1] {
-    for edit player in family { player.ask("retell {text}", "ok: Passed on.") }
-  }
+fn retell_briefly(edit family: List<Client>) {
+  retellings: List<Text> = ["a b c d e f", "a b c d e", "a b c d", "a b c"]
+  retell_all(edit family, retellings[..family.size - 1])
 }
 
 // The last of a family of three hangs up while `crowd` does its worst, and then comes back.
@@ -56,13 +56,8 @@ fn finish_despite<E>(port: net.Port, crowd: fn() -> List<Client> fails E) {
   family.push(Client(port))
   family[2].ask(rejoin_line, "ok: Welcome back, P2.")
   if not family[2].read_line().starts_with("turn: Retell") { panic("P2 should have a story") }
-  retell_all(edit family)
-  for number in 1..=3 {
-    family[0].ask("next", "reveal: Story {number} of 3")
-    for edit player in family[1..] { player.ask("", "reveal: Story {number} of 3") }
-  }
-
-  for edit player in family { player.ask("", "reveal: Final scores") }
+  retell_briefly(edit family)
+  reveal_all(edit family)
   Console.print("The family finished, with {strangers.size} strangers still connected.")
 }
 
@@ -123,15 +118,12 @@ fn fill_and_squat(port: net.Port, squat: Squat, count: Size) -> List<Client> {
 // Two parties of 32 reach the first page of their reveals. It has about 200 KB.
 fn large_parties(port: net.Port) -> List<Client> {
   var everyone = List<Client>()
-  var parties = List<List<Client>>()
-  for _ in 0..2 { parties.push(gather(port, 32, "\u{1d400}".repeat(18)).0) }
-  for edit players in parties { players[0].ask("start", "ok:") }
-  for edit players in parties {
-    for count in [66, 44, 29, 19] {
-      for edit player in players { player.ask("retell {full_line(Size(count), "x")}", "ok:") }
-    }
-
-    players[0].reveal(1)
+  var games = List<List<Client>>()
+  for _ in 0..2 { games.push(gather(port, 32, "\u{1d400}".repeat(18)).0) }
+  for edit players in games { players[0].ask("start", "ok:") }
+  for edit players in games {
+    retell_all(edit players, longest_retellings(count => full_line(count, "x")))
+    players[0].reveal(1, players.size)
     for player in players {
       var reader = stranger(port, 0)
       reader.ask(player.rejoin_line, "ok: Welcome back")
@@ -164,7 +156,7 @@ fn watch_reveal(edit family: List<Client>) {
 
 fn reveal_beside_slow_readers(port: net.Port) {
   var family = start_family(port, 5)
-  retell_all(edit family)
+  retell_briefly(edit family)
   var readers = large_parties(port)
   began = Clock.monotonic()
   tasks.cancel_when_with(

@@ -2,7 +2,8 @@
 // server. Another reads 200 KB a second, and should stay connected and miss nothing.
 import net
 import tasks
-import ./clients { Client, code_in, full_line, gather, with_server }
+import ./clients { Client, code_in, with_server }
+import ./parties { full_line, gather, longest_retellings, retell_all }
 
 const pace = 200_000
 
@@ -90,10 +91,7 @@ fn rule_and_unrule(port: net.Port) {
 fn reveal_at_once(port: net.Port) {
   var (players, _) = gather(port, 32, "\u{1d400}".repeat(18))
   players[0].ask("start", "ok:")
-  for count in [66, 44, 29, 19] {
-    for edit player in players { player.ask("retell {full_line(Size(count), "x")}", "ok:") }
-  }
-
+  retell_all(edit players, longest_retellings(count => full_line(count, "x")))
   players.truncate(2)
   flood(edit players[1], "next\n".repeat(32), edit players[0], "reveal: ", 33)
 }

@@ -1,7 +1,10 @@
 // Fills the built server's memory, first with stories and then with games. It should refuse new
 // games, and still let those that are under way be finished and revealed.
 import net
-import ./clients { Client, code_in, full_line, gather, long_words, no_room, with_server }
+import ./clients { Client, code_in, no_room, with_server }
+import ./parties {
+  full_line, gather, long_words, longest_counts, longest_retellings, retell_all, reveal_all,
+}
 
 // Leaves long stories in one party after another, until the server has no room. The stories stay
 // when their authors hang up. Returns the number that it took.
@@ -19,16 +22,6 @@ fn fill_memory(port: net.Port) -> Int {
   panic("the server never ran short of memory")
 }
 
-fn reveal_all(edit players: List<Client>) {
-  for number in 1..=players.size {
-    heading = "reveal: Story {number} of {players.size}"
-    players[0].ask("next", heading)
-    for edit player in players[1..] { player.ask("", heading) }
-  }
-
-  players[0].ask("", "reveal: Final scores")
-}
-
 fn fill_with_stories(port: net.Port) {
   var (playing, _) = gather(port, 32)
   playing[0].ask("start", "ok:")
@@ -39,11 +32,7 @@ fn fill_with_stories(port: net.Port) {
 
   // These come before the refusals, since they take the server well past its limit. Right at the
   // limit, its reading wavers, and it may find room for a little more.
-  for count in [66, 44, 29, 19] {
-    for edit player in playing {
-      player.ask("retell {long_words(Size(count))}", "ok: Passed on.")
-    }
-  }
+  retell_all(edit playing, longest_retellings(long_words))
 
   var stranger = Client(port)
   stranger.ask("host Zed", no_room)
@@ -97,11 +86,7 @@ fn fill_with_games(port: net.Port, size: Size, letter: Str) {
 
   for game in games {
     var players = rejoin(port, game)
-    for count in [66, 44, 29, 19] {
-      for edit player in players {
-        player.ask("retell {full_line(Size(count), letter)}", "ok: Passed on.")
-      }
-    }
+    retell_all(edit players, longest_retellings(count => full_line(count, letter)))
   }
 
   for game in games {
@@ -136,12 +121,7 @@ fn play_close_game(port: net.Port, size: Size, story: [Text]) -> List<Client> {
   }
 
   players[0].ask("start", "ok:")
-  for count in [66, 44, 29, 19] {
-    for edit player in players {
-      player.ask("retell {close_words(Size(count)).join(" ")}", "ok: Passed on.")
-    }
-  }
-
+  retell_all(edit players, longest_retellings(count => close_words(count).join(" ")))
   players
 }
 
@@ -178,7 +158,7 @@ fn rule_on_every_word(port: net.Port) {
   reveal_all(edit players)
   _ = fill_memory(port)
 
-  retold = [66, 44, 29, 19].flat_map(count => close_words(Size(count)))
+  retold = longest_counts.flat_map(count => close_words(count))
   for verb in ["allow", "disallow"] {
     for number in 1..=5 {
       heading = players[0].say("show {number}")

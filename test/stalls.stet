@@ -2,36 +2,31 @@
 // who reads should still get every page.
 import net
 import tasks
-import ./clients { Client, full_line, gather, long_words, no_room, with_server }
+import ./clients { Client, no_room, with_server }
+import ./parties { full_line, gather, long_words, longest_retellings, retell_all }
 
 // Plays three full games, or as many as the server starts, up to their reveals.
 fn play_full_games(port: net.Port, name: Str, retelling: fn(Size) -> Text) -> List<List<Client>> {
-  var parties = List<List<Client>>(), games = List<List<Client>>()
-  for _ in 0..3 { parties.push(gather(port, 32, name).0) }
-  for edit players in parties {
+  var lobbies = List<List<Client>>(), games = List<List<Client>>()
+  for _ in 0..3 { lobbies.push(gather(port, 32, name).0) }
+  for edit players in lobbies {
     if players[0].say("start") != no_room { games.push(replace(edit players, [])) }
   }
 
   Console.print("The server started {games.size} full games.")
   if games.size < 2 { panic("the server should take two full games") }
 
-  for edit players in games {
-    for count in [66, 44, 29, 19] {
-      for edit player in players {
-        player.ask("retell {retelling(Size(count))}", "ok: Passed on.")
-      }
-    }
-  }
-
+  for edit players in games { retell_all(edit players, longest_retellings(retelling)) }
   games
 }
 
 // All but the first player hang up. They should be shown as away, and be able to come back.
 fn hang_up_and_return(port: net.Port, edit players: List<Client>) {
   rejoin_line = players[1].rejoin_line
+  party_size = players.size
   players.truncate(1)
   deadline = Clock.monotonic() + 20s
-  while players[0].count_away() != 31 {
+  while players[0].count_away(party_size) != party_size - 1 {
     if Clock.monotonic() > deadline { panic("a player who hung up isn't shown as away") }
     _ = tasks.sleep(20ms)
   }
@@ -44,7 +39,7 @@ fn hang_up_and_return(port: net.Port, edit players: List<Client>) {
 fn reveal_to_one_reader(port: net.Port) {
   var games = play_full_games(port, "P", long_words)
   for number in 1..=32 {
-    for edit players in games { players[0].reveal(number) }
+    for edit players in games { players[0].reveal(number, players.size) }
   }
 
   for edit players in games { hang_up_and_return(port, edit players) }
@@ -55,7 +50,7 @@ fn reveal_to_a_late_reader(port: net.Port) {
   var games = play_full_games(port, "P", long_words)
   for number in 1..=32 {
     for edit players in games {
-      players[0].reveal(number)
+      players[0].reveal(number, players.size)
       if number % 4 != 0 { continue }
       for missed in number - 3..=number { players[31].ask("", "reveal: Story {missed} of 32") }
     }
@@ -102,7 +97,7 @@ fn reveal_despite(port: net.Port, stall: Stall) {
   var extras = List<List<Client>>()
   for number in 1..=32 {
     for edit players in games {
-      players[0].reveal(number)
+      players[0].reveal(number, players.size)
       if number == 1 { extras.push(begin_stall(port, edit players, stall)) }
       if stall is :one_by_one {
         for edit player in players[number..] { player.ask("", "reveal: Story {number} of 32") }
