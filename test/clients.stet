@@ -7,8 +7,16 @@ import server/listener { Connection }
 
 pub const no_room = "sorry: The server has no room for that. Try again later."
 
-// A player's socket, which stays open as long as this does.
-pub data Client { socket: net.Conn, connection: Connection, rejoin_line: Text = "" }
+pub data NoRoom {}
+
+// A player's socket, which stays open as long as this does. Once they have a seat, `code` and
+// `rejoin_line` are those of their welcome.
+pub data Client {
+  socket: net.Conn,
+  connection: Connection,
+  code: Text = "",
+  rejoin_line: Text = "",
+}
 
 pub fn Client.new(port: net.Port) -> Client {
   socket = net.connect("127.0.0.1", port)
@@ -25,7 +33,6 @@ pub fn Client.say(edit self, line: Str) -> Text {
   @connection.send("{line}\n")
   loop {
     reply = @read_line()
-    if reply.strip_prefix("  If you get cut off, type: ") is some(rest) { @rejoin_line = rest }
     if reply.cut(' ').0 is "ok:" | "sorry:" | "bye:" | "reveal:" { return reply }
   }
 }
@@ -40,11 +47,18 @@ pub fn Client.ask(edit self, line: Str, wanted: Str) {
   if not reply.starts_with(wanted) { panic("`{line}` should get `{wanted}`, and got: {reply}") }
 }
 
-// Reads up to a line that begins with `wanted`.
-pub fn Client.wait_for(edit self, wanted: Str) {
+// Sends a line that adds data, and fails if the server has no room for it.
+pub fn Client.store(edit self, line: Str) {
+  reply = @say(line)
+  if reply == no_room { fail NoRoom {} }
+  if not reply.starts_with("ok:") { panic("`{line}` should get `ok:`, and got: {reply}") }
+}
+
+// Reads up to a line that begins with `wanted`, and returns that line.
+pub fn Client.wait_for(edit self, wanted: Str) -> Text {
   loop {
     line = @read_line()
-    if line.starts_with(wanted) { return }
+    if line.starts_with(wanted) { return line }
     if line.cut(' ').0 is "sorry:" | "bye:" { panic("`{wanted}` should have come before: {line}") }
   }
 }
@@ -64,10 +78,6 @@ pub fn Client.count_away(edit self, party_size: Size) -> Int {
   }
 
   away
-}
-
-pub fn code_in(welcome: Str) -> Text {
-  (welcome.cut_text("code is ").1 else panic("no code in: {welcome}")).trim_suffix(".")
 }
 
 // Runs a scenario on a new server with this limit on its memory.

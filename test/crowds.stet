@@ -3,8 +3,11 @@ import net
 import sockets { Sockets }
 import tasks
 import server/listener
-import ./clients { Client, code_in, no_room, with_server }
-import ./parties { full_line, gather, longest_retellings, retell_all, reveal_all }
+import ./clients { Client, no_room, with_server }
+import ./parties {
+  fill_lobbies, full_line, gather, guests, long_name, long_words, longest_retellings, retell_all,
+  reveal_all, start_game,
+}
 
 const addresses: List<net.Host> = [
   "127.0.0.2", "127.0.0.3", "127.0.0.4", "127.0.0.5", "127.0.0.6", "127.0.0.7", "127.0.0.8",
@@ -26,20 +29,7 @@ fn stranger(port: net.Port, number: Int) -> Client {
   Client { socket, connection }
 }
 
-// Starts a game in which everyone tells the same story of 12 words.
-fn start_family(port: net.Port, size: Size) -> List<Client> {
-  var family = List<Client>(), code = ""
-  for seat in 0..size {
-    var player = Client(port)
-    code = code_in(player.say(if seat == 0 { "host P0" } else { "join {code} P{seat}" }))
-    player.ask("story a b c d e f g h i j k l", "ok:")
-    player.ask("mark a b c", "ok:")
-    family.push(player)
-  }
-
-  family[0].ask("start", "ok:")
-  family
-}
+const family_story = "a b c d e f g h i j k l"
 
 fn retell_briefly(edit family: List<Client>) {
   retellings: List<Text> = ["a b c d e f", "a b c d e", "a b c d", "a b c"]
@@ -48,7 +38,7 @@ fn retell_briefly(edit family: List<Client>) {
 
 // The last of a family of three hangs up while `crowd` does its worst, and then comes back.
 fn finish_despite<E>(port: net.Port, crowd: fn() -> List<Client> fails E) {
-  var family = start_family(port, 3)
+  var family = start_game(port, guests(3, family_story))
   rejoin_line = family[2].rejoin_line
   family.truncate(2)
   strangers = crowd()
@@ -67,20 +57,12 @@ const heirlooms: Text = "x".repeat(1351) + " " + "y".repeat(1351) + " " + "z".re
 
 // Strangers leave stories in lobbies until there's no room. Returns the lines that they rejoin
 // with.
-fn fill_lobbies(port: net.Port) -> List<Text> {
-  var rejoins = List<Text>(), code = ""
-  loop {
-    count = rejoins.size
-    var guest = stranger(port, count / 32)
-    welcome = guest.say(if count % 32 == 0 { "host P0" } else { "join {code} P{count}" })
-    if welcome == no_room or guest.say("story {heirlooms} d e f g") == no_room { return rejoins }
-    code = code_in(welcome)
-    rejoins.push(guest.rejoin_line)
-  }
+fn fill_memory(port: net.Port) -> List<Text> {
+  fill_lobbies("{heirlooms} d e f g", lobby => stranger(port, lobby))
 }
 
 fn fill_and_mark(port: net.Port) -> List<Client> {
-  for at, line in fill_lobbies(port) {
+  for at, line in fill_memory(port) {
     var guest = stranger(port, at)
     guest.ask(line, "ok: Welcome back")
     reply = guest.say("mark {heirlooms}")
@@ -95,7 +77,7 @@ type Squat = nothing | help | typo | rejoin
 
 // They open more connections than the server has places for, and keep those that it lets them keep.
 fn fill_and_squat(port: net.Port, squat: Squat, count: Size) -> List<Client> {
-  rejoins = fill_lobbies(port)
+  rejoins = fill_memory(port)
   var squatters = List<Client>()
   for at in 0..count {
     var guest = stranger(port, at)
@@ -119,7 +101,10 @@ fn fill_and_squat(port: net.Port, squat: Squat, count: Size) -> List<Client> {
 fn large_parties(port: net.Port) -> List<Client> {
   var everyone = List<Client>()
   var games = List<List<Client>>()
-  for _ in 0..2 { games.push(gather(port, 32, "\u{1d400}".repeat(18)).0) }
+  for _ in 0..2 {
+    games.push(gather(port, guests(32, long_words(100), long_name)))
+  }
+
   for edit players in games { players[0].ask("start", "ok:") }
   for edit players in games {
     retell_all(edit players, longest_retellings(count => full_line(count, "x")))
@@ -148,14 +133,14 @@ fn watch_reveal(edit family: List<Client>) {
     _ = tasks.sleep(4s)
     family[0].send_unheard("next\n")
     family[1].send_unheard("scores\n")
-    for edit player in family { player.wait_for("reveal: Story {number} of 5") }
+    for edit player in family { _ = player.wait_for("reveal: Story {number} of 5") }
   }
 
-  for edit player in family { player.wait_for("reveal: Final scores") }
+  for edit player in family { _ = player.wait_for("reveal: Final scores") }
 }
 
 fn reveal_beside_slow_readers(port: net.Port) {
-  var family = start_family(port, 5)
+  var family = start_game(port, guests(5, family_story))
   retell_briefly(edit family)
   var readers = large_parties(port)
   began = Clock.monotonic()

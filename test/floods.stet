@@ -2,8 +2,10 @@
 // server. Another reads 200 KB a second, and should stay connected and miss nothing.
 import net
 import tasks
-import ./clients { Client, code_in, with_server }
-import ./parties { full_line, gather, longest_retellings, retell_all }
+import ./clients { Client, with_server }
+import ./parties {
+  full_line, gather, guests, long_name, long_words, longest_retellings, retell_all, start_game,
+}
 
 const pace = 200_000
 
@@ -34,24 +36,10 @@ fn flood(edit flooder: Client, lines: Str, edit reader: Client, news: Str, count
   )
 }
 
-// Everyone tells this story, and marks its first three words.
-fn get_ready(port: net.Port, size: Size, story: Str) -> List<Client> {
-  var players = List<Client>(), code = ""
-  for seat in 0..size {
-    var player = Client(port)
-    code = code_in(player.say(if seat == 0 { "host P0" } else { "join {code} P{seat}" }))
-    player.ask("story {story}", "ok:")
-    player.ask("mark {story.words().list()[..3].join(" ")}", "ok:")
-    players.push(player)
-  }
-
-  players
-}
-
 fn numbered_words(count: Size) -> Text { List.filled_by(count, i => "word{i}").join(" ") }
 
 fn toss_and_turn(port: net.Port) {
-  var players = get_ready(port, 3, numbered_words(100))
+  var players = gather(port, guests(3, numbered_words(100)))
   var flooder = players.pop() else panic("there are three")
   flooder.ask("start", "ok:")
   flooder.ask("retell {numbered_words(66)}", "ok: Passed on.")
@@ -70,7 +58,7 @@ fn toss_and_turn(port: net.Port) {
 }
 
 fn get_ready_again(port: net.Port) {
-  var players = get_ready(port, 2, "a b c d e f g")
+  var players = gather(port, guests(2, "a b c d e f g"))
   lines = "story a b c d e f g\nmark a b c\n".repeat(30_000)
   flood(edit players[1], lines, edit players[0], "P1 is ready", 30_001)
   var phone = Client(port)
@@ -79,9 +67,8 @@ fn get_ready_again(port: net.Port) {
 }
 
 fn rule_and_unrule(port: net.Port) {
-  var players = get_ready(port, 2, "a b goat d e f g")
-  players[0].ask("start", "ok:")
-  for edit player in players { player.ask("retell a b goats", "ok: Passed on.") }
+  var players = start_game(port, guests(2, "a b goat d e f g"))
+  retell_all(edit players, ["a b goats"])
   if players[0].say("next").contains("by P0.") { players.reverse() }
   lines = "allow 1 goats goat\ndisallow 1 goats\n".repeat(20_000)
   flood(edit players[1], lines, edit players[0], `"goats"`, 40_000)
@@ -89,8 +76,7 @@ fn rule_and_unrule(port: net.Port) {
 
 // The pages come to 6 MB, which is more than the system's buffers hold.
 fn reveal_at_once(port: net.Port) {
-  var (players, _) = gather(port, 32, "\u{1d400}".repeat(18))
-  players[0].ask("start", "ok:")
+  var players = start_game(port, guests(32, long_words(100), long_name))
   retell_all(edit players, longest_retellings(count => full_line(count, "x")))
   players.truncate(2)
   flood(edit players[1], "next\n".repeat(32), edit players[0], "reveal: ", 33)

@@ -1,31 +1,19 @@
 // Fills the built server's memory, first with stories and then with games. It should refuse new
 // games, and still let those that are under way be finished and revealed.
 import net
-import ./clients { Client, code_in, no_room, with_server }
+import ./clients { Client, NoRoom, no_room, with_server }
 import ./parties {
-  full_line, gather, long_words, longest_counts, longest_retellings, retell_all, reveal_all,
+  fill_lobbies, full_line, gather, get_ready, guests, long_words, longest_counts,
+  longest_retellings, retell_all, reveal_all, start_game,
 }
 
-// Leaves long stories in one party after another, until the server has no room. The stories stay
-// when their authors hang up. Returns the number that it took.
-fn fill_memory(port: net.Port) -> Int {
-  story = long_words(100)
-  var code = ""
-  for count in 0..48 * 32 {
-    var guest = Client(port)
-    is_host = count % 32 == 0
-    welcome = guest.say(if is_host { "host P{count}" } else { "join {code} P{count}" })
-    if welcome == no_room or guest.say("story {story}") == no_room { return count }
-    code = code_in(welcome)
-  }
-
-  panic("the server never ran short of memory")
-}
+// Returns how many long stories the server took. They all come from one address, so if memory never
+// ran short, the limit on its parties would end the script.
+fn fill_memory(port: net.Port) -> Int { fill_lobbies(long_words(100), _ => Client(port)).size }
 
 fn fill_with_stories(port: net.Port) {
-  var (playing, _) = gather(port, 32)
-  playing[0].ask("start", "ok:")
-  var (waiting, code) = gather(port, 2)
+  var playing = start_game(port, guests(32, long_words(100)))
+  var waiting = gather(port, guests(2, long_words(100)))
   taken = fill_memory(port)
   Console.print("The server took {taken} stories.")
   if taken < 100 { panic("the server was full after only {taken} stories") }
@@ -36,30 +24,22 @@ fn fill_with_stories(port: net.Port) {
 
   var stranger = Client(port)
   stranger.ask("host Zed", no_room)
-  stranger.ask("join {code} Zed", no_room)
+  stranger.ask("join {waiting[0].code} Zed", no_room)
   waiting[0].ask("story Nana once raced twelve nuns across Dublin", no_room)
   waiting[0].ask("start", no_room)
 
   reveal_all(edit playing)
 }
 
-// Starts a game whose stories are tiny, unless the server has no room. Its players then hang up, so
-// this returns the lines that they rejoin with.
-fn start_small(port: net.Port, size: Size) -> List<Text>? {
-  story = "a ".repeat(97) + "x y z"
-  var rejoins = List<Text>(), code = ""
-  for seat in 0..size {
-    var player = Client(port)
-    welcome = player.say(if seat == 0 { "host P0" } else { "join {code} P{seat}" })
-    if welcome == no_room { return none }
-    code = code_in(welcome)
-    _ = player.connection.read_line(100)
-    hint = player.connection.read_line(100).utf8_lossy()
-    rejoins.push(hint.cut_text("type: ").1 else panic("no key in: {hint}"))
-
-    if player.say("story {story}") == no_room { return none }
-    player.ask("mark x y z", "ok:")
-    if seat == size - 1 and player.say("start") == no_room { return none }
+// Starts a game whose stories are tiny. Each player hangs up as soon as they can, so this returns
+// the lines that they rejoin with.
+fn start_small(port: net.Port, size: Size) -> List<Text> {
+  var rejoins = List<Text>(), code: Text? = none
+  for guest in guests(size, "x y z" + " a".repeat(97)) {
+    var player = get_ready(port, code, guest)
+    code = player.code
+    rejoins.push(player.rejoin_line)
+    if rejoins.size == size { player.store("start") }
   }
 
   rejoins
@@ -80,7 +60,11 @@ fn rejoin(port: net.Port, rejoins: [Text]) -> List<Client> {
 // one address, and only then makes them all as large as they can be.
 fn fill_with_games(port: net.Port, size: Size, letter: Str) {
   var games = List<List<Text>>()
-  while games.size < 50 and start_small(port, size) is some(game) { games.push(game) }
+  while games.size < 50 {
+    game = start_small(port, size) catch NoRoom(_) { break }
+    games.push(game)
+  }
+
   Console.print("The server started {games.size} games of {size}.")
   if games.size < 2 { panic("the server was full after only {games.size} games") }
 
@@ -108,19 +92,9 @@ fn wide_name(seat: Int) -> Text {
   "{Char.of(u32(0x20000 + seat)) else panic("it's a Chinese character")}".repeat(20)
 }
 
-// Plays a game up to its reveal. Everyone tells this story, and marks its first three words.
+// Plays a game up to its reveal, in which everyone tells this story.
 fn play_close_game(port: net.Port, size: Size, story: [Text]) -> List<Client> {
-  var players = List<Client>(), code = ""
-  for seat in 0..size {
-    var player = Client(port)
-    name = wide_name(seat)
-    code = code_in(player.say(if seat == 0 { "host {name}" } else { "join {code} {name}" }))
-    player.ask("story {story.join(" ")}", "ok:")
-    player.ask("mark {story[..3].join(" ")}", "ok:")
-    players.push(player)
-  }
-
-  players[0].ask("start", "ok:")
+  var players = start_game(port, guests(size, story.join(" "), wide_name))
   retell_all(edit players, longest_retellings(count => close_words(count).join(" ")))
   players
 }

@@ -1,6 +1,8 @@
 // How the scripts seat a party and play its game. A scenario only chooses the guests and the words.
 import net
-import ./clients { Client, code_in }
+import ./clients { Client, NoRoom }
+
+pub const max_players = 32
 
 // ## Words
 
@@ -29,20 +31,74 @@ pub fn full_line(count: Size, letter: Str) -> Text {
     .join(" ")
 }
 
+// ## Guests
+
+// A guest marks the first three words of their story.
+pub data Guest { name: Text, story: Text }
+
+// So many guests, who all tell this story.
+pub fn guests(size: Size, story: Str, name: fn(Int) -> Text = short_name) -> List<Guest> {
+  List.filled_by(size, at => Guest { name: name(at), story })
+}
+
+pub fn short_name(at: Int) -> Text { "P{at}" }
+
+// With its letters of four bytes each, and with full lines, a page comes to about 200 KB.
+pub fn long_name(at: Int) -> Text { "{"\u{1d400}".repeat(18)}{at}" }
+
 // ## Getting ready
+// These fail with NoRoom if the server is full.
 
-// Returns a party's players, who are ready to start, and its code.
-pub fn gather(port: net.Port, size: Size, name: Str = "P") -> (List<Client>, Text) {
-  var players = List<Client>(), code = ""
-  for seat in 0..size {
-    var player = Client(port)
-    code = code_in(player.say(if seat == 0 { "host {name}0" } else { "join {code} {name}{seat}" }))
-    player.ask("story {long_words(100)}", "ok:")
-    player.ask("mark {long_words(100).words().list()[..3].join(" ")}", "ok:")
-    players.push(player)
+// Joins the party that has this code, or else hosts one, and tells the guest's story.
+pub fn sit_down(edit client: Client, code: Text?, guest: Guest) {
+  client.store(if code is some(known) { "join {known} {guest.name}" } else { "host {guest.name}" })
+  client.code = rest_of_line(edit client, "  Others type: join ").trim_suffix(" NAME")
+  client.rejoin_line = rest_of_line(edit client, "  If you get cut off, type: ")
+  client.store("story {guest.story}")
+}
+
+fn rest_of_line(edit client: Client, label: Str) -> Text {
+  line = client.read_line()
+  line.strip_prefix(label) else panic("`{label}` should begin: {line}")
+}
+
+// Returns a new player who has sat down, and is ready to start.
+pub fn get_ready(port: net.Port, code: Text?, guest: Guest) -> Client {
+  var player = Client(port)
+  sit_down(edit player, code, guest)
+  player.ask("mark {guest.story.words().list()[..3].join(" ")}", "ok: Your heirlooms")
+  player
+}
+
+// Returns the players of a new party, who are ready to start. The first is its host.
+pub fn gather(port: net.Port, party: [Guest]) -> List<Client> {
+  var players = List<Client>()
+  for guest in party { players.push(get_ready(port, players.first()?.code, guest)) }
+  players
+}
+
+pub fn start_game(port: net.Port, party: [Guest]) -> List<Client> {
+  var players = gather(port, party)
+  players[0].store("start")
+  players
+}
+
+// Leaves this story in one full lobby after another, until the server has no room. The stories stay
+// when their authors hang up, so this returns the lines that they rejoin with. `connect` opens a
+// connection to the lobby with that number.
+pub fn fill_lobbies<E>(story: Str, connect: fn(Int) -> Client fails E) -> List<Text> {
+  var rejoins = List<Text>(), lobby = 0
+  loop {
+    var code: Text? = none
+    for guest in guests(max_players, story) {
+      var client = connect(lobby)
+      sit_down(edit client, code, guest) catch NoRoom(_) { return rejoins }
+      code = client.code
+      rejoins.push(client.rejoin_line)
+    }
+
+    lobby += 1
   }
-
-  (players, code)
 }
 
 // ## Playing

@@ -3,12 +3,21 @@
 import net
 import tasks
 import ./clients { Client, no_room, with_server }
-import ./parties { full_line, gather, long_words, longest_retellings, retell_all }
+import ./parties {
+  full_line, gather, guests, long_name, long_words, longest_retellings, retell_all, short_name,
+}
 
 // Plays three full games, or as many as the server starts, up to their reveals.
-fn play_full_games(port: net.Port, name: Str, retelling: fn(Size) -> Text) -> List<List<Client>> {
+fn play_full_games(
+  port: net.Port,
+  name: fn(Int) -> Text,
+  retelling: fn(Size) -> Text,
+) -> List<List<Client>> {
   var lobbies = List<List<Client>>(), games = List<List<Client>>()
-  for _ in 0..3 { lobbies.push(gather(port, 32, name).0) }
+  for _ in 0..3 {
+    lobbies.push(gather(port, guests(32, long_words(100), name)))
+  }
+
   for edit players in lobbies {
     if players[0].say("start") != no_room { games.push(replace(edit players, [])) }
   }
@@ -37,7 +46,7 @@ fn hang_up_and_return(port: net.Port, edit players: List<Client>) {
 }
 
 fn reveal_to_one_reader(port: net.Port) {
-  var games = play_full_games(port, "P", long_words)
+  var games = play_full_games(port, short_name, long_words)
   for number in 1..=32 {
     for edit players in games { players[0].reveal(number, players.size) }
   }
@@ -47,7 +56,7 @@ fn reveal_to_one_reader(port: net.Port) {
 
 // A player who looks away for a few stories is less than 256 KiB behind, so they miss nothing.
 fn reveal_to_a_late_reader(port: net.Port) {
-  var games = play_full_games(port, "P", long_words)
+  var games = play_full_games(port, short_name, long_words)
   for number in 1..=32 {
     for edit players in games {
       players[0].reveal(number, players.size)
@@ -93,7 +102,7 @@ fn begin_stall(port: net.Port, edit players: List<Client>, stall: Stall) -> List
 // Long names and full lines make each page about 200 KB.
 fn reveal_despite(port: net.Port, stall: Stall) {
   Console.print("The others stall: {stall}.")
-  var games = play_full_games(port, "\u{1d400}".repeat(18), count => full_line(count, "x"))
+  var games = play_full_games(port, long_name, count => full_line(count, "x"))
   var extras = List<List<Client>>()
   for number in 1..=32 {
     for edit players in games {
