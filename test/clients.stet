@@ -1,4 +1,4 @@
-// What the scripts share: a built server with little memory, and players on real sockets.
+// What the scripts share: a built server, and players on real sockets.
 //
 // The program's path is in PROGRAM. Each server picks its own port, so several can run at once.
 import exec
@@ -80,11 +80,12 @@ pub fn Client.count_away(edit self, party_size: Size) -> Int {
   away
 }
 
-// Runs a scenario on a new server with this limit on its memory.
-pub fn with_server<E>(memory: Setting, scenario: fn(net.Port) fails E) {
+// Runs a scenario on a new server with this limit on its memory, if any.
+pub fn with_server<E>(memory: Setting?, scenario: fn(net.Port) fails E) {
   program = Env.get("PROGRAM") else panic("PROGRAM isn't set")
   command = exec.any_program(program, ["--listen", "127.0.0.1:0"])
-  limit: List<exec.EnvVar> = [exec.EnvVar { name: "STET_MEMORY", value: memory }]
+  var limit = List<exec.EnvVar>()
+  if memory is some(value) { limit.push(exec.EnvVar { name: "STET_MEMORY", value }) }
   :started(server) = exec.start(command, exec.Start {
     output: :pipe,
     error: :inherit,

@@ -1,25 +1,12 @@
 // Plays the largest games through the built server, several at once, on real sockets. Each has 32
 // players, whose stories fill a line with 100 long words and whose retellings keep only one of
 // them. In one more game, nearly everyone keeps going to bed and getting up.
-//
-// The program's path is in PROGRAM, and a free port is in PORT.
-import exec
 import net
-import settings
 import tasks
-import server/listener { Connection }
+import ./clients { Client, with_server }
+import ./parties { Guest, gather, max_players, short_name }
 
-const parties = 4
-const players = 32
-
-// Reads up to the next line that contains `wanted`, and returns that line.
-fn read_until(edit connection: Connection, wanted: Str) -> Text {
-  loop {
-    line = connection.read_line(1 << 16).utf8() else panic("a line isn't UTF-8")
-    if line.starts_with("sorry:") or line.starts_with("bye:") { panic("the server said: {line}") }
-    if line.contains(wanted) { return line }
-  }
-}
+const calm_parties = 4
 
 fn word_at(line: Str, index: Int) -> Text { line.words().get(index) else panic("a short line") }
 
@@ -28,49 +15,42 @@ fn version(tag: Str, count: Size) -> Text {
   "goat " + List.filled_by(count - 1, i => "{tag}w{i}".pad_end(40, 'x')).join(" ")
 }
 
-fn write_story(edit connection: Connection, seat: Int) {
-  story = version("p{seat}", 100)
-  connection.send("story {story}\nmark goat {word_at(story, 1)} {word_at(story, 2)}\n")
-  _ = read_until(edit connection, "ok: Your heirlooms")
-}
-
-fn retell(edit connection: Connection, prompt: Str, tag: Str) {
+fn retell(edit player: Client, prompt: Str, tag: Str) {
   most = Size.of(word_at(prompt, 8).trim_suffix(".").to_int() else -1) else panic("no limit")
-  connection.send("retell {version(tag, most)}\n")
+  player.send_unheard("retell {version(tag, most)}\n")
 }
 
-fn retell_and_watch(edit connection: Connection, seat: Int) {
+fn retell_and_watch(edit player: Client, seat: Int) {
   for turn in 0..4 {
-    prompt = read_until(edit connection, "turn: Retell these")
-    retell(edit connection, prompt, "p{seat}t{turn}")
+    prompt = player.wait_for("turn: Retell these")
+    retell(edit player, prompt, "p{seat}t{turn}")
   }
 
-  for number in 1..=players {
-    _ = read_until(edit connection, "turn: For story {number} of")
-    if seat == 0 { connection.send("next\n") }
-    _ = read_until(edit connection, "reveal: Story {number} of")
+  for number in 1..=max_players {
+    _ = player.wait_for("turn: For story {number} of")
+    if seat == 0 { player.send_unheard("next\n") }
+    _ = player.wait_for("reveal: Story {number} of")
   }
 
-  _ = read_until(edit connection, "reveal: Final scores:")
-  row = read_until(edit connection, " P{seat} ")
+  _ = player.wait_for("reveal: Final scores:")
+  var row = ""
+  while not row.contains(" P{seat} ") { row = player.wait_for("  ") }
   if row.words().list() != ["1.", "P{seat}", "4"] { panic("everyone should tie on 4: {row}") }
 }
 
 // Everyone but P0 goes to bed, and then they all get up. Returns how many retellings each has left.
-fn toss_and_turn(edit connections: List<Connection>) -> Map<Text, Int> {
+fn toss_and_turn(edit players: List<Client>) -> Map<Text, Int> {
   for (line, news) in [("bed", "has gone to bed."), ("wake", "is up again.")] {
-    for seat in 1..players {
-      connections[seat].send("{line}\n")
-      connections[seat].flush()
-      for edit hearer in connections { _ = read_until(edit hearer, "news: P{seat} {news}") }
+    for seat in 1..players.size {
+      players[seat].send_unheard("{line}\n")
+      for edit hearer in players { _ = hearer.wait_for("news: P{seat} {news}") }
     }
   }
 
-  connections[1].send("look\n")
-  _ = read_until(edit connections[1], "ok: This is party")
+  players[1].ask("look", "ok: This is party")
   var left = Map<Text, Int>()
-  for _ in 0..players {
-    row = read_until(edit connections[1], "  P")
+  for _ in 0..players.size {
+    row = players[1].wait_for("  P")
     left[word_at(row, 0)] = if word_at(row, 1) == "done" {
       0
     } else {
@@ -82,32 +62,31 @@ fn toss_and_turn(edit connections: List<Connection>) -> Map<Text, Int> {
 }
 
 // Returns how many retellings that took.
-fn retell_until_home(edit connection: Connection, seat: Int) -> Int {
+fn retell_until_home(edit player: Client, seat: Int) -> Int {
   var turn = 0
   loop {
-    prompt = read_until(edit connection, "turn: ")
+    prompt = player.wait_for("turn: ")
     if prompt.starts_with("turn: For story 1 of") { return turn }
-    retell(edit connection, prompt, "p{seat}t{turn}")
+    retell(edit player, prompt, "p{seat}t{turn}")
     turn += 1
   }
 }
 
 // After the first time, P0 is the next teller of every story but their own, which is home. So
 // nobody else reads another, and later bedtimes cost them nothing.
-fn play_restlessly(edit connections: List<Connection>) {
-  left = toss_and_turn(edit connections)
-  if left["P0"] != players - 1 or left.values().sum() == left["P0"] {
+fn play_restlessly(edit players: List<Client>) {
+  left = toss_and_turn(edit players)
+  if left["P0"] != players.size - 1 or left.values().sum() == left["P0"] {
     panic("P0 should have every other story, and some stops should be back: {left}")
   }
 
   for _ in 0..10 {
-    if toss_and_turn(edit connections) != left { panic("a stop didn't come back") }
+    if toss_and_turn(edit players) != left { panic("a stop didn't come back") }
   }
 
-  connections[0].send("look\n")
-  _ = read_until(edit connections[0], "ok: This is party")
-  tasks.each(edit connections, (seat, connection) => {
-    count = retell_until_home(edit connection, seat)
+  players[0].ask("look", "ok: This is party")
+  tasks.each(edit players, (seat, player) => {
+    count = retell_until_home(edit player, seat)
     if count != left["P{seat}"] {
       panic("P{seat} retold {count} stories, and had {left["P{seat}"]}")
     }
@@ -115,38 +94,26 @@ fn play_restlessly(edit connections: List<Connection>) {
 }
 
 fn play_party(port: net.Port, is_restless: Bool) {
-  var sockets = List<net.Conn>(), connections = List<Connection>()
-  for _ in 0..=players { sockets.push(net.connect("127.0.0.1", port)) }
-  for socket in sockets { connections.push(listener.wrap_outgoing(socket.id(), 60s)) }
+  var players = gather(port, List.filled_by(max_players, at => Guest {
+    name: short_name(at),
+    story: version("p{at}", 100),
+  }))
 
-  connections[0].send("host P0\n")
-  code = word_at(read_until(edit connections[0], "Others type: join"), 3)
-  for seat in 0..players {
-    if seat > 0 { connections[seat].send("join {code} P{seat}\n") }
-    write_story(edit connections[seat], seat)
+  var extra = Client(port)
+  if extra.say("join {players[0].code} Late") != "sorry: That party is full." {
+    panic("a 33rd player got in")
   }
 
-  var extra = connections.pop() else panic("there's one more connection than there are seats")
-  extra.send("join {code} Late\n")
-  _ = read_until(edit extra, "hello:")
-  if extra.read_line(100) != "sorry: That party is full." { panic("a 33rd player got in") }
-
-  connections[0].send("start\n")
+  players[0].store("start")
   if is_restless {
-    play_restlessly(edit connections)
+    play_restlessly(edit players)
   } else {
-    tasks.each(edit connections, (seat, connection) => retell_and_watch(edit connection, seat))
+    tasks.each(edit players, (seat, player) => retell_and_watch(edit player, seat))
   }
 }
 
 fn main() {
-  program = Env.get("PROGRAM") else panic("PROGRAM isn't set")
-  port = settings.port("PORT") else panic("PORT isn't set")
-  command = exec.any_program(program, ["--listen", "127.0.0.1:{port}"])
-  :started(server) = exec.start(command, exec.Start { output: :pipe, error: :inherit })
-    else panic("the server didn't start")
-  if Exec.stream(server, :output)?.next() is none { panic("the server didn't start") }
-
-  _ = tasks.map_index(parties + 1, at => play_party(port, is_restless: at == parties))
-  if exec.stop(server, :term, 10s) is not :exited(0) { panic("the server didn't stop cleanly") }
+  with_server(memory: none, port => {
+    _ = tasks.map_index(calm_parties + 1, at => play_party(port, is_restless: at == calm_parties))
+  })
 }
