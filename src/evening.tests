@@ -1,6 +1,7 @@
 // Helpers that play a whole evening through the real parser and hub. They know only what the
 // players type and are sent, so the tests that use them share none of the game's rules.
 import shared_state
+import ./fixtures { Welcome, welcome_in }
 import ./hub { Caller, Shared }
 import ./mail { SessionId, on_the_wire }
 import ./protocol
@@ -36,11 +37,9 @@ pub fn Evening.arrive(edit self, name: Str) -> Size {
 
 fn connect() -> SessionId { shared_state.change(Shared, (hub, _) => hub.connect()) }
 
-pub fn Evening.code(self) -> Text { line_after(@guests[0].heard, "code is ").trim_suffix(".") }
+pub fn Evening.welcome(self, guest: Size) -> Welcome { welcome_in(@guests[guest].heard) }
 
-fn line_after(text: Str, label: Str) -> Text {
-  (text.cut_text(label).1 else panic("no `{label}` in: {text}")).lines()[0]
-}
+pub fn Evening.code(self) -> Text { @welcome(0).code }
 
 // Types a line for one guest, and returns what they're sent. The others read their mail too.
 pub fn Evening.say(edit self, guest: Size, line: Str) -> Text {
@@ -101,13 +100,7 @@ pub fn Evening.hang_up(edit self, guest: Size) {
   @read_mail()
 }
 
-pub fn Evening.key_of(self, guest: Size) -> Text {
-  line_after(@guests[guest].heard, "cut off, type: rejoin {@code()} ")
-}
-
-pub fn Evening.rejoin(edit self, guest: Size) {
-  _ = @say(guest, "rejoin {@code()} {@key_of(guest)}")
-}
+pub fn Evening.rejoin(edit self, guest: Size) { _ = @say(guest, @welcome(guest).rejoin_line()) }
 
 pub fn Evening.is_home(self) -> Bool {
   @guests.any(guest => guest.heard.contains("turn: For story 1 of"))

@@ -1,3 +1,4 @@
+// Samples, and readers of what the server prints, for the tests of several modules.
 import ./story { Tale }
 import ./words { Telling }
 
@@ -14,6 +15,22 @@ pub const apostrophes: List<Text> = [
   "\u{2032}",
   "\u{ff07}",
 ]
+
+// What a player is given when they host or join.
+pub data Welcome { code: Text, key: Text }
+
+pub fn Welcome.rejoin_line(self) -> Text { "rejoin {@code} {@key}" }
+
+// The first welcome in what a client was sent. Its three lines have to agree on the code.
+pub fn find_welcome(heard: Str) -> Welcome? {
+  (code, rest) = (try heard.cut_text("Your party's code is ").1).cut('.')
+  hints = "\n  Others type: join {code} NAME\n  If you get cut off, type: rejoin {code} "
+  Welcome { code, key: (try rest?.strip_prefix(hints)).cut('\n').0 }
+}
+
+pub fn welcome_in(heard: Str) -> Welcome {
+  find_welcome(heard) else panic("no welcome in: {heard}")
+}
 
 // A tale whose versions are by seats 0, 1, 2 and so on.
 pub fn tale_of(versions: [Text]) -> Tale {

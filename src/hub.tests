@@ -1,3 +1,5 @@
+import ./fixtures { find_welcome }
+
 fn Hub.host_from(edit self, source: u64) {
   var tx = Tx.for_test()
   @handle(edit tx, Caller { session: @connect(), source, now: Clock.monotonic() }, :host("Ann"))
@@ -67,9 +69,7 @@ fn Hub.type_line(edit self, edit terminals: List<Terminal>, client: Client, line
   self = draft
   for edit terminal in terminals {
     piece = @take_piece(terminal.session)  // No message here needs two.
-    if piece.text.cut_text("cut off, type: ").1 is some(rest) {
-      terminal.rejoin_line = rest.lines()[0]
-    }
+    if find_welcome(piece.text) is some(welcome) { terminal.rejoin_line = welcome.rejoin_line() }
 
     if piece.is_last { @reconnect(edit terminal) }
   }

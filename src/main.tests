@@ -4,6 +4,7 @@ import runtime
 import tasks
 import server/listener
 import server/scenarios { checkpoint, close, send_sigterm, wait, write_bytes }
+import ./fixtures { Welcome, welcome_in }
 
 fn with_server(scenario: fn()) {
   scenarios.run(main, settings: ["--listen", "0.0.0.0:8090"], scenario)
@@ -17,13 +18,10 @@ fn say(connection: Str, line: Str) -> Text {
 // Returns what has arrived on the named connection since it was last read.
 fn hear(connection: Str) -> Text { write_bytes(connection, "", 100ms).bytes().utf8_lossy() }
 
-// Returns the word that follows `label` in `text`.
-fn word_after(text: Str, label: Str) -> Text {
-  rest = text.cut_text(label).1 else panic("no `{label}` in: {text}")
-  (rest.words().first() else panic("nothing follows `{label}`")).trim_suffix(".")
-}
+// These name the connection after its player.
+fn host(name: Str) -> Welcome { welcome_in(say(name, "host {name}")) }
 
-fn host(name: Str) -> Text { word_after(say(name, "host {name}"), "code is ") }
+fn join(code: Str, name: Str) -> Welcome { welcome_in(say(name, "join {code} {name}")) }
 
 // What one player types. These share no word with each other or with the server's messages, so a
 // test can tell who was shown what.
@@ -51,7 +49,7 @@ const home = "news: Every story is home.\nturn: For story 1 of 3, one of you typ
 
 // Gets the family ready to start, and returns the party's code.
 fn gather() -> Text {
-  code = host("Ann")
+  code = host("Ann").code
   for relative in family {
     if relative.name != "Ann" { _ = say(relative.name, "join {code} {relative.name}") }
     _ = say(relative.name, "story {relative.story}")
@@ -77,7 +75,7 @@ fn first_words(text: Str, count: Size) -> Text { text.words().list().first_items
 
 test "a game starts once everyone has a story and three heirlooms" with scenarios {
   with_server(() => {
-    code = host("Ann")
+    code = host("Ann").code
     expect say("Ann", "mark a b c") == "sorry: Tell your story first. Type: story TEXT\n"
     expect say("Ann", "story Too short")
       == "sorry: That's 2 words, and it needs at least 7. Try again.\n"
@@ -223,7 +221,7 @@ test "a player can be tucked in once they've gone, or held a story for three min
 
 test "a name is the same with either apostrophe" with scenarios {
   with_server(() => {
-    code = host("Ann")
+    code = host("Ann").code
     _ = say("phone", "join {code} O’Neill")
     close("phone")
     expect say("twin", "join {code} O'Neill")
@@ -249,7 +247,7 @@ test "before the game, a sleeper leaves the party and frees their name" with sce
 test "only a player's own key gets their seat back, with the story that they had" with scenarios {
   with_server(() => {
     code = gather()
-    key = word_after(say("Dot", "join {code} Dot"), "rejoin {code} ")
+    key = join(code, "Dot").key
     _ = say("Dot", "story Dad reversed his van into our pond twice")
     _ = say("Dot", "mark van pond twice")
     received = story_in(say("Dot", "start")) else panic("no story")
@@ -257,7 +255,7 @@ test "only a player's own key gets their seat back, with the story that they had
 
     refused = write_bytes("thief", "rejoin {code} {each("", key[1..], "Dot")}\n", 1s)
     expect refused.bytes().contains("sorry: That isn't the key") and refused.is_closed()
-    expect say("lost", "rejoin {host("Zed")} {key}").contains("sorry: That isn't the key")
+    expect say("lost", "rejoin {host("Zed").code} {key}").contains("sorry: That isn't the key")
 
     expect story_in(say("phone", "rejoin {code} {key}")) == received
     expect hear("Ann").ends_with("news: Dot has disconnected.\nnews: Dot is back.\n")
@@ -271,9 +269,7 @@ test "only a player's own key gets their seat back, with the story that they had
 
 test "of two who use one key at once, one keeps the seat" with scenarios {
   with_server(() => {
-    welcome = say("Ann", "host Ann")
-    code = word_after(welcome, "code is ")
-    line = "rejoin {code} {word_after(welcome, "rejoin {code} ")}"
+    line = host("Ann").rejoin_line()
     replies = simulate(only: [], () => tasks.map_index(2, i => say("{i}", line) + hear("{i}")))
     expect replies.count(reply => reply.contains("bye: You've rejoined")) == 1
   })
@@ -355,7 +351,7 @@ test "of several who make one ruling at once, one makes it, and everyone hears o
 test "after the reveal players can start afresh, and the old party is still there" with scenarios {
   with_server(() => {
     code = gather()
-    key = word_after(say("Dot", "join {code} Dot"), "rejoin {code} ")
+    key = join(code, "Dot").key
     for line in [
       "story Dad reversed his van into our pond",
       "mark van pond dad",
@@ -371,7 +367,7 @@ test "after the reveal players can start afresh, and the old party is still ther
     expect say("Ann", "host Ann") == "sorry: You're in a party already.\n"
     _ = say("Ann", "next")
 
-    again = host("Ann")
+    again = host("Ann").code
     expect say("Bob", "join AAAAAA Bob").ends_with("sorry: No party has that code.\n")
     expect say("Bob", "scores").starts_with("ok: Final scores:")
     expect say("Bob", "join {again} Bob").starts_with("ok: Welcome, Bob.")
@@ -384,7 +380,7 @@ test "after the reveal players can start afresh, and the old party is still ther
 
 test "a party is kept while anyone is connected, and for a day after that" with scenarios {
   with_server(() => {
-    code = host("Ann")
+    code = host("Ann").code
     wait(48h)
     close("Ann")
     wait(23h)
@@ -397,15 +393,15 @@ test "a party is kept while anyone is connected, and for a day after that" with 
 
 test "each party gets its own code" with scenarios {
   with_server(() => {
-    code = host("Ann")
+    code = host("Ann").code
     expect code.size == 6
-    expect host("Bob") != code
+    expect host("Bob").code != code
   })
 }
 
 test "relatives join by the code, and only their own party hears of it" with scenarios {
   with_server(() => {
-    code = host("Ann")
+    code = host("Ann").code
     _ = host("Zed")
     expect say("Bob", "look").contains("sorry: You aren't in a party.")
     expect say("Bob", "join AAAAAA Bob") == "sorry: No party has that code.\n"
@@ -457,7 +453,7 @@ Internet is Net {
 test "a stranger gets thirty guesses at a code, and then can't tell a right one" with scenarios {
   with Net = Internet {} {
     with_server(() => {
-      code = host("Ann")
+      code = host("Ann").code
       verb = each("join", "rejoin")
       guesses = say("guesser", "{verb} AAAAAA Eve\n".repeat(40))
       expect guesses.count("sorry: No party has that code.") == 30
@@ -505,7 +501,7 @@ fn say_from(place: Place, lines: [Text]) -> Text {
 test "a client on this machine gets thirty guesses too, and other addresses keep theirs"
     with scenarios {
   with_server(() => {
-    code = host("Ann")
+    code = host("Ann").code
     _ = hear("guesser") + hear("again")
     expect say("guesser", "join AAAAAA Eve\n".repeat(40))
       == no_such_party.repeat(30) + out_of_guesses.repeat(10)
@@ -519,13 +515,11 @@ test "a client on this machine gets thirty guesses too, and other addresses keep
 test "at an address that's out of guesses, a player's key still works, and so does host"
     with scenarios {
   with_server(() => {
-    welcome = say("Ann", "host Ann")
-    code = word_after(welcome, "code is ")
+    Welcome { code, key } = host("Ann")
     _ = hear("phone")
     _ = say("guesser", "join AAAAAA Eve\n".repeat(40))
     expect say("phone", "rejoin {code} {"0".repeat(32)}") == out_of_guesses
-    expect say("phone", "rejoin {code} {word_after(welcome, "rejoin {code} ")}")
-      .starts_with("ok: Welcome back, Ann.\n")
+    expect say("phone", "rejoin {code} {key}").starts_with("ok: Welcome back, Ann.\n")
     expect say("Dot", "host Dot").contains("ok: Welcome, Dot. Your party's code is")
   })
 }
@@ -549,9 +543,7 @@ test "every address has thirty guesses and one more every two seconds, however i
   guesses_left: Few,
 ) with scenarios {
   with_server(() => {
-    welcome = say("Ann", "host Ann")
-    code = word_after(welcome, "code is ")
-    key = word_after(welcome, "rejoin {code} ")
+    Welcome { code, key } = host("Ann")
     for place in Place.all {
       _ = say_from(place, List.filled(30 - guesses_left, "join AAAAAA Eve"))
     }
@@ -596,7 +588,7 @@ test "guesses from many connections at once share the thirty" with scenarios {
 
 test "of several who ask for one name at once, one gets it" with scenarios {
   with_server(() => {
-    code = host("Ann")
+    code = host("Ann").code
     replies = simulate(only: [], () => tasks.map_index(3, i => say("{i}", "join {code} Bob")))
     expect replies.count(reply => reply.contains("ok: Welcome")) == 1
     expect replies.count(reply => reply.contains("has that name")) == 2
@@ -643,14 +635,13 @@ test "a player can stop to think partway through a line" with scenarios {
 
 test "wherever a client goes quiet, it's disconnected just if it isn't in a party" with scenarios {
   with_server(() => {
-    welcome = say("Ann", "host Ann")
-    code = word_after(welcome, "code is ")
+    Welcome { code, key } = host("Ann")
     (opening, is_player) = each(
       ("help", false),
       ("join {code} Ann", false),
       ("host Bob", true),
       ("join {code} Bob", true),
-      ("rejoin {code} {word_after(welcome, "rejoin {code} ")}", true),
+      ("rejoin {code} {key}", true),
     )
     unfinished = each("", "sto", "look\r", "blah ".repeat(2000))
     _ = write_bytes("quiet", "{opening}\n{unfinished}", 1s)
@@ -673,7 +664,7 @@ const long_name = "\u{1d400}".repeat(20)
 
 test "a client gets all of its mail until it's 256 KiB behind, and then a goodbye" with scenarios {
   with_server(() => {
-    code = host("Ann")
+    code = host("Ann").code
     _ = say("busy", "join {code} {long_name}")
     _ = hear("Ann")
     make_news("busy", 9)
@@ -688,8 +679,7 @@ test "a client gets all of its mail until it's 256 KiB behind, and then a goodby
 
 test "however a connection ends, its player is shown as away and can rejoin" with scenarios {
   with_server(() => {
-    welcome = say("Ann", "host Ann")
-    code = word_after(welcome, "code is ")
+    Welcome { code, key } = host("Ann")
     _ = say("busy", "join {code} {long_name}")
     make_news("busy", each(0, 4, 14))  // She's up to date, or behind, or too far behind.
     match each("hangs up", "quits", "stays quiet") {
@@ -704,8 +694,7 @@ test "however a connection ends, its player is shown as away and can rejoin" wit
     expect say("busy", "look")
       .lines()
       .any(line => line.words().list() == ["Ann", "writing", "away"])
-    expect say("phone", "rejoin {code} {word_after(welcome, "rejoin {code} ")}")
-      .contains("ok: Welcome back, Ann.")
+    expect say("phone", "rejoin {code} {key}").contains("ok: Welcome back, Ann.")
   })
 }
 

@@ -21,7 +21,7 @@ test "every command knows a player by any spelling of their name" {
 test "a key that's wrong in any one place gets nobody's seat" {
   var evening = Evening(2)
   evening.hang_up(1)
-  key = evening.key_of(1)
+  key = evening.welcome(1).key
   for at in 0..key.size {
     changed = key[..at] + (if key[at] == '0' { "1" } else { "0" }) + key[at + 1..]
     for wrong in [changed, copy key[..at], key + "0"] {

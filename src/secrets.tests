@@ -67,7 +67,7 @@ fn sent_to(viewer: Size, world: World, size: Size, script: Script) -> (Text, Map
     // Someone else's key would get the viewer that seat, and its stories.
     sent = evening.guests[viewer].heard
     for guest in 0..size {
-      expect sent.contains(evening.key_of(guest)) == (guest == viewer)
+      expect sent.contains(evening.welcome(guest).key) == (guest == viewer)
     }
 
     (sent, lengths)

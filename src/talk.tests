@@ -3,6 +3,7 @@ import net
 import runtime
 import tasks
 import server/scenarios
+import ./fixtures { Welcome, welcome_in }
 import ./main
 
 fn with_server(scenario: fn()) {
@@ -17,7 +18,12 @@ const tick = 100ms
 const full_speed = 10_000_000
 
 // `pace` is how many bytes it reads in a second.
-type Client { socket: net.Conn, pace: Int = full_speed, heard: List<u8> = [], key: Text = "" }
+type Client {
+  socket: net.Conn,
+  pace: Int = full_speed,
+  heard: List<u8> = [],
+  welcome: Welcome = Welcome { code: "", key: "" },
+}
 
 fn Client.new() -> Client {
   Client { socket: net.connect("127.0.0.1", 8090) catch e { panic("couldn't connect: {e}") } }
@@ -55,17 +61,13 @@ fn pass(edit clients: List<Client>, time: Duration) {
   }
 }
 
-fn line_after(text: Str, label: Str) -> Text {
-  (text.cut_text(label).1 else panic("no `{label}` in: {text}")).lines()[0]
-}
-
 // A party whose players have all told this story, and marked its first three words.
 fn gather(names: [Text], story: Str) -> List<Client> {
   var party = List<Client>()
   for name in names {
     var client = Client()
-    welcome = client.say(if party.is_empty() { "host {name}" } else { party[0].join_line(name) })
-    client.key = line_after(welcome, "cut off, type: rejoin ")
+    line = if party.is_empty() { "host {name}" } else { party[0].join_line(name) }
+    client.welcome = welcome_in(client.say(line))
     expect client.say("story {story}\nmark {story.words().list()[..3].join(" ")}")
       .contains("ok: Your heirlooms")
     party.push(client)
@@ -74,7 +76,7 @@ fn gather(names: [Text], story: Str) -> List<Client> {
   party
 }
 
-fn Client.join_line(self, name: Str) -> Text { "join {@key.cut(' ').0} {name}" }
+fn Client.join_line(self, name: Str) -> Text { "join {@welcome.code} {name}" }
 
 const trio: List<Text> = ["Ann", "Bob", "Cy"]
 const letters = "a b c d e f g"
@@ -233,7 +235,7 @@ test "going to bed and getting up over and over costs nobody their story" with s
     var family = start_long_game()
     flood(edit family, "bed\nwake\n".repeat(2000))
     var phone = Client()
-    expect phone.say("rejoin {family[2].key}").contains("ok: Welcome back, Cy.")
+    expect phone.say(family[2].welcome.rejoin_line()).contains("ok: Welcome back, Cy.")
     for at, name in trio[..2] {
       expect family[at].count("news: Cy is up again.\n") == 2000
       expect phone.say("tuck {name}").ends_with("sorry: {name} {still_awake}")
@@ -312,9 +314,9 @@ fn pester(pest: Client, nuisance: Nuisance) {
   match nuisance {
     :getting_ready => send_all(socket, "story {letters}\nmark a b c\n".repeat(1400))
     :joining => for _ in 0..760 {
-      visit("{pest.join_line(long_name[16..] + pest.key.last_bytes(4))}\nbed")
+      visit("{pest.join_line(long_name[16..] + pest.welcome.key.last_bytes(4))}\nbed")
     }
-    :rejoining => for _ in 0..700 { visit("rejoin {pest.key}") }
+    :rejoining => for _ in 0..700 { visit(pest.welcome.rejoin_line()) }
     :getting_up => send_all(socket, "bed\nwake\n".repeat(700))
     :revealing => send_all(socket, "next\n".repeat(5))
     :ruling => {

@@ -131,7 +131,7 @@ test "a skipped stop comes back, and the story's holder is told the new range" {
 fn Evening.cy_rejoins(edit self) -> Text {
   cy = @guest("Cy")
   @hang_up(cy)
-  @say(cy, "rejoin {@code()} {@key_of(cy)}")
+  @say(cy, @welcome(cy).rejoin_line())
 }
 
 test "a sleeper who rejoins is told how to get up, and stays in bed until he does" {
