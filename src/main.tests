@@ -4,66 +4,10 @@ import runtime
 import tasks
 import server/listener
 import server/scenarios { checkpoint, close, send_sigterm, wait, write_bytes }
-import ./fixtures { Welcome, welcome_in }
-
-fn with_server(scenario: fn()) {
-  scenarios.run(main, settings: ["--listen", "0.0.0.0:8090"], scenario)
-}
-
-// Sends a line on the named connection, and returns what arrives.
-fn say(connection: Str, line: Str) -> Text {
-  write_bytes(connection, "{line}\n", 1s).bytes().utf8_lossy()
-}
-
-// Returns what has arrived on the named connection since it was last read.
-fn hear(connection: Str) -> Text { write_bytes(connection, "", 100ms).bytes().utf8_lossy() }
-
-// These name the connection after its player.
-fn host(name: Str) -> Welcome { welcome_in(say(name, "host {name}")) }
-
-fn join(code: Str, name: Str) -> Welcome { welcome_in(say(name, "join {code} {name}")) }
-
-// What one player types. These share no word with each other or with the server's messages, so a
-// test can tell who was shown what.
-data Relative { name: Text, story: Text, heirlooms: Text }
-
-const family: List<Relative> = [
-  Relative {
-    name: "Ann",
-    story: "Grandpa traded our only goat for some leaky canoe early Tuesday morning.",
-    heirlooms: "goat canoe Tuesday",
-  },
-  Relative {
-    name: "Bob",
-    story: "Mum hid burnt turkey inside Uncle Joe's piano until Easter came around.",
-    heirlooms: "turkey piano Easter",
-  },
-  Relative {
-    name: "Cy",
-    story: "Nana once raced twelve nuns across Dublin riding somebody else's stolen tricycle.",
-    heirlooms: "nuns Dublin tricycle",
-  },
-]
+import ./fixtures { Welcome }
+import ./scenes { family, gather, hear, host, hush, join, long_name, say, with_server }
 
 const home = "news: Every story is home.\nturn: For story 1 of 3, one of you type: next\n"
-
-// Gets the family ready to start, and returns the party's code.
-fn gather() -> Text {
-  code = host("Ann").code
-  for relative in family {
-    if relative.name != "Ann" { _ = say(relative.name, "join {code} {relative.name}") }
-    _ = say(relative.name, "story {relative.story}")
-    expect say(relative.name, "mark {relative.heirlooms}").contains("ok: Your heirlooms")
-  }
-
-  hush()
-  code
-}
-
-// Reads and drops what has arrived for the family.
-fn hush() {
-  for relative in family { _ = hear(relative.name) }
-}
 
 // Returns the story in the last prompt of `text`.
 fn story_in(text: Str) -> Text? {
@@ -484,7 +428,7 @@ type Place = loopback | next_door
 fn say_from(place: Place, lines: [Text]) -> Text {
   machine = if place is :loopback { scenarios.main_host() } else { scenarios.host("next-door") }
   machine.run_function(() => {
-    socket = net.connect(if place is :loopback { "127.0.0.1" } else { "10.0.0.1" }, 8090)
+    socket = net.connect(if place is :loopback { "127.0.0.1" } else { "10.0.0.1" }, scenes.port)
     var connection = listener.wrap_outgoing(socket.id(), 1s), reply = ""
     for line in lines {
       connection.send("{line}\n")
@@ -659,8 +603,6 @@ fn make_news(connection: Str, batches: Int) {
   wait(6s)  // Whoever hasn't read any of it has now stalled.
   _ = hear(connection)
 }
-
-const long_name = "\u{1d400}".repeat(20)
 
 test "a client gets all of its mail until it's 256 KiB behind, and then a goodbye" with scenarios {
   with_server(() => {

@@ -3,100 +3,12 @@ import net
 import runtime
 import tasks
 import server/scenarios
-import ./fixtures { Welcome, welcome_in }
-import ./main
-
-fn with_server(scenario: fn()) {
-  scenarios.run(
-    main.main,
-    settings: ["--listen", "0.0.0.0:8090"],
-    () => scenarios.main_host().run_function(scenario),
-  )
+import ./readers {
+  Client, full_speed, gather, letters, pass, reach_reveal, tick, trio, with_readers,
 }
-
-const tick = 100ms
-const full_speed = 10_000_000
-
-// `pace` is how many bytes it reads in a second.
-type Client {
-  socket: net.Conn,
-  pace: Int = full_speed,
-  heard: List<u8> = [],
-  welcome: Welcome = Welcome { code: "", key: "" },
-}
-
-fn Client.new() -> Client {
-  Client { socket: net.connect("127.0.0.1", 8090) catch e { panic("couldn't connect: {e}") } }
-}
-
-fn Client.send(self, lines: Str) { _ = Net.write(@socket, "{lines}\n") }
-
-// Reads a tick's worth.
-fn Client.read(edit self) {
-  goal = @heard.size + @pace / 10
-  while @heard.size < goal
-    and Net.read_some(@socket, edit @heard, goal - @heard.size) is :ok(count)
-    and count > 0 {}
-}
-
-fn Client.count(self, text: Str) -> Int { @heard.utf8_lossy().count(text) }
-
-fn Client.is_cut_off(self) -> Bool { @heard.contains("bye:") or Net.peek(@socket) is :broken }
-
-// Sends lines, and returns what has arrived a tick later.
-fn Client.say(edit self, lines: Str) -> Text {
-  @read()
-  known = @heard.size
-  @send(lines)
-  _ = tasks.sleep(tick)
-  @read()
-  @heard[known..].utf8_lossy()
-}
-
-// Everyone reads at their own pace for this long.
-fn pass(edit clients: List<Client>, time: Duration) {
-  end = Clock.monotonic() + time
-  while Clock.monotonic() < end and tasks.sleep(tick) is :woke {
-    for edit client in clients { client.read() }
-  }
-}
-
-// A party whose players have all told this story, and marked its first three words.
-fn gather(names: [Text], story: Str) -> List<Client> {
-  var party = List<Client>()
-  for name in names {
-    var client = Client()
-    line = if party.is_empty() { "host {name}" } else { party[0].join_line(name) }
-    client.welcome = welcome_in(client.say(line))
-    expect client.say("story {story}\nmark {story.words().list()[..3].join(" ")}")
-      .contains("ok: Your heirlooms")
-    party.push(client)
-  }
-
-  party
-}
-
-fn Client.join_line(self, name: Str) -> Text { "join {@welcome.code} {name}" }
-
-const trio: List<Text> = ["Ann", "Bob", "Cy"]
-const letters = "a b c d e f g"
-
-// Ann, Bob and Cy, once every story is home.
-fn reach_reveal() -> List<Client> {
-  var family = gather(trio, letters)
-  _ = family[0].say("start")
-  for text in ["a b goats d", "a b goats"] {
-    for edit player in family {
-      expect player.say("retell {text}").contains("ok: Passed on.")
-    }
-  }
-
-  family
-}
+import ./scenes { long_name }
 
 // ## Memory that's short
-
-const long_name = "\u{1d400}".repeat(20)
 
 // Adds two strangers. The first has 230 KB of news to read at this pace, and memory is now short.
 fn hold_memory(edit clients: List<Client>, pace: Int) {
@@ -108,7 +20,7 @@ fn hold_memory(edit clients: List<Client>, pace: Int) {
 }
 
 test "a player whose command is waiting for memory is still sent his mail" with scenarios {
-  with_server(() => {
+  with_readers(() => {
     var clients = reach_reveal()
     hold_memory(edit clients, 20_000)
     clients[1].send("scores")
@@ -141,7 +53,7 @@ type Events = List<Event> where it.size <= 8
 // While memory is short, whoever reads gets every page and every reply. A stranger holds their
 // commands up, and is dropped just if he isn't reading.
 fn expect_readers_are_served(events: [Event], is_stranger_reading: Bool) {
-  with_server(() => {
+  with_readers(() => {
     var clients = reach_reveal()
     hold_memory(edit clients, if is_stranger_reading { 20_000 } else { 0 })
     for event in events {
@@ -231,7 +143,7 @@ fn start_long_game() -> List<Client> {
 
 test "going to bed and getting up over and over costs nobody their story" with scenarios {
   set_time_limit(120s)
-  with_server(() => {
+  with_readers(() => {
     var family = start_long_game()
     flood(edit family, "bed\nwake\n".repeat(2000))
     var phone = Client()
@@ -247,7 +159,7 @@ test "going to bed and getting up over and over costs nobody their story" with s
 
 test "getting ready over and over doesn't remove a guest from the lobby" with scenarios {
   set_time_limit(120s)
-  with_server(() => {
+  with_readers(() => {
     var pair = gather(["Ann", "Bob"], letters)
     pair[0].pace = steady
     flood(edit pair, "story {letters}\nmark a b c\n".repeat(7000))
@@ -268,7 +180,7 @@ fn author_and_reader() -> List<Client> {
 
 test "a reader hears of every ruling, however many are made" with scenarios {
   set_time_limit(120s)
-  with_server(() => {
+  with_readers(() => {
     var pair = author_and_reader()
     flood(edit pair, "allow 1 goats goat\ndisallow 1 goats\n".repeat(3000))
     expect pair[0].count(` allows "goats"`) == 3000 and pair[0].count(` takes back "goats"`) == 3000
@@ -352,7 +264,7 @@ test "whatever the others send, a player who keeps reading misses nothing" with 
   set_time_limit(120s)
   nuisance = each(Nuisance.all)
   pace = each(steady, 20_000)
-  with_server(() => {
+  with_readers(() => {
     pair = suffer(nuisance, pace)
     expect not pair.any(client => client.is_cut_off())
     expect pair[0].heard.size > 400_000
@@ -364,7 +276,7 @@ test "whatever the others send, a player who stops reading is dropped, and they 
     with scenarios {
   set_time_limit(120s)
   nuisance = each(Nuisance.all)
-  with_server(() => {
+  with_readers(() => {
     pair = suffer(nuisance, pace: 0)
     expect pair[0].heard.ends_with("\nbye: You fell too far behind.\n")
     expect not pair[1].is_cut_off() and pair[1].heard.size > 400_000
@@ -373,7 +285,7 @@ test "whatever the others send, a player who stops reading is dropped, and they 
 
 test "a flood that never ends keeps nobody from playing" with scenarios {
   set_time_limit(120s)
-  with_server(() => {
+  with_readers(() => {
     var family = start_long_game()
     cy = family.pop() else panic("there are three")
     tasks.cancel_when(
