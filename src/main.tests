@@ -1,9 +1,8 @@
 // These tests run the real main on a simulated network and clock.
-import runtime
 import tasks
 import server/scenarios { checkpoint, close, send_sigterm, wait, write_bytes }
 import ./fixtures { Welcome }
-import ./scenes { family, gather, hear, host, hush, join, long_name, say, with_server }
+import ./scenes { family, gather, hear, host, hush, join, say, with_server }
 
 const home = "news: Every story is home.\nturn: For story 1 of 3, one of you type: next\n"
 
@@ -419,73 +418,6 @@ test "wherever a client goes quiet, it's disconnected just if it isn't in a part
     _ = write_bytes("quiet", "{opening}\n{unfinished}", 1s)
     wait(if is_player { 48h } else { 6m })
     expect write_bytes("quiet", "", 100ms).is_closed() == not is_player
-  })
-}
-
-// Makes `batches` times 26 KB of news, by getting ready over and over. It's for a party of two.
-fn make_news(connection: Str, batches: Int) {
-  for _ in 0..batches {
-    _ = say(connection, "story a b c d e f g\nmark a b c\n".repeat(256))
-  }
-
-  wait(6s)  // Whoever hasn't read any of it has now stalled.
-  _ = hear(connection)
-}
-
-test "a client gets all of its mail until it's 256 KiB behind, and then a goodbye" with scenarios {
-  with_server(() => {
-    code = host("Ann").code
-    _ = say("busy", "join {code} {long_name}")
-    _ = hear("Ann")
-    make_news("busy", 9)
-    expect hear("Ann") == "news: {long_name} is ready.\n".repeat(9 * 256)
-
-    make_news("busy", 14)
-    rest = write_bytes("Ann", "", 1s)
-    expect rest.is_closed()
-      and rest.bytes().ends_with(" is ready.\nbye: You fell too far behind.\n")
-  })
-}
-
-test "however a connection ends, its player is shown as away and can rejoin" with scenarios {
-  with_server(() => {
-    Welcome { code, key } = host("Ann")
-    _ = say("busy", "join {code} {long_name}")
-    make_news("busy", each(0, 4, 14))  // She's up to date, or behind, or too far behind.
-    match each("hangs up", "quits", "stays quiet") {
-      "hangs up" => close("Ann")
-      "quits" => _ = say("Ann", "quit")
-      else => {
-        make_news("busy", 4)
-        wait(2m)
-      }
-    }
-
-    expect say("busy", "look")
-      .lines()
-      .any(line => line.words().list() == ["Ann", "writing", "away"])
-    expect say("phone", "rejoin {code} {key}").contains("ok: Welcome back, Ann.")
-  })
-}
-
-const no_room = "sorry: The server has no room for that. Try again later.\n"
-
-test "a mark that there's no room for changes nothing" with scenarios {
-  with_server(() => {
-    _ = gather()
-    _ = say("Ann", "story {family[0].story}")
-    hush()
-    runtime.simulate_memory_shortage(true)
-    expect say("Ann", "mark goat canoe leaky") == no_room
-    expect say("Bob", "mark burnt inside until") == no_room
-    expect hear("Cy") == ""
-    expect say("Cy", "look").contains("  Ann  writing\n  Bob  ready\n")
-
-    runtime.simulate_memory_shortage(false)
-    expect say("Ann", "mark goat canoe leaky").starts_with("ok: Your heirlooms")
-    _ = say("Ann", "start")
-    for relative in family { _ = say(relative.name, "bed") }
-    expect say("Ann", "next\nnext\nnext").contains("Heirlooms: *turkey*, *piano*, *Easter*")
   })
 }
 

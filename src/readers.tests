@@ -60,7 +60,7 @@ pub fn pass(edit clients: List<Client>, time: Duration) {
 }
 
 // A party whose players have all told this story, and marked its first three words.
-pub fn gather(names: [Text], story: Str) -> List<Client> {
+pub fn gather_readers(names: [Text], story: Str) -> List<Client> {
   var party = List<Client>()
   for name in names {
     var client = Client()
@@ -81,7 +81,7 @@ pub const letters = "a b c d e f g"
 
 // Ann, Bob and Cy, once every story is home.
 pub fn reach_reveal() -> List<Client> {
-  var family = gather(trio, letters)
+  var family = gather_readers(trio, letters)
   _ = family[0].say("start")
   for text in ["a b goats d", "a b goats"] {
     for edit player in family {

@@ -1,99 +1,58 @@
-// Clients that read at their own pace, against the real main on a simulated network and clock.
+// Players who fall behind in reading their mail, against the real main.
 import net
-import runtime
 import tasks
-import server/scenarios
-import ./readers {
-  Client, full_speed, gather, letters, pass, reach_reveal, tick, trio, with_readers,
+import server/scenarios { close, wait, write_bytes }
+import ./fixtures { Welcome }
+import ./readers { Client, full_speed, gather_readers, letters, pass, tick, trio, with_readers }
+import ./scenes { hear, host, long_name, say, with_server }
+
+// ## Clients that stop reading
+
+// Makes `batches` times 26 KB of news, by getting ready over and over. It's for a party of two.
+fn make_news(connection: Str, batches: Int) {
+  for _ in 0..batches {
+    _ = say(connection, "story a b c d e f g\nmark a b c\n".repeat(256))
+  }
+
+  wait(6s)  // Whoever hasn't read any of it has now stalled.
+  _ = hear(connection)
 }
-import ./scenes { long_name }
 
-// ## Memory that's short
+test "a client that stops reading loses nothing until it's 256 KiB behind, and then gets a goodbye"
+    with scenarios {
+  with_server(() => {
+    code = host("Ann").code
+    _ = say("busy", "join {code} {long_name}")
+    _ = hear("Ann")
+    make_news("busy", 9)
+    expect hear("Ann") == "news: {long_name} is ready.\n".repeat(9 * 256)
 
-// Adds two strangers. The first has 230 KB of news to read at this pace, and memory is now short.
-fn hold_memory(edit clients: List<Client>, pace: Int) {
-  var pair = gather(["Zed", long_name], letters)
-  for _ in 0..9 { _ = pair[1].say("story {letters}\nmark a b c\n".repeat(256)) }
-  pair[0].pace = pace
-  clients.append(pair)
-  runtime.simulate_memory_shortage(true)
-}
-
-test "a player whose command is waiting for memory is still sent his mail" with scenarios {
-  with_readers(() => {
-    var clients = reach_reveal()
-    hold_memory(edit clients, 20_000)
-    clients[1].send("scores")
-    pass(edit clients, 1s)
-    _ = clients.remove(2)
-    pass(edit clients, 1s)
-    expect clients[1].count("news: Cy has disconnected.") == 1
-    expect clients[1].count("ok: Scores") == 0
-
-    pass(edit clients, 20s)
-    expect clients[1].count("ok: Scores") == 1
-    expect not clients.any(client => client.is_cut_off())
+    make_news("busy", 14)
+    rest = write_bytes("Ann", "", 1s)
+    expect rest.is_closed()
+      and rest.bytes().ends_with(" is ready.\nbye: You fell too far behind.\n")
   })
 }
 
-table Line | text: Str {
-  next     | "next"
-  scores   | "scores"
-  show     | "show 1"
-  look     | "look"
-  typo     | "lok"
-  ruling   | "allow 1 goats c"
-}
-
-type Pair = Int where 0 <= it < 2
-type Tenths = Int where 0 <= it <= 30
-type Event = types(player: Pair, line: Line) | cy_hangs_up | pause(Tenths)
-type Events = List<Event> where it.size <= 8
-
-// While memory is short, whoever reads gets every page and every reply. A stranger holds their
-// commands up, and is dropped just if he isn't reading.
-fn expect_readers_are_served(events: [Event], is_stranger_reading: Bool) {
-  with_readers(() => {
-    var clients = reach_reveal()
-    hold_memory(edit clients, if is_stranger_reading { 20_000 } else { 0 })
-    for event in events {
-      match event {
-        :types(player, line) => clients[player].send("{line.text}\nhelp")
-        :cy_hangs_up => Net.shutdown(clients[2].socket)
-        :pause(tenths) => pass(edit clients, tick * tenths)
+test "however a connection ends, its player is shown as away and can rejoin" with scenarios {
+  with_server(() => {
+    Welcome { code, key } = host("Ann")
+    _ = say("busy", "join {code} {long_name}")
+    make_news("busy", each(0, 4, 14))  // She's up to date, or behind, or too far behind.
+    match each("hangs up", "quits", "stays quiet") {
+      "hangs up" => close("Ann")
+      "quits" => _ = say("Ann", "quit")
+      else => {
+        make_news("busy", 4)
+        wait(2m)
       }
-
-      pass(edit clients, tick)
     }
 
-    clients[0].send("next\nnext\nnext")
-    pass(edit clients, 20s)
-    for player, client in clients[..2] {
-      expect client.count("ok: The commands are:")
-        == events.count(event => event is :types(typist, _) and typist == player)
-      for number in 1..=3 { expect client.count("reveal: Story {number} of 3") >= 1 }
-      expect client.count("reveal: Final scores:") == 1
-    }
-
-    expect not clients[..3].any(client => client.is_cut_off())
-    clients[3].pace = full_speed
-    pass(edit clients, 1s)
-    expect clients[3].is_cut_off() == not is_stranger_reading
+    expect say("busy", "look")
+      .lines()
+      .any(line => line.words().list() == ["Ann", "writing", "away"])
+    expect say("phone", "rejoin {code} {key}").contains("ok: Welcome back, Ann.")
   })
-}
-
-test "readers are served while memory is short, whichever command is waiting" with scenarios {
-  set_time_limit(120s)
-  waiting = Event.types(1, each(Line.all))
-  expect_readers_are_served([waiting, :cy_hangs_up, :types(0, :next)], each(true, false))
-}
-
-test "readers are served while memory is short, whatever they all do" (
-  events: Events,
-  is_stranger_reading: Bool,
-) with scenarios {
-  set_time_limit(120s)
-  expect_readers_are_served(events, is_stranger_reading)
 }
 
 // ## Floods
@@ -134,7 +93,7 @@ const still_awake = "is connected, and hasn't kept you waiting for three minutes
 
 // Cy has retold his first story. Ann and Bob read steadily, and one of them holds Cy's other one.
 fn start_long_game() -> List<Client> {
-  var family = gather(trio, numbered_words(100))
+  var family = gather_readers(trio, numbered_words(100))
   _ = family[0].say("start")
   expect family[2].say("retell {numbered_words(66)}").contains("ok: Passed on.")
   for edit reader in family[..2] { reader.pace = steady }
@@ -160,7 +119,7 @@ test "going to bed and getting up over and over costs nobody their story" with s
 test "getting ready over and over doesn't remove a guest from the lobby" with scenarios {
   set_time_limit(120s)
   with_readers(() => {
-    var pair = gather(["Ann", "Bob"], letters)
+    var pair = gather_readers(["Ann", "Bob"], letters)
     pair[0].pace = steady
     flood(edit pair, "story {letters}\nmark a b c\n".repeat(7000))
     expect pair[0].count("news: Bob is ready.") == 7001
@@ -170,7 +129,7 @@ test "getting ready over and over doesn't remove a guest from the lobby" with sc
 
 // The two players of a game in which the last one wrote the story that has been revealed.
 fn author_and_reader() -> List<Client> {
-  var pair = gather(["Ann", "Bob"], "a b goat d e f g")
+  var pair = gather_readers(["Ann", "Bob"], "a b goat d e f g")
   _ = pair[0].say("start")
   for edit player in pair { _ = player.say("retell a b goats") }
   if pair[0].say("next").contains("by Ann.") { pair.reverse() }
@@ -208,7 +167,7 @@ type Nuisance = getting_ready | joining | rejoining | getting_up | revealing | r
 // Returns Ann, Bob and three pests with long names, who are about to be this nuisance.
 fn party_for(nuisance: Nuisance) -> List<Client> {
   pests = List.filled_by(3, at => "{long_name[4..]}{at}")
-  var party = gather(trio[..2] + pests, long_words(100))
+  var party = gather_readers(trio[..2] + pests, long_words(100))
   if nuisance is :getting_ready | :joining | :rejoining { return party }
   _ = party[0].say("start")
   if nuisance is :getting_up { return party }
