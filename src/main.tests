@@ -1,7 +1,6 @@
-// These tests run the real main on a simulated network and clock.
+// A family's evening from `host` to the reveal, against the real main.
 import tasks
-import server/scenarios { checkpoint, close, send_sigterm, wait, write_bytes }
-import ./fixtures { Welcome }
+import server/scenarios { close, wait, write_bytes }
 import ./scenes { family, gather, hear, host, hush, join, say, with_server }
 
 const home = "news: Every story is home.\nturn: For story 1 of 3, one of you type: next\n"
@@ -13,6 +12,66 @@ fn story_in(text: Str) -> Text? {
 }
 
 fn first_words(text: Str, count: Size) -> Text { text.words().list().first_items(count).join(" ") }
+
+// ## Parties and their lobbies
+
+test "each party gets its own code" with scenarios {
+  with_server(() => {
+    code = host("Ann").code
+    expect code.size == 6
+    expect host("Bob").code != code
+  })
+}
+
+test "relatives join by the code, and only their own party hears of it" with scenarios {
+  with_server(() => {
+    code = host("Ann").code
+    _ = host("Zed")
+    expect say("Bob", "look").contains("sorry: You aren't in a party.")
+    expect say("Bob", "join AAAAAA Bob") == "sorry: No party has that code.\n"
+    expect say("Bob", "join {code} ANN") == "sorry: Someone at that party has that name.\n"
+    expect say("Bob", "join {code} Bob").starts_with("ok: Welcome, Bob.")
+    expect say("Bob", "host Bob") == "sorry: You're in a party already.\n"
+    expect hear("Ann") == "news: Bob has joined.\n"
+
+    close("Bob")
+    expect hear("Ann") == "news: Bob has disconnected.\n"
+    expect hear("Zed") == ""
+  })
+}
+
+test "a name is the same with either apostrophe" with scenarios {
+  with_server(() => {
+    code = host("Ann").code
+    _ = say("phone", "join {code} O’Neill")
+    close("phone")
+    expect say("twin", "join {code} O'Neill")
+      .ends_with("sorry: Someone at that party has that name.\n")
+    expect say("Ann", "tuck O'Neill").contains("news: Ann has tucked O’Neill in.")
+  })
+}
+
+test "of several who ask for one name at once, one gets it" with scenarios {
+  with_server(() => {
+    code = host("Ann").code
+    replies = simulate(only: [], () => tasks.map_index(3, i => say("{i}", "join {code} Bob")))
+    expect replies.count(reply => reply.contains("ok: Welcome")) == 1
+    expect replies.count(reply => reply.contains("has that name")) == 2
+  })
+}
+
+test "a party is kept while anyone is connected, and for a day after that" with scenarios {
+  with_server(() => {
+    code = host("Ann").code
+    wait(48h)
+    close("Ann")
+    wait(23h)
+    expect say("Bob", "join {code} Bob").contains("ok: Welcome")
+    close("Bob")
+    wait(25h)
+    expect say("Cy", "join {code} Cy").contains("sorry: No party has that code.")
+  })
+}
 
 test "a game starts once everyone has a story and three heirlooms" with scenarios {
   with_server(() => {
@@ -39,6 +98,8 @@ test "a game starts once everyone has a story and three heirlooms" with scenario
     expect say("Cy", "join {code} Cy").ends_with("sorry: The game has already started.\n")
   })
 }
+
+// ## Retelling
 
 test "an overlong retelling is sent back, and nobody else hears of it" with scenarios {
   with_server(() => {
@@ -84,6 +145,8 @@ test "playing at once, each relative hears only the versions just before theirs"
     }
   })
 }
+
+// ## Bedtime
 
 test "the game goes on without a player who goes to bed, and so does their story" with scenarios {
   with_server(() => {
@@ -160,17 +223,6 @@ test "a player can be tucked in once they've gone, or held a story for three min
   })
 }
 
-test "a name is the same with either apostrophe" with scenarios {
-  with_server(() => {
-    code = host("Ann").code
-    _ = say("phone", "join {code} O’Neill")
-    close("phone")
-    expect say("twin", "join {code} O'Neill")
-      .ends_with("sorry: Someone at that party has that name.\n")
-    expect say("Ann", "tuck O'Neill").contains("news: Ann has tucked O’Neill in.")
-  })
-}
-
 test "before the game, a sleeper leaves the party and frees their name" with scenarios {
   with_server(() => {
     code = gather()
@@ -184,6 +236,8 @@ test "before the game, a sleeper leaves the party and frees their name" with sce
     expect say("new Bob", "join {code} Bob").contains("ok: Welcome")
   })
 }
+
+// ## Rejoining
 
 test "only a player's own key gets their seat back, with the story that they had" with scenarios {
   with_server(() => {
@@ -215,6 +269,8 @@ test "of two who use one key at once, one keeps the seat" with scenarios {
     expect replies.count(reply => reply.contains("bye: You've rejoined")) == 1
   })
 }
+
+// ## The reveal
 
 test "nobody can peek while a story is on its way, even if they're done or in bed" with scenarios {
   with_server(() => {
@@ -316,118 +372,5 @@ test "after the reveal players can start afresh, and the old party is still ther
     expect say("Dot next morning", "rejoin {code} {key}").contains("show NUMBER")
     expect say("Dot next morning", "show 4").starts_with("reveal: Story 4 of 4")
     expect hear("Ann") == "news: Bob has joined.\n"
-  })
-}
-
-test "a party is kept while anyone is connected, and for a day after that" with scenarios {
-  with_server(() => {
-    code = host("Ann").code
-    wait(48h)
-    close("Ann")
-    wait(23h)
-    expect say("Bob", "join {code} Bob").contains("ok: Welcome")
-    close("Bob")
-    wait(25h)
-    expect say("Cy", "join {code} Cy").contains("sorry: No party has that code.")
-  })
-}
-
-test "each party gets its own code" with scenarios {
-  with_server(() => {
-    code = host("Ann").code
-    expect code.size == 6
-    expect host("Bob").code != code
-  })
-}
-
-test "relatives join by the code, and only their own party hears of it" with scenarios {
-  with_server(() => {
-    code = host("Ann").code
-    _ = host("Zed")
-    expect say("Bob", "look").contains("sorry: You aren't in a party.")
-    expect say("Bob", "join AAAAAA Bob") == "sorry: No party has that code.\n"
-    expect say("Bob", "join {code} ANN") == "sorry: Someone at that party has that name.\n"
-    expect say("Bob", "join {code} Bob").starts_with("ok: Welcome, Bob.")
-    expect say("Bob", "host Bob") == "sorry: You're in a party already.\n"
-    expect hear("Ann") == "news: Bob has joined.\n"
-
-    close("Bob")
-    expect hear("Ann") == "news: Bob has disconnected.\n"
-    expect hear("Zed") == ""
-  })
-}
-
-test "of several who ask for one name at once, one gets it" with scenarios {
-  with_server(() => {
-    code = host("Ann").code
-    replies = simulate(only: [], () => tasks.map_index(3, i => say("{i}", "join {code} Bob")))
-    expect replies.count(reply => reply.contains("ok: Welcome")) == 1
-    expect replies.count(reply => reply.contains("has that name")) == 2
-  })
-}
-
-test "a player's typos and endless lines are sent back, and they stay connected" with scenarios {
-  with_server(() => {
-    _ = host("Ann")
-    expect say("Ann", "lok") == "sorry: I don't know that command. Type: help\n"
-    expect say("Ann", "blah ".repeat(2000)) == "sorry: That's far too long. Try a shorter one.\n"
-    expect say("Ann", "help").starts_with("ok: The commands are:\n  host NAME")
-    expect write_bytes("Ann", "quit\n", 1s).is_closed()
-  })
-}
-
-test "a stranger's line that isn't a command closes the connection" with scenarios {
-  with_server(() => {
-    expect hear("a").starts_with("hello:")
-    reply = write_bytes("a", "EHLO mail\nhost Ann\n", 1s)
-    expect reply.is_closed()
-    expect not reply.bytes().contains("code is")
-  })
-}
-
-test "a quiet stranger is disconnected, and a quiet player isn't" with scenarios {
-  with_server(() => {
-    _ = host("Ann")
-    _ = hear("stranger")
-    wait(6m)
-    expect hear("stranger") == "bye: You were quiet for too long.\n"
-    expect say("Ann", "look").starts_with("ok: This is party")
-  })
-}
-
-test "a player can stop to think partway through a line" with scenarios {
-  with_server(() => {
-    _ = host("Ann")
-    _ = write_bytes("Ann", "story Grandpa traded our", 1s)
-    wait(6m)
-    expect say("Ann", " goat for a canoe").starts_with("ok: I have your story.")
-  })
-}
-
-test "wherever a client goes quiet, it's disconnected just if it isn't in a party" with scenarios {
-  with_server(() => {
-    Welcome { code, key } = host("Ann")
-    (opening, is_player) = each(
-      ("help", false),
-      ("join {code} Ann", false),
-      ("host Bob", true),
-      ("join {code} Bob", true),
-      ("rejoin {code} {key}", true),
-    )
-    unfinished = each("", "sto", "look\r", "blah ".repeat(2000))
-    _ = write_bytes("quiet", "{opening}\n{unfinished}", 1s)
-    wait(if is_player { 48h } else { 6m })
-    expect write_bytes("quiet", "", 100ms).is_closed() == not is_player
-  })
-}
-
-test "a shutdown says goodbye, and doesn't wait for an idle player" with scenarios {
-  with_server(() => {
-    _ = host("Ann")
-    since = checkpoint()
-    send_sigterm()
-    expect since.exit_codes() == [0]
-    expect checkpoint().at - since.at < 1000
-    expect hear("Ann") == "bye: The server is shutting down.\n"
   })
 }
