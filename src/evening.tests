@@ -106,6 +106,26 @@ pub fn Evening.is_home(self) -> Bool {
   @guests.any(guest => guest.heard.contains("turn: For story 1 of"))
 }
 
+// All that each guest can look up about the party.
+pub fn Evening.record(edit self) -> List<Text> {
+  var lookups: List<Text> = ["look", "scores"], answers = List<Text>()
+  for at, guest in @guests { lookups += ["show {at + 1}", "scores {guest.name}"] }
+  for guest in 0..@guests.size {
+    for line in lookups { answers.push(@say(guest, line)) }
+  }
+
+  answers
+}
+
+// The line is sent back for this reason. Nobody else hears of that, and it changes nothing.
+pub fn Evening.expect_refusal(edit self, guest: Size, line: Str, why: Str) {
+  record = @record()
+  known = @guests.map(each => each.heard.size)
+  expect @say(guest, line) == "sorry: {why}\n"
+  for at, other in @guests { expect at == guest or other.heard.size == known[at] }
+  expect @record() == record
+}
+
 // ## Scripted games
 
 // Everyone tells the story that `story_of` gives them, in the order that they joined, and P0

@@ -64,24 +64,8 @@ fn Evening.points_of(edit self, name: Str) -> Int {
   @say(bob, "scores {name}").words().get(3)?.to_int() else panic("a ledger begins with its total")
 }
 
-// All that can be looked up about the game.
-fn Evening.record(edit self) -> Text {
-  ["show 1", "show 2", "show 3", "scores", "scores Ann", "scores Bob", "scores Cy"]
-    .map(line => @say(bob, line))
-    .join("")
-}
-
 fn Evening.rules(edit self, guest: Size, line: Str) {
   expect @say(guest, line).starts_with("news:")
-}
-
-// Nobody else hears of a refusal, and it changes nothing.
-fn Evening.is_refused(edit self, guest: Size, line: Str, why: Str) {
-  record = @record()
-  known = @guests.map(each => each.heard.size)
-  expect @say(guest, line) == "sorry: {why}\n"
-  for at, other in @guests { expect at == guest or other.heard.size == known[at] }
-  expect @record() == record
 }
 
 test "a ruling on a story that isn't revealed gets the refusal that show gets" {
@@ -200,10 +184,10 @@ test "a ruling that's refused says why" {
     ("disallow 3 boat", `"boat" hasn't been allowed in that story.`),
     ("disallow 3 goat", `"goat" hasn't been allowed in that story.`),
   ] {
-    evening.is_refused(ann, line, why)
+    evening.expect_refusal(ann, line, why)
   }
 
-  evening.is_refused(cy, "allow 3 boat canoe", ann_is_here)
+  evening.expect_refusal(cy, "allow 3 boat canoe", ann_is_here)
 }
 
 test "a word that's in the original can be allowed, before the other stories are revealed" {
@@ -243,16 +227,16 @@ test "help lists both commands" {
 test "while the author is away the others rule, but not in their own favor" {
   var evening = all_revealed()
   evening.hang_up(ann)
-  evening.is_refused(bob, "allow 3 goats goat", own_gain)
+  evening.expect_refusal(bob, "allow 3 goats goat", own_gain)
   expect evening.say(cy, "allow 3 goats goat")
     .starts_with("news: Cy allows \"goats\" for *goat* in story 3.\n")
   expect evening.points() == (1, 1)
-  evening.is_refused(cy, "disallow 3 goats", own_gain)
+  evening.expect_refusal(cy, "disallow 3 goats", own_gain)
 
   evening.rejoin(ann)
   expect evening.points() == (1, 1)
   expect evening.say(ann, "show 3").contains("\n  Allowed for *goat*: goats (Cy)\n")
-  evening.is_refused(bob, "disallow 3 goats", ann_is_here)
+  evening.expect_refusal(bob, "disallow 3 goats", ann_is_here)
   _ = evening.say(ann, "disallow 3 goats")
   for guest in evening.guests {
     expect guest.heard.ends_with("""
@@ -272,9 +256,9 @@ test "the author's rulings stand when they leave for another party" {
   expect evening.points() == (0, 6)
   _ = evening.say(ann, "host Ann")
   why = "The story's author made that ruling, so only they can take it back."
-  evening.is_refused(bob, "disallow 3 canoes", why)
+  evening.expect_refusal(bob, "disallow 3 canoes", why)
   for guest in [bob, cy] {
-    evening.is_refused(guest, "allow 3 Granddad Grandpa", own_gain)
+    evening.expect_refusal(guest, "allow 3 Granddad Grandpa", own_gain)
   }
 
   // She hears no more from her old party.

@@ -155,31 +155,29 @@ test "the welcome has one line once he's up, or once every story is home" {
   }
 }
 
-// Nobody else hears of a refusal, and it changes nothing.
-fn Evening.cant_wake(edit self, name: Str, why: Str) {
-  looks = names[..3].map(each => @types(each, "look"))
-  expect @all_hear(name, "wake")
-    == names[..3].map(each => if each == name { "sorry: {why}\n" } else { "" })
-  expect names[..3].map(each => @types(each, "look")) == looks
-}
-
 test "nobody gets up in the lobby" {
   var evening = gather(3)
-  evening.cant_wake(names[each(0..3)], "The game hasn't started, so nobody is in bed.")
+  evening.expect_refusal(each(0..3), "wake", "The game hasn't started, so nobody is in bed.")
 }
 
 test "nobody gets up who is awake" {
   var evening = start(3)
   for line in ["bed", "wake", "bed", "wake"] { _ = evening.types("Cy", line) }
   expect evening.status("Cy") == "1 to retell"
-  for name in ["Cy", "Ann"] { evening.cant_wake(name, "You're awake already.") }
+  for name in ["Cy", "Ann"] {
+    evening.expect_refusal(evening.guest(name), "wake", "You're awake already.")
+  }
 }
 
 test "nobody gets up once every story is home" {
   var evening = start(3)
   _ = evening.types("Cy", "bed")
   _ = evening.finish()
-  evening.cant_wake("Cy", "Every story is home, so it's too late to get up.")
+  evening.expect_refusal(
+    evening.guest("Cy"),
+    "wake",
+    "Every story is home, so it's too late to get up.",
+  )
 }
 
 test "getting up works with no stop to come back, and the riser rules on his own story" {
