@@ -106,6 +106,11 @@ pub fn Evening.is_home(self) -> Bool {
   @guests.any(guest => guest.heard.contains("turn: For story 1 of"))
 }
 
+// The total at the top of a player's ledger, which Bob asks for.
+pub fn Evening.points_of(edit self, name: Str) -> Int {
+  @say(bob, "scores {name}").words().get(3)?.to_int() else panic("a ledger begins with its total")
+}
+
 // All that each guest can look up about the party.
 pub fn Evening.record(edit self) -> List<Text> {
   var lookups: List<Text> = ["look", "scores"], answers = List<Text>()
@@ -139,6 +144,28 @@ pub fn start_game(size: Size, story_of: fn(Size) -> Text) -> Evening {
 
   _ = evening.say(0, "start")
   evening
+}
+
+// The guests' numbers, where they arrive in this order.
+pub const ann = 0
+pub const bob = 1
+pub const cy = 2
+
+// Starts a game in which Ann tells this story and Bob is the first to retell it. The seating is
+// random, so that can take a few parties.
+pub fn start_with_anns_story(names: [Text], story: Str, heirlooms: Str) -> Evening {
+  loop {
+    var evening = Evening(0)
+    for name in names {
+      guest = evening.arrive(name)
+      _ = evening.say(guest, "story {if guest == ann { story } else { "a b c d e f g" }}")
+      expect evening.say(guest, "mark {if guest == ann { heirlooms } else { "a b c" }}")
+        .starts_with("ok:")
+    }
+
+    _ = evening.say(ann, "start")
+    if evening.guests[bob].prompt?.received == story { return evening }
+  }
 }
 
 pub type PartySize = Int where 2 <= it <= 7

@@ -16,6 +16,8 @@ pub const apostrophes: List<Text> = [
   "\u{ff07}",
 ]
 
+pub const canoe_story = "On Tuesday Grandpa traded our goat for a canoe"
+
 // What a player is given when they host or join.
 pub data Welcome { code: Text, key: Text }
 

@@ -1,38 +1,17 @@
 // What players see when the family rules on close calls, through the real parser and hub.
-import ./evening { Evening }
+import ./evening { Evening, ann, bob, cy, start_with_anns_story }
 import ./hub { Shared }
 
 with Shared = hub.new()
-
-const ann = 0
-const bob = 1
-const cy = 2
 
 const anns_story = "On Tuesday Grandpa traded our goat for a leaky old canoe and two oars"
 const ann_is_here = "It's Ann's story, and Ann is here to rule on it."
 const own_gain = "That would raise your own score, so it's for someone else to rule."
 const not_revealed = "sorry: No story with that number has been revealed.\n"
 
-// Starts a game in which Ann tells this story and Bob is the first to retell it. The seating is
-// random, so that can take a few parties.
-fn start(names: [Text], story: Str, heirlooms: Str) -> Evening {
-  loop {
-    var evening = Evening(0)
-    for name in names {
-      guest = evening.arrive(name)
-      _ = evening.say(guest, "story {if guest == ann { story } else { "a b c d e f g" }}")
-      expect evening.say(guest, "mark {if guest == ann { heirlooms } else { "a b c" }}")
-        .starts_with("ok:")
-    }
-
-    _ = evening.say(ann, "start")
-    if evening.guests[bob].prompt?.received == story { return evening }
-  }
-}
-
 // Only Cy's retelling of Ann's story is still to come. Nobody scores in the other two.
 fn nearly_home() -> Evening {
-  var evening = start(["Ann", "Bob", "Cy"], anns_story, "Grandpa goat canoe")
+  var evening = start_with_anns_story(["Ann", "Bob", "Cy"], anns_story, "Grandpa goat canoe")
   for (guest, text) in [
     (bob, "Granddad traded our goats for a leaky boat"),
     (ann, "w x y z"),
@@ -59,10 +38,6 @@ fn all_revealed() -> Evening {
 
 // Bob's points and Cy's.
 fn Evening.points(edit self) -> (Int, Int) { (@points_of("Bob"), @points_of("Cy")) }
-
-fn Evening.points_of(edit self, name: Str) -> Int {
-  @say(bob, "scores {name}").words().get(3)?.to_int() else panic("a ledger begins with its total")
-}
 
 fn Evening.rules(edit self, guest: Size, line: Str) {
   expect @say(guest, line).starts_with("news:")
@@ -192,7 +167,7 @@ test "a ruling that's refused says why" {
 
 test "a word that's in the original can be allowed, before the other stories are revealed" {
   story = "Our goats got out and one goat ate Aunt May's blueberry pie"
-  var evening = start(["Ann", "Bob"], story, "goat blueberry pie")
+  var evening = start_with_anns_story(["Ann", "Bob"], story, "goat blueberry pie")
   _ = evening.say(bob, "retell Goats escaped, one goat ate blueberries and pies")
   _ = evening.say(ann, "retell x y z")
   page = evening.say(ann, "next")
@@ -284,47 +259,4 @@ test "an author who is in bed rules, and so do the others" {
   expect evening.points() == (0, 3)
   evening.rules(ann, "allow 3 boat canoe")
   expect evening.points() == (1, 3)
-}
-
-// ## Pasted words
-
-const short_story = "On Tuesday Grandpa traded our goat for a canoe"
-
-// Bob retells Ann's story in a game of two. Returns both pages of the reveal.
-fn Evening.retell_and_reveal(edit self, text: Str) -> Text {
-  expect @say(bob, "retell {text}").starts_with("ok: Passed on.")
-  _ = @say(ann, "retell x y z")
-  @say(bob, "next") + @say(bob, "next")
-}
-
-test "a soft hyphen or a word joiner doesn't split a word in a retelling" {
-  var evening = start(["Ann", "Bob"], short_story, "Grandpa goat canoe")
-  for separator in ["-", "\u{200b}"] {
-    expect evening.say(bob, "retell Grand{separator}pa traded our goat for canoe")
-      == "sorry: That's 7 words, and the limit is 6. Try again.\n"
-  }
-
-  joiner = each("\u{ad}", "\u{2060}", "\u{feff}")
-  expect evening.retell_and_reveal("Grand{joiner}pa traded our goat for canoe").contains("""
-      Bob  lost: Tuesday
-           scored: +1 kept *Grandpa* (word 1), +1 kept *goat* (word 4), +1 kept
-           *canoe* (word 6)
-    """)
-}
-
-test "a soft hyphen or a word joiner doesn't split a word in a story or a mark" {
-  pasted = "Grand{each("\u{ad}", "\u{2060}", "\u{feff}")}pa"
-  (told, marked) = each((pasted, "Grandpa"), ("Grandpa", pasted))
-  var evening = start(["Ann", "Bob"], short_story.replace("Grandpa", told), "{marked} goat canoe")
-  expect evening.guests[bob].heard.contains("turn: Retell these 9 words")
-  _ = evening.retell_and_reveal("Grandpa traded goat canoe")
-  expect evening.points_of("Bob") == 3
-}
-
-test "a soft hyphen or a word joiner doesn't split a word in a ruling" {
-  var evening = all_revealed()
-  joiner = each("\u{ad}", "\u{2060}", "\u{feff}")
-  expect evening.say(ann, "allow 3 Grand{joiner}dad Grand{joiner}pa")
-    .starts_with(`news: Ann allows "Granddad" for *Grandpa*`)
-  evening.rules(ann, "disallow 3 Gr{joiner}anddad")
 }
