@@ -55,6 +55,35 @@ test "however a connection ends, its player is shown as away and can rejoin" wit
   })
 }
 
+test "only the commands that make news wait for a player who has stopped reading" with scenarios {
+  with_readers(() => {
+    var family = gather_readers(trio, letters)
+    family[0].pace = 0
+    began = Clock.monotonic()
+
+    // Bob gets ready over and over, until some of a batch goes unanswered.
+    batch = "story {letters}\nmark a b c\n".repeat(256)
+    while family[1].say(batch).count("ok: Your heirlooms") == 256 { family[2].read() }
+
+    expect family[2].say("look").starts_with("ok: This is party")
+    expect family[2].say("help").starts_with("ok: The commands are:")
+    expect family[2].say("story {letters}").starts_with("ok: I have your story.")
+
+    family[2].heard.clear()
+    family[2].send("mark a b c\nlook")
+    pass(edit family, began + 5s - Clock.monotonic())
+    expect family[2].heard.is_empty()
+
+    // Ann is dropped, though she can't be told so until she reads.
+    pass(edit family, 2s)
+    expect family[2].messages("ok:")
+      == ["ok: Your heirlooms are locked away.", "ok: This is party {family[2].welcome.code}."]
+    family[0].pace = full_speed
+    pass(edit family, 1s)
+    expect family[0].heard.ends_with("\nbye: You fell too far behind.\n")
+  })
+}
+
 // ## Floods
 
 const steady = 200_000

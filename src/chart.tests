@@ -1,4 +1,4 @@
-import ./fixtures { printed_for, tale_of }
+import ./fixtures { canoe_story, printed_for, tale_of }
 
 const names: List<Text> = ["Ann", "Bob", "Zoë", "Grandma"]
 const marks = ascii_set("*+^~,")
@@ -81,6 +81,44 @@ test "bringing a word back doesn't make its neighbor look moved" {
 test "a word that really moved is marked" {
   expect row(fair_tale("Ma sold the goat last year", "sold the goat Ma"), 2)
     == ["sold", "the", "*goat*", "~Ma"]
+}
+
+test "an extra copy is marked as moved and scores nothing, and filler is listed if it's an heirloom" {
+  tale = Tale {
+    ..tale_of([canoe_story.replace("our", "the"), "goat goat for a canoe"]),
+    heirlooms: ["the", "goat", "canoe"],
+  }
+
+  expect row(tale, 1) == ["*goat*", "~*goat*", "for", "a", "*canoe*"]
+  expect verdict(tale, 1) == [
+    "lost: Tuesday, Grandpa, traded, *the*",
+    "scored: +1 kept *goat* (word 1), +1 kept *canoe* (word 5)",
+  ]
+}
+
+// The canoe is lost in the first retelling, and so is Tuesday.
+fn canoe_tale(last: Str) -> Tale {
+  Tale {
+    ..tale_of([canoe_story, "Grandpa traded our goat", last]),
+    heirlooms: ["grandpa", "goat", "canoe"],
+  }
+}
+
+test "a word that's brought back out of order gets a new column" {
+  tale = canoe_tale("canoe Grandpa goat")
+  expect grids(tale, ["A ", "B ", "C "]).join("") == """
+    A On  Tuesday          *Grandpa* traded our *goat* for a   *canoe*
+    B --- ---              *Grandpa* traded our *goat* --- --- ---
+    C             ^*canoe* *Grandpa* ---    --- *goat*
+
+    """
+  expect verdict(tale, 2).last()
+    == "scored: +3 restored *canoe* (word 1), +1 kept *Grandpa* (word 2), +1 kept *goat* (word 3)"
+}
+
+test "a word that's brought back in order returns to its column" {
+  expect printed_columns(canoe_tale("Tuesday Grandpa goat"))[1].cells
+    == ["Tuesday", "---", "^Tuesday"]
 }
 
 // Words that are plain, heirlooms, filler, twice as wide as they look, and wider than the page.

@@ -1,6 +1,7 @@
 // What players see when a sleeper gets up, through the real parser and hub.
 import clock { FakeRandom }
-import ./evening { Evening, start_game }
+import ./evening { Evening, bob, cy, start_game, start_with_anns_story }
+import ./fixtures { canoe_story }
 import ./hub { Shared }
 
 with Shared = hub.new(), Random = FakeRandom.new()
@@ -129,9 +130,9 @@ test "a skipped stop comes back, and the story's holder is told the new range" {
 
 // Cy's connection drops, if it hasn't already. Returns what he's sent on a new one.
 fn Evening.cy_rejoins(edit self) -> Text {
-  cy = @guest("Cy")
-  @hang_up(cy)
-  @say(cy, @welcome(cy).rejoin_line())
+  guest = @guest("Cy")
+  @hang_up(guest)
+  @say(guest, @welcome(guest).rejoin_line())
 }
 
 test "a sleeper who rejoins is told how to get up, and stays in bed until he does" {
@@ -141,6 +142,18 @@ test "a sleeper who rejoins is told how to get up, and stays in bed until he doe
   expect evening.cy_rejoins() == "ok: Welcome back, Cy.\n  You're in bed. To get up, type: wake\n"
   expect evening.status("Cy") == "in bed"
   evening.plays_on_with_cy()
+}
+
+test "a player who is awake isn't told how to get up, though another is in bed" {
+  var evening = start_with_anns_story(names[..3], canoe_story, "Grandpa goat canoe")
+  _ = evening.say(cy, "bed")
+  evening.hang_up(bob)
+  expect evening.say(bob, evening.welcome(bob).rejoin_line()) == """
+    ok: Welcome back, Bob.
+    turn: Retell these 9 words in 3 to 6. Type: retell TEXT
+      {canoe_story}
+
+    """
 }
 
 test "the welcome has one line once he's up, or once every story is home" {

@@ -9,6 +9,8 @@ import ./parties {
   reveal_all, start_game,
 }
 
+const full = "bye: The server is full."
+
 const addresses: List<net.Host> = [
   "127.0.0.2", "127.0.0.3", "127.0.0.4", "127.0.0.5", "127.0.0.6", "127.0.0.7", "127.0.0.8",
   "127.0.0.9", "127.0.0.10", "127.0.0.11", "127.0.0.12", "127.0.0.13", "127.0.0.14", "127.0.0.15",
@@ -88,11 +90,45 @@ fn fill_and_squat(port: net.Port, squat: Squat, count: Size) -> List<Client> {
       :rejoin => guest.say(rejoins[at])
     }
 
-    if reply != "bye: The server is full." { squatters.push(guest) }
+    if reply != full { squatters.push(guest) }
   }
 
   _ = tasks.sleep(2s)  // The server's reading of its memory takes a moment to catch up.
   squatters
+}
+
+// ## Who gets in
+
+// **A crowded server lets in only a player who is coming back to a game,** and still serves those
+// who were there already.
+fn turn_newcomers_away(port: net.Port) {
+  playing = start_game(port, guests(2, family_story))
+  var waiting = gather(port, guests(2, family_story))
+  var strangers = List<Client>()
+  loop {
+    var guest = Client(port)
+    if guest.say("help") == full { break }
+    strangers.push(guest)
+  }
+
+  for line in [
+    "host Eve",
+    "join {waiting[0].code} Eve",
+    waiting[0].rejoin_line,
+    "rejoin {playing[0].code} {"0".repeat(32)}",
+  ] {
+    var newcomer = Client(port)
+    newcomer.ask(line, full)
+  }
+
+  var phone = Client(port)
+  phone.ask(playing[0].rejoin_line, "ok: Welcome back, P0.")
+  waiting[0].ask("start", "ok: Here we go.")
+
+  strangers.clear()
+  _ = tasks.sleep(2s)  // The server has to notice that they've gone.
+  var eve = Client(port)
+  eve.ask("host Eve", "ok: Welcome, Eve.")
 }
 
 // ## Slow readers
@@ -166,6 +202,7 @@ fn fill_in_every_way() {
 fn main() {
   _ = tasks.all(
     () => with_server("40M", port => reveal_beside_slow_readers(port)),
+    () => with_server("40M", port => turn_newcomers_away(port)),
     fill_in_every_way,
   )
 }
