@@ -6,6 +6,17 @@ import ./readers {
 }
 import ./scenes { family, gather, hear, hush, long_name, say, with_server }
 
+test "the reserves are those that the top of capacity.stet lists" {
+  needs: List<Need> = [
+    :new_data(8),
+    :new_data(0),
+    mail_need(true, each(false, true)),
+    mail_need(false, true),
+    mail_need(false, false),
+  ]
+  expect needs.map(need => must_leave_free(need)) == [17, 16, 12, 8, 4].map(size => size << 20)
+}
+
 // ## Room for new data
 
 const no_room = "sorry: The server has no room for that. Try again later.\n"

@@ -3,6 +3,7 @@ import unicode
 import ./refusal { Refusal }
 import ./words { is_apostrophe }
 
+pub const max_line_size = 4096
 const max_name_chars = 20
 
 pub type Request =

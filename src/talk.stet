@@ -3,29 +3,12 @@ import net
 import shared_state
 import tasks
 import server/auth_throttle
-import server/config
 import server/listener
+import ./capacity
 import ./hub { Caller, Shared }
 import ./mail { Mail, SessionId, on_the_wire }
-import ./protocol { Request }
+import ./protocol { max_line_size }
 import ./refusal { Refusal }
-import ./story
-
-const max_line_size = 4096
-
-// Memory that new games have to leave free, for drawing charts and for mail that hasn't been read.
-const reveal_room = 16 << 20
-
-// They also leave this much for each player whose game is under way. A retelling is kept as its
-// line, its words and their keys, which together take less than eight times the line.
-const player_room = story.max_retellers * 8 * max_line_size
-
-// About what a connection holds between lines. Newcomers have to leave this much free for each one
-// that's open, so that they can't take more than half of the room that's kept for games.
-const session_room = 20 << 10
-
-// The part of `reveal_room` that unread mail mustn't take.
-const working_room = 12 << 20
 
 // A client has stalled if it doesn't take a piece of its mail in this time. One that reads 200 KB a
 // second can seem to stop for over two seconds, since its system reports progress in large steps.
@@ -88,15 +71,10 @@ fn admit(edit connection: listener.Connection) fails listener.EndReason {
     connection.fill_buffer()
   }
 
-  if is_crowded() and not is_coming_back(connection.buffered().cut('\n').0.trim_end()) {
+  if capacity.is_crowded(options.effective_max_connections())
+      and not is_coming_back(connection.buffered().cut('\n').0.trim_end()) {
     fail listener.EndReason.full
   }
-}
-
-fn is_crowded() -> Bool {
-  sessions = shared_state.read(Shared, state => state.session_count())
-  sessions >= options.effective_max_connections() * 7 / 8
-    or not config.has_memory_for_growth(sessions * session_room)
 }
 
 fn is_coming_back(line: [u8]) -> Bool {
@@ -136,7 +114,7 @@ fn send(connection: listener.Connection, id: SessionId, text: Str) fails listene
     }
 
     if waited >= stall_timeout {
-      is_memory_short = not config.has_memory_for_growth(working_room)
+      is_memory_short = capacity.is_short_of_room_for_mail()
       shared_state.change(Shared, (state, _) => state.drop_stalled(id, is_memory_short))
     }
   }
@@ -164,39 +142,15 @@ fn serve_line(edit connection: listener.Connection, id: SessionId) {
 
   made_at = Clock.monotonic()
   while shared_state.read(Shared, state => state.is_held_up(id, request, made_at))
-      or not has_room_for_mail(id, request) {
+      or capacity.must_wait_for_room(id, request) {
     // Waking for each new message would keep this in step with a flood, and always just after it.
     if tasks.sleep(retry_interval) is not :woke { fail listener.EndReason.draining }
     if not send_mail(connection, id) { return }
   }
 
-  if request.adds_data() and not has_room() { fail Refusal.server_full }
+  if request.adds_data() and not capacity.has_room_for_new_data() { fail Refusal.server_full }
   caller = Caller { session: id, source: connection.source(), now: Clock.monotonic() }
   shared_state.change(Shared, (state, tx) => state.handle(edit tx, caller, request))
-}
-
-// Whether more data would still leave room for every game that's under way to finish.
-fn has_room() -> Bool {
-  players = shared_state.read(Shared, state => state.players_in_games())
-  config.has_memory_for_growth(reveal_room + players * player_room)
-}
-
-// Any request adds mail, and clients that each stay under their limit can still fill the memory
-// between them. Then requests wait for that mail to be read or abandoned.
-fn has_room_for_mail(id: SessionId, request: Request) -> Bool {
-  config.has_memory_for_growth(working_room) or {
-    is_party_behind = shared_state.read(Shared, state => state.is_keeping_mail_for(id, request))
-    config.has_memory_for_growth(room_needed(is_party_behind, request is :play(:show(_))))
-      or not shared_state.read(Shared, state => state.is_keeping_mail())
-  }
-}
-
-// A party that has been sent all its mail may use some of the working room, or slow readers
-// elsewhere would take each byte as it came free. `show` may use less, since it can be repeated.
-table room_needed(is_party_behind: Bool, is_show: Bool) -> Int {
-  true  | _     => working_room
-  false | true  => working_room * 2 / 3
-  false | false => working_room / 3
 }
 
 // A code is short enough to read aloud, so strangers mustn't get to try many.
