@@ -2,12 +2,12 @@
 import net
 import shared_state
 import tasks
-import server/auth_throttle
 import server/listener
 import ./capacity
+import ./guesses
 import ./hub { Caller, Shared }
 import ./mail { Mail, SessionId, on_the_wire }
-import ./protocol { max_line_size }
+import ./protocol { Request, max_line_size }
 import ./refusal { Refusal }
 
 // A client has stalled if it doesn't take a piece of its mail in this time. One that reads 200 KB a
@@ -28,6 +28,8 @@ pub const options: listener.Options = listener.Options {
 
 const greeting =
   "hello: This is Family Story Whispers. Type: host NAME, or: join CODE NAME, or: help"
+
+// ## Coming and going
 
 // However the connection ends, even in a panic, its Session is dropped, and that runs the cleanup.
 unique type Session { id: SessionId } cleanup disconnect(id)
@@ -71,8 +73,8 @@ fn admit(edit connection: listener.Connection) fails listener.EndReason {
     connection.fill_buffer()
   }
 
-  if capacity.is_crowded(options.effective_max_connections())
-      and not is_coming_back(connection.buffered().cut('\n').0.trim_end()) {
+  is_crowded = capacity.is_crowded(options.effective_max_connections())
+  if is_crowded and not is_coming_back(connection.buffered().cut('\n').0.trim_end()) {
     fail listener.EndReason.full
   }
 }
@@ -82,6 +84,18 @@ fn is_coming_back(line: [u8]) -> Bool {
   request is :rejoin(code, key)
     and shared_state.read(Shared, state => state.has_seat_in_game(code, key))
 }
+
+// The listener calls this whenever a connection ends, unless handle_connection returned normally.
+pub fn send_goodbye(socket: net.Conn, reason: listener.EndReason) {
+  match reason {
+    :full => _ = Net.write(socket, "bye: The server is full.\n")
+    :draining => _ = Net.write(socket, "bye: The server is shutting down.\n")
+    :idle => _ = Net.write(socket, "bye: You were quiet for too long.\n")
+    :too_long | :stopped(_) | :closed | :aborted => {}
+  }
+}
+
+// ## Mail
 
 // Sends the mail that's waiting now, and not all that follows, so that the client's own lines get
 // their turn in a flood. Returns false once the client has been sent its last.
@@ -120,8 +134,17 @@ fn send(connection: listener.Connection, id: SessionId, text: Str) fails listene
   }
 }
 
+// ## Requests
+
 // Carries out the client's next line, or returns as soon as the client has mail.
 fn serve_line(edit connection: listener.Connection, id: SessionId) {
+  request = read_request(edit connection, id) else return
+  guesses.check(connection, request)
+  if wait_for_readers(connection, id, request) { carry_out(connection, id, request) }
+}
+
+// Returns none if mail comes before a whole line does.
+fn read_request(edit connection: listener.Connection, id: SessionId) -> Request? {
   line = connection.read_line_or(
     max_line_size,
     hub.mail_arrived(id),
@@ -131,54 +154,25 @@ fn serve_line(edit connection: listener.Connection, id: SessionId) {
     fail Refusal.line_too_long
   }
 
-  request = protocol.parse(line else return)
+  protocol.parse(try line)
+}
 
-  // A player's own key always works, whatever others at their address have been guessing.
-  match request {
-    :rejoin(code, key) if shared_state.read(Shared, state => state.has_seat(code, key)) => {}
-    :join(code, _) | :rejoin(code, _) => check_code(connection, code)
-    else => {}
-  }
-
+// Holds a request back while too much mail is unread, at its party or in the whole server. The
+// client still gets its own mail meanwhile, and this returns false if it has been sent its last.
+fn wait_for_readers(connection: listener.Connection, id: SessionId, request: Request) -> Bool {
   made_at = Clock.monotonic()
   while shared_state.read(Shared, state => state.is_held_up(id, request, made_at))
       or capacity.must_wait_for_room(id, request) {
     // Waking for each new message would keep this in step with a flood, and always just after it.
     if tasks.sleep(retry_interval) is not :woke { fail listener.EndReason.draining }
-    if not send_mail(connection, id) { return }
+    if not send_mail(connection, id) { return false }
   }
 
+  true
+}
+
+fn carry_out(connection: listener.Connection, id: SessionId, request: Request) {
   if request.adds_data() and not capacity.has_room_for_new_data() { fail Refusal.server_full }
   caller = Caller { session: id, source: connection.source(), now: Clock.monotonic() }
   shared_state.change(Shared, (state, tx) => state.handle(edit tx, caller, request))
-}
-
-// A code is short enough to read aloud, so strangers mustn't get to try many.
-fn check_code(connection: listener.Connection, code: Str) fails Refusal {
-  // `from_conn` would let off local and private addresses. A client that has already gone has no
-  // address, and those share one limit.
-  guesser = match connection.address() {
-    some(address) => auth_throttle.from_forwarded(address)
-    none => auth_throttle.from_request(none, limits_unknown: true)
-  }
-
-  outcome = auth_throttle.attempt(guesser, () => {
-    if shared_state.read(Shared, state => state.has_party(code)) { some(true) } else { none }
-  })
-
-  match outcome {
-    :valid(_) => {}
-    :invalid => fail Refusal.no_such_party
-    :try_later => fail Refusal.too_many_guesses
-  }
-}
-
-// The listener calls this whenever a connection ends, unless handle_connection returned normally.
-pub fn send_goodbye(socket: net.Conn, reason: listener.EndReason) {
-  match reason {
-    :full => _ = Net.write(socket, "bye: The server is full.\n")
-    :draining => _ = Net.write(socket, "bye: The server is shutting down.\n")
-    :idle => _ = Net.write(socket, "bye: You were quiet for too long.\n")
-    :too_long | :stopped(_) | :closed | :aborted => {}
-  }
 }
