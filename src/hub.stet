@@ -198,8 +198,8 @@ pub fn Hub.deliver(edit self, edit tx: Tx, mail: Mail) {
   }
 }
 
-// A client that has stalled is only dropped if others could be waiting for it.
-pub fn Hub.drop_stalled(edit self, session: SessionId, is_memory_short: Bool) {
+// Drops a client that has stalled, but only if others could be waiting for it to read.
+pub fn Hub.drop_if_in_the_way(edit self, session: SessionId, is_memory_short: Bool) {
   edit outbox = @outboxes.at_to_edit(session)
   if is_memory_short {
     outbox.abandon()
@@ -212,7 +212,7 @@ pub fn Hub.drop_stalled(edit self, session: SessionId, is_memory_short: Bool) {
 // again doesn't count, or one flood could hold the others up for good. So each connection can add
 // one request's mail over the limit.
 pub fn Hub.is_held_up(self, session: SessionId, request: Request, made_at: MonotonicTime) -> Bool {
-  request.can_flood() and @audience(session, request).any(hearer => {
+  request.waits_for_slow_readers() and @audience(session, request).any(hearer => {
     @outboxes.at(hearer).behind_since is some(since) and since <= made_at
   })
 }

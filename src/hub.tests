@@ -37,7 +37,7 @@ test "only a client that has mail is abandoned, and then none is kept for it" {
   hub.deliver(edit tx, mail)
   expect hub.is_keeping_mail()
 
-  for session in [stalled, idle] { hub.drop_stalled(session, is_memory_short: true) }
+  for session in [stalled, idle] { hub.drop_if_in_the_way(session, is_memory_short: true) }
   expect not hub.is_keeping_mail()
   expect [stalled, idle].map(session => hub.take_piece(session).is_last) == [true, false]
 }

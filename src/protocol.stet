@@ -41,9 +41,9 @@ pub fn Request.adds_data(self) -> Bool {
   self is :host(_) | :join(_, _) | :play(:story(_) | :mark(_) | :start)
 }
 
-// Whether this waits for a player who's too far behind. The rest send the others nothing, or only
-// once for each seat or story.
-pub fn Request.can_flood(self) -> Bool {
+// These could flood the others with news, so they wait for a player who's too far behind. The rest
+// send the others nothing, or only once for each seat or story.
+pub fn Request.waits_for_slow_readers(self) -> Bool {
   self is not :blank | :help | :quit | :host(_)
     and self is not :play(:look | :story(_) | :retell(_) | :show(_) | :scores(_))
 }

@@ -129,7 +129,7 @@ fn send(connection: listener.Connection, id: SessionId, text: Str) fails listene
 
     if waited >= stall_timeout {
       is_memory_short = capacity.is_short_of_room_for_mail()
-      shared_state.change(Shared, (state, _) => state.drop_stalled(id, is_memory_short))
+      shared_state.change(Shared, (state, _) => state.drop_if_in_the_way(id, is_memory_short))
     }
   }
 }
