@@ -107,8 +107,8 @@ pub fn Game.retell(edit self, seat: Seat, telling: Telling) fails Refusal {
 }
 
 // Takes a player off every route. Each of their stops goes to the least busy player who could take
-// it. `has_read` says whether they've been sent the story that they hold, if they hold one.
-pub fn Game.send_to_bed(edit self, sleeper: Seat, has_read: Bool) {
+// it. `was_sent` says whether they've been sent the story that they hold, if they hold one.
+pub fn Game.send_to_bed(edit self, sleeper: Seat, was_sent: Bool) {
   claim @awake == (old @awake).filter(seat => seat != sleeper)
   claim @stops_left() <= (old self).stops_left()
   claim every other: Seat { other == sleeper or @still_shows(old self, other) }
@@ -119,10 +119,10 @@ pub fn Game.send_to_bed(edit self, sleeper: Seat, has_read: Bool) {
     any after in @stories { after.has_same_past(before) }
   }
 
-  // **The story that they were reading is barred to them from now on.**
-  claim if has_read and (old self).find_story_for(sleeper) is some(at) {
+  // **The story that they held keeps a record that it was sent to them,** and so never comes back.
+  claim if was_sent and (old self).find_story_for(sleeper) is some(at) {
     any after in @stories {
-      after.has_same_past((old @stories)[at]) and after.barred.has(sleeper)
+      after.has_same_past((old @stories)[at]) and after.also_sent_to.has(sleeper)
     }
   }
 
@@ -143,9 +143,9 @@ pub fn Game.send_to_bed(edit self, sleeper: Seat, has_read: Bool) {
       other == sleeper or version_for(stayed, other) == version_for(@stories[..at], other)
     }
 
-    invariant if has_read and held is some(own) and own < at {
+    invariant if was_sent and held is some(own) and own < at {
       any after in handed_on {
-        after.has_same_past(@stories[own]) and after.barred.has(sleeper)
+        after.has_same_past(@stories[own]) and after.also_sent_to.has(sleeper)
       }
     }
 
@@ -153,7 +153,7 @@ pub fn Game.send_to_bed(edit self, sleeper: Seat, has_read: Bool) {
     repaired.route_around(
       sleeper,
       awake.sorted_by(seat => workloads[seat]),
-      has_read and held == at,
+      was_sent and held == at,
     )
     for seat in repaired.route {
       if not story.route.has(seat) { workloads[seat] += 1 }
@@ -181,7 +181,7 @@ pub fn Game.wake(edit self, riser: Seat) fails Refusal {
   claim @stories.size == old @stories.size and every at, before in old @stories {
     @stories[at].has_same_past(before)
       and @stories[at].next_teller() == before.next_teller()
-      and @stories[at].barred == before.barred
+      and @stories[at].also_sent_to == before.also_sent_to
       and if succeeds { @stories[at].route == before.route_with(riser) }
   }
 

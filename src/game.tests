@@ -75,7 +75,7 @@ fn Memory.write(edit self, edit game: Game, seat: Size, count: Int) {
 
 fn Memory.go_to_bed(edit self, edit game: Game, seat: Size) {
   before = routes_of(game)
-  game.send_to_bed(seat, has_read: true)
+  game.send_to_bed(seat, was_sent: true)
   @asleep.add(seat)
   @holding.swap_remove(seat)
   for author, route in routes_of(game) {

@@ -21,10 +21,12 @@ data Player {
   key: Text,            // the secret that gets them their seat back
   session: SessionId?,  // none while they aren't connected
   entry: Entry? = none,
-  asked_at: MonotonicTime?,  // when the game began to wait for them, or none if it isn't waiting
-  ready_at: MonotonicTime? = none,  // when they became ready to start, or none if they aren't
-  missed_turn: Bool = false,  // whether they've been away ever since they were last handed a story
+  readiness_since: MonotonicTime,  // when they joined, or last became ready or stopped being so
+  turn: Turn? = none,  // none unless they've been handed a story, and have yet to retell it
 }
+
+// A player's hold on a story. It hasn't been sent if they've been away ever since it began.
+data Turn { began_at: MonotonicTime, was_sent: Bool }
 
 type Phase = gathering | playing(Game) | revealing(Showing)
 
@@ -37,15 +39,9 @@ pub type Party { code: Text, seed: u64, players: List<Player> = [], phase: Phase
       @players[i].session is none or @players[i].session != @players[j].session
     }
   }
-  // Nobody counts as asked who has nothing to do. They'd be passed over when a story came.
+  // Nobody has a turn without a story to retell. They'd be passed over when one came.
   claim every seat, player in @players {
-    if player.asked_at is not none {
-      match @phase {
-        :gathering => not player.is_ready()
-        :playing(game) => game.task(seat) is not none
-        :revealing(_) => false
-      }
-    }
+    if player.turn is not none { @phase is :playing(game) and game.task(seat) is not none }
   }
 
 pub fn Party.new(code: Str, seed: u64) -> Party { Party { code, seed } }
@@ -74,7 +70,7 @@ pub fn Party.join(
   if @seat_named(name) is not none { fail Refusal.name_taken }
   if @players.size >= max_players { fail Refusal.party_full }
   @announce(edit mail, "{name} has joined.")
-  @players.push(Player { name, key, session, asked_at: now })
+  @players.push(Player { name, key, session, readiness_since: now })
   mail.send(session, """
     ok: Welcome, {name}. Your party's code is {@code}.
     Others type: join {@code} NAME
@@ -94,7 +90,7 @@ pub fn Party.rejoin(edit self, edit mail: Mail, session: SessionId, key: Str) fa
 
   @announce(edit mail, "{@players[seat].name} is back.")
   @players[seat].session = session
-  @players[seat].missed_turn = false
+  if edit @players[seat].turn is some(turn) { turn.was_sent = true }  // The prompt below sends it.
   is_in_bed = @phase is :playing(game) and not game.awake.has(seat)
   hint = if is_in_bed { "You're in bed. To get up, type: wake" } else { "" }
   @tell(edit mail, seat, "ok: Welcome back, {@players[seat].name}.\n{hint}")
@@ -138,10 +134,10 @@ pub fn Party.play(
 
 fn Party.carry_out(edit self, edit mail: Mail, seat: Seat, command: Command, now: MonotonicTime)
     fails Refusal {
-  // Whoever still counts as asked has the version that they had, and hasn't just retold it.
+  // Whoever still has a turn has the version that they had, and hasn't just retold it.
   claim if succeeds {
     every at, player in @players {
-      if player.asked_at is not none and @task(at) is some(task) {
+      if player.turn is not none and @task(at) is some(task) {
         (old self).task(at)?.received == task.received
           and not (at == seat and command is :retell(_))
       }

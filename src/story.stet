@@ -77,9 +77,9 @@ pub type Story {
   pub readonly route: List<Seat>,
   tellings: List<Telling>,
   heirlooms: List<Text>,
-  owners: List<Seat>,                    // of each stop on the route
-  skipped: List<Seat> = [],              // the owners of the stops that have been dropped from it
-  pub readonly barred: List<Seat> = [],  // those who read it, and went to bed without retelling it
+  owners: List<Seat>,  // of each stop on the route
+  skipped: List<Seat> = [],  // the owners of the stops that have been dropped from it
+  pub readonly also_sent_to: List<Seat> = [],  // those who went to bed without retelling it
 }
   claim 1 <= @tellings.size <= @route.size <= 1 + max_retellers
   claim @owners.size == @route.size and @route.size + @skipped.size <= 1 + max_retellers
@@ -87,8 +87,8 @@ pub type Story {
   claim every i in 0..@route.size {
     every j in 0..i { @route[i] != @route[j] }
   }
-  // **Nobody who has read a story and left it gets it again.**
-  claim every seat in @barred { not @route.has(seat) }
+  // **Nobody who was sent a story and left it gets it again.**
+  claim every seat in @also_sent_to { not @route.has(seat) }
   // **Each version is shorter than the one before.**
   claim every i in 1..@tellings.size { @tellings[i].words.size < @tellings[i - 1].words.size }
   // **The heirlooms are three different words of the original.**
@@ -107,7 +107,7 @@ pub fn Story.new(entry: Entry, route: [Seat]) -> Story {
   }
 
   claim result.is_fresh_from(entry) and result.route == route
-  claim result.owners == route and result.skipped.is_empty() and result.barred.is_empty()
+  claim result.owners == route and result.skipped.is_empty() and result.also_sent_to.is_empty()
 
   Story {
     route: copy route,
@@ -135,7 +135,7 @@ pub spec fn Story.follows(self, before: Story, telling: Telling) -> Bool {
     and @route == before.route
     and @owners == before.owners
     and @skipped == before.skipped
-    and @barred == before.barred
+    and @also_sent_to == before.also_sent_to
     and @heirlooms == before.heirlooms
 }
 
@@ -192,12 +192,14 @@ pub fn Story.awaits(self, seat: Seat) -> Bool {
 }
 
 // Whether this player could be given a stop, without getting the story twice.
-fn Story.is_new_to(self, seat: Seat) -> Bool { not @route.has(seat) and not @barred.has(seat) }
+fn Story.is_new_to(self, seat: Seat) -> Bool {
+  not @route.has(seat) and not @also_sent_to.has(seat)
+}
 
 // Gives the sleeper's stop, if it's still to come, to the first of `volunteers` that the story is
-// new to. If there's no such player, the story skips that stop. `has_read` says whether the sleeper
+// new to. If there's no such player, the story skips that stop. `was_sent` says whether the sleeper
 // has been sent this story.
-pub fn Story.route_around(edit self, sleeper: Seat, volunteers: [Seat], has_read: Bool = false) {
+pub fn Story.route_around(edit self, sleeper: Seat, volunteers: [Seat], was_sent: Bool = false) {
   // **A repair loses nothing that was told,** and the story no longer waits for the sleeper.
   claim @has_same_past(old self)
   claim not @awaits(sleeper)
@@ -212,11 +214,15 @@ pub fn Story.route_around(edit self, sleeper: Seat, volunteers: [Seat], has_read
   claim @stops_left() <= (old self).stops_left()
   claim if (old self).next_teller() != sleeper { @next_teller() == (old self).next_teller() }
 
-  // The route only gets shorter if every volunteer is on it already, or has read the story.
+  // The route only gets shorter if every volunteer is on it already, or has been sent the story.
   claim @route.size == old @route.size
-    or volunteers.all(seat => (old @route).has(seat) or (old @barred).has(seat))
-  claim @barred
-    == if has_read and (old self).awaits(sleeper) { old @barred + [sleeper] } else { old @barred }
+    or volunteers.all(seat => (old @route).has(seat) or (old @also_sent_to).has(seat))
+  claim @also_sent_to
+    == if was_sent and (old self).awaits(sleeper) {
+      old @also_sent_to + [sleeper]
+    } else {
+      old @also_sent_to
+    }
 
   // Each stop still has its owner, whether it has changed hands or been skipped.
   claim if @route.size == old @route.size {
@@ -238,14 +244,14 @@ pub fn Story.route_around(edit self, sleeper: Seat, volunteers: [Seat], has_read
     }
   }
 
-  if has_read { @barred.push(sleeper) }
+  if was_sent { @also_sent_to.push(sleeper) }
 }
 
 // Gives a player back the stop that they began the game with, if it can come back.
 pub fn Story.give_back(edit self, riser: Seat) {
   // **Nothing that was told changes, and the story stays with whoever has it,** or stays home.
   claim @has_same_past(old self) and @next_teller() == (old self).next_teller()
-  claim @barred == old @barred
+  claim @also_sent_to == old @also_sent_to
   claim every seat: Seat {
     if @awaits(seat) { (old self).awaits(seat) or seat == riser }
   }
@@ -264,7 +270,7 @@ pub fn Story.give_back(edit self, riser: Seat) {
 
 // The route that this story should have once this player gets up.
 pub spec fn Story.route_with(self, riser: Seat) -> [Seat] {
-  if @route.has(riser) or @barred.has(riser) { return @route }
+  if @route.has(riser) or @also_sent_to.has(riser) { return @route }
   match @owners.find(riser) {
     some(stop) if stop > @tellings.size => @route[..stop] + [riser] + @route[stop + 1..]
     none

@@ -58,10 +58,10 @@ test "a sleeper's stop goes to someone new to the story, or is skipped" {
 
 test "a sleeper's stop doesn't go to someone who read the story before they went to bed" {
   var story = goat_story()
-  has_read = each(false, true)
-  story.route_around(2, [3], has_read)
+  was_sent = each(false, true)
+  story.route_around(2, [3], was_sent)
   story.route_around(1, [2, 4])
-  expect story.route == [0, 3, if has_read { 4 } else { 2 }]
+  expect story.route == [0, 3, if was_sent { 4 } else { 2 }]
 }
 
 test "a stop comes back from whoever has it now, until they're the next teller" {
@@ -80,14 +80,14 @@ test "a stop comes back from whoever has it now, until they're the next teller" 
 test "a skipped stop goes on the end, even if it had gone to someone else first" {
   var story = goat_story()
   story.route_around(2, [3])
-  story.route_around(3, [], has_read: true)
+  story.route_around(3, [], was_sent: true)
   for riser in [3, 2, 2] { story.give_back(riser) }
   expect story.route == [0, 1, 2]
 }
 
 test "a story that has been read doesn't come back to its reader" {
   var story = goat_story()
-  story.route_around(2, [], has_read: true)
+  story.route_around(2, [], was_sent: true)
   story.give_back(2)
   expect story.route == [0, 1]
 }

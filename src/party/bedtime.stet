@@ -14,8 +14,8 @@ fn Party.go_to_bed(edit self, edit mail: Mail, seat: Seat, news: Str) fails Refu
     }
     :playing(game) => {
       if not game.awake.has(seat) { fail Refusal.already_in_bed(@players[seat].name) }
-      game.send_to_bed(seat, has_read: not @players[seat].missed_turn)
-      @players[seat].asked_at = none
+      game.send_to_bed(seat, was_sent: @players[seat].turn is some(turn) and turn.was_sent)
+      @players[seat].turn = none
       @announce(edit mail, "{news} The stories will find another way.")
     }
     :revealing(_) => fail Refusal.game_is_over
@@ -34,8 +34,14 @@ fn Party.tuck_in(edit self, edit mail: Mail, seat: Seat, name: Str, now: Monoton
 // Since when one player has been waiting for another. Before the game, only someone who's ready is
 // kept waiting.
 fn Party.waiting_since(self, waiter: Seat, awaited: Seat) -> MonotonicTime? {
-  asked_at = try @players[awaited].asked_at
-  if @phase is :gathering { max(asked_at, try @players[waiter].ready_at) } else { asked_at }
+  // **Nobody is waited for who has nothing to do.**
+  claim if result is not none {
+    if @phase is :gathering { not @players[awaited].is_ready() } else { @task(awaited) is not none }
+  }
+
+  if @phase is not :gathering { return @players[awaited].turn?.began_at }
+  if not @players[waiter].is_ready() or @players[awaited].is_ready() { return none }
+  max(@players[waiter].readiness_since, @players[awaited].readiness_since)
 }
 
 // A longer route needs more words, so whoever holds that story is asked again. Their three minutes

@@ -18,9 +18,9 @@ fn Player.is_ready(self) -> Bool { @entry is some(entry) and entry.is_marked() }
 fn Party.take_story(edit self, edit mail: Mail, seat: Seat, text: Str, now: MonotonicTime)
     fails Refusal {
   @check_gathering()
+  was_ready = @players[seat].is_ready()
   @players[seat].entry = Entry(text)
-  @players[seat].ready_at = none
-  if @players[seat].asked_at is none { @players[seat].asked_at = now }
+  if was_ready { @players[seat].readiness_since = now }
   @tell(edit mail, seat, "ok: I have your story.")
   @prompt(edit mail, seat)
 }
@@ -30,11 +30,10 @@ fn Party.mark(edit self, edit mail: Mail, seat: Seat, text: Str, now: MonotonicT
   was_ready = @players[seat].is_ready()
   edit entry = @players[seat].entry else fail Refusal.no_story_yet
   entry.mark(text)
-  @players[seat].asked_at = none
   @tell(edit mail, seat, "ok: Your heirlooms are locked away.")
   if was_ready { return }
 
-  @players[seat].ready_at = now
+  @players[seat].readiness_since = now
   can_start = @players.size >= min_players and @players.all(player => player.is_ready())
   hint = if can_start { "If that's everyone, type: start" } else { "" }
   @announce(edit mail, "{@players[seat].name} is ready. {hint}")

@@ -28,9 +28,8 @@ spec fn Player.looks_like(self, other: Player) -> Bool {
   @name == other.name
     and @key == other.key
     and @session == other.session
-    and @asked_at == other.asked_at
-    and @ready_at == other.ready_at
-    and @missed_turn == other.missed_turn
+    and @readiness_since == other.readiness_since
+    and @turn == other.turn
     and (@entry is none) == (other.entry is none)
     and @entry?.is_marked() == other.entry?.is_marked()
 }
@@ -309,7 +308,7 @@ pub fn Twins.move_on(edit self) -> ProofOnly<Bool> {
   prove if seat is some(own) {
     b.players[own].session == @viewer
       and a.task(own) == b.task(own)
-      and a.players[own].asked_at == b.players[own].asked_at
+      and a.players[own].turn == b.players[own].turn
   }
 
   @a.party.move_on(edit @a.mail, @now)

@@ -16,9 +16,9 @@ fn Party.deal(edit self) {
     player.entry is some(entry) and game.has_entry(author, entry)
   }
 
-  prove every player in @players { player.asked_at is none }
+  prove every player in @players { player.turn is none }
   @players = rearranged(@players, seating(@seed, @players.size))
-  prove every player in @players { player.asked_at is none }
+  prove every player in @players { player.turn is none }
   @phase = :playing(Game(@players.map(player => player.entry else panic("everyone is ready"))))
 }
 

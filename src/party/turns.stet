@@ -5,7 +5,7 @@ fn Party.retell(edit self, edit mail: Mail, seat: Seat, text: Str) fails Refusal
   :playing(game) = edit @phase else fail Refusal.nothing_to_retell
   game.retell(seat, Telling(text))
   left = game.tasks_left(seat)
-  @players[seat].asked_at = none
+  @players[seat].turn = none
   outlook = if left == 0 { "That was your last." } else { "You have {left} more to come." }
   @tell(edit mail, seat, "ok: Passed on. {outlook}")
 }
@@ -27,7 +27,7 @@ fn Party.hand_out_stories(edit self, edit mail: Mail, now: MonotonicTime) {
   // **Each player who is free is sent the version that waits for them, and nobody is sent more.**
   claim every seat, player in old @players {
     if player.session is some(session) {
-      if player.asked_at is none and @task(seat) is some(task) {
+      if player.turn is none and @task(seat) is some(task) {
         mail.adds(old mail, session, on_the_wire(task_prompt(task)))
       } else {
         mail.to(session) == (old mail).to(session)
@@ -42,19 +42,19 @@ fn Party.hand_out_stories(edit self, edit mail: Mail, now: MonotonicTime) {
   claim @code == old @code and @seed == old @seed and @phase == old @phase
   claim @players.size == old @players.size
   claim every seat, player in old @players {
-    is_asked = player.asked_at is none and @task(seat) is not none
-    @players[seat] == if is_asked { player.asked(now) } else { player }
+    gets_turn = player.turn is none and @task(seat) is not none
+    @players[seat] == if gets_turn { player.with_turn(now) } else { player }
   }
 
   for seat in 0..@players.size {
     invariant every at, player in old @players {
-      is_asked = at < seat and player.asked_at is none and (old self).task(at) is not none
-      @players[at] == if is_asked { player.asked(now) } else { player }
+      gets_turn = at < seat and player.turn is none and (old self).task(at) is not none
+      @players[at] == if gets_turn { player.with_turn(now) } else { player }
     }
 
     invariant every at, player in old @players {
       if player.session is some(session) {
-        if at < seat and player.asked_at is none and (old self).task(at) is some(task) {
+        if at < seat and player.turn is none and (old self).task(at) is some(task) {
           mail.adds(old mail, session, on_the_wire(task_prompt(task)))
         } else {
           mail.to(session) == (old mail).to(session)
@@ -62,16 +62,15 @@ fn Party.hand_out_stories(edit self, edit mail: Mail, now: MonotonicTime) {
       }
     }
 
-    if @players[seat].asked_at is not none { continue }
+    if @players[seat].turn is not none { continue }
     task = @task(seat) else continue
-    @players[seat].asked_at = now
-    @players[seat].missed_turn = @players[seat].session is none
+    @players[seat].turn = Turn { began_at: now, was_sent: @players[seat].session is not none }
     @tell(edit mail, seat, task_prompt(task))
   }
 }
 
-spec fn Player.asked(self, now: MonotonicTime) -> Player {
-  Player { ..self, asked_at: now, missed_turn: @session is none }
+spec fn Player.with_turn(self, now: MonotonicTime) -> Player {
+  Player { ..self, turn: Turn { began_at: now, was_sent: @session is not none } }
 }
 
 fn Party.task(self, seat: Seat) -> Task? {
