@@ -55,7 +55,11 @@ pub fn Party.players_in_game(self) -> Size {
 }
 
 // ## Coming and going
+// `join` and `rejoin` check at run time that the connection has no seat here yet. The hub sees to
+// that, but no proof covers its tables, and a second seat would show a player someone else's
+// stories. If the hub slipped, the check would end just that connection, and change nothing.
 
+// allow(slow-guard): the check is explained above, and a party has at most 32 players.
 pub fn Party.join(
   edit self,
   edit mail: Mail,
@@ -80,6 +84,7 @@ pub fn Party.join(
 }
 
 // The player's old connection may only look alive, so the new one takes its place.
+// allow(slow-guard): the check is explained above, and a party has at most 32 players.
 pub fn Party.rejoin(edit self, edit mail: Mail, session: SessionId, key: Str) fails Refusal {
   require @players.all(player => player.session != session)
 
