@@ -28,11 +28,6 @@ pub fn split(text: Str) -> List<Word> {
     .filter(word => word.key.value != "")
 }
 
-// A soft hyphen or a word joiner only says where a line may break, and can't be seen.
-fn without_break_hints(text: Str) -> Text {
-  text.replace("\u{ad}", "").replace("\u{2060}", "").replace("\u{feff}", "")
-}
-
 // Splits text that has no spaces.
 fn split_run(text: Str) -> List<Word> {
   graphemes = unicode.graphemes(text).list()
@@ -64,7 +59,7 @@ table is_in_word(before: Kind, kind: Kind, after: Kind) -> Bool {
 
 fn kind_of(grapheme: Str) -> Kind {
   c = grapheme.char_list()[0]
-  if unicode.is_default_ignorable(c) { return :separator }
+  if is_invisible(c) { return :separator }
   if is_apostrophe(c) { return :apostrophe }
   if c is '.' | ',' { return :decimal_mark }
 
@@ -94,7 +89,7 @@ fn Word.new(text: Str) -> Word {
 pub fn spelling_key(text: Str) -> Text {
   var plain = ""
   for c in text.chars {
-    if not is_invisible(c) {
+    if not is_invisible(c) or is_flag_tag(c) {
       plain.push_char(if is_apostrophe(c) { '\'' } else { c })
     }
   }
@@ -107,7 +102,23 @@ pub fn is_apostrophe(c: Char) -> Bool {
   c is '\'' | '’' | '‘' | '`' | '´' | '\u{2bb}' | '\u{2bc}' | '\u{5f3}' | '\u{2032}' | '\u{ff07}'
 }
 
-// Such as a joiner or a variation selector. The tag characters spell which flag an emoji shows.
-fn is_invisible(c: Char) -> Bool {
-  unicode.is_default_ignorable(c) and c is not '\u{e0020}'..='\u{e007f}'
+// ## Invisible characters
+// There's one set of these, with two small exceptions inside it:
+//
+//                  when text is split                        in a key
+//   most of them   separate words, or cling to a character   are left out
+//   break hints    are removed first, and separate nothing   are left out
+//   flag tags      as most                                   count
+//
+// A zero-width space is one that separates. A joiner or a variation selector clings to the
+// character before it, so it never begins a grapheme in the middle of a word.
+
+fn is_invisible(c: Char) -> Bool { unicode.is_default_ignorable(c) }
+
+// A soft hyphen or a word joiner only says where a line may break.
+fn without_break_hints(text: Str) -> Text {
+  text.replace("\u{ad}", "").replace("\u{2060}", "").replace("\u{feff}", "")
 }
+
+// These spell which flag an emoji shows.
+fn is_flag_tag(c: Char) -> Bool { c is '\u{e0020}'..='\u{e007f}' }

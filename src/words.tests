@@ -95,6 +95,12 @@ test "nothing invisible makes a different word" {
   for invisible in invisibles { expect keys("{word}{invisible}") == [key(word)] }
 }
 
+test "every break hint and flag tag is one of the invisible characters" {
+  for c in every_char().filter(c => unicode.category(c) is not :unassigned | :private_use) {
+    if without_break_hints("{c}").is_empty() or is_flag_tag(c) { expect is_invisible(c) }
+  }
+}
+
 test "the flags of England and Wales are different words" {
   expect key("🏴\u{e0067}\u{e0062}\u{e0065}\u{e006e}\u{e0067}\u{e007f}")
     != key("🏴\u{e0067}\u{e0062}\u{e0077}\u{e006c}\u{e0073}\u{e007f}")
