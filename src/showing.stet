@@ -1,4 +1,6 @@
 // The reveal, in which the party goes through the finished stories together, one at a time.
+part spoilers
+
 import unicode
 import ./chart
 import ./hearing { Hearing }
@@ -127,37 +129,6 @@ pub fn Showing.rule(edit self, seat: Seat, motion: Motion, connected: [Bool]) ->
   if ruled.score(seat) > @score(seat) { fail Refusal.raises_own_score }
   self = ruled
   "{@names[seat]} {deed} in story {motion.number}."
-}
-
-// **Trying a ruling tells nothing about a story that hasn't been revealed.** Two reveals that
-// differ only in those give the same answer and scoreboard. Nothing calls this, which is only a
-// proof.
-pub fn spoils_nothing(
-  a: Showing,
-  b: Showing,
-  seat: Seat,
-  motion: Motion,
-  connected: [Bool],
-) -> ProofOnly<Bool> {
-  proved require a.reveals_the_same(b)
-  claim result
-
-  var first = a, second = b
-  answers = (first.answer(seat, motion, connected), second.answer(seat, motion, connected))
-  proof_only(answers.0 == answers.1 and first.reveals_the_same(second))
-}
-
-spec fn Showing.reveals_the_same(self, other: Showing) -> Bool {
-  @names == other.names
-    and @awake == other.awake
-    and @shown == other.shown
-    and @hearings.size == other.hearings.size
-    and identical(@hearings[..@shown], other.hearings[..@shown])
-}
-
-fn Showing.answer(edit self, seat: Seat, motion: Motion, connected: [Bool]) -> Text {
-  news = @rule(seat, motion, connected) catch refusal { return refusal.explain() }
-  news + @scoreboard()
 }
 
 fn one_word(text: Str) -> Word fails Refusal {
