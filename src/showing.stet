@@ -41,8 +41,10 @@ fn Showing.hearing(self, number: Int) -> read Hearing fails Refusal {
 
 pub fn Showing.page(self, number: Int) -> Text fails Refusal {
   hearing = @hearing(number)
-  spellings = hearing.heirlooms().map(heirloom => "*{heirloom.text}*")
-  notes = @close_calls(hearing, number).map(line => chart.paragraph("", line)).join("")
+  heirlooms = hearing.heirlooms()
+  spellings = heirlooms.map(heirloom => "*{heirloom.text}*")
+  ending = @allowed_lines(hearing, heirlooms) + @close_lines(hearing, heirlooms, number)
+  notes = ending.map(line => chart.paragraph("", line)).join("")
   """
     Story {number} of {@hearings.size}, by {@names[hearing.author()]}. Heirlooms: {spellings.join(", ")}
     Key: {chart.legend}
@@ -51,29 +53,37 @@ pub fn Showing.page(self, number: Int) -> Text fails Refusal {
     """
 }
 
-// The lines that end a page: what has been allowed, and what might be.
-fn Showing.close_calls(self, hearing: Hearing, number: Int) -> List<Text> {
+// A line for each heirloom that has words allowed for it.
+fn Showing.allowed_lines(self, hearing: Hearing, heirlooms: [Word]) -> List<Text> {
   rulings = hearing.rulings()
-  var allowed = List<Text>(), close = List<Text>()
-  for heirloom in hearing.heirlooms() {
+  var lines = List<Text>()
+  for heirloom in heirlooms {
     counted = rulings
       .filter(ruling => ruling.heirloom.key == heirloom.key)
       .map(ruling => "{ruling.word.text} ({@names[ruling.by]})")
     if not counted.is_empty() {
-      allowed.push("Allowed for *{heirloom.text}*: {counted.join(", ")}")
+      lines.push("Allowed for *{heirloom.text}*: {counted.join(", ")}")
     }
+  }
 
+  lines
+}
+
+// A line for each heirloom that has near misses, and then how to count one.
+fn Showing.close_lines(self, hearing: Hearing, heirlooms: [Word], number: Int) -> List<Text> {
+  var lines = List<Text>()
+  for heirloom in heirlooms {
     misses = hearing.close_to(heirloom).map(word => word.text)
     if not misses.is_empty() {
-      close.push("Close to *{heirloom.text}*: {misses.join(", ")}")
+      lines.push("Close to *{heirloom.text}*: {misses.join(", ")}")
     }
   }
 
-  if not close.is_empty() {
-    close.push("To count one, {@names[hearing.author()]} can type: allow {number} WORD HEIRLOOM")
+  if not lines.is_empty() {
+    lines.push("To count one, {@names[hearing.author()]} can type: allow {number} WORD HEIRLOOM")
   }
 
-  allowed + close
+  lines
 }
 
 pub fn Showing.prompt(self) -> Text {
