@@ -1,19 +1,83 @@
 # Family Story Whispers
 
-A party game server that passes stories between players with fewer words allowed each time, then
-traces which relative lost or invented each detail. It's for 2 to 32 players.
+This is the server for a party game that a family plays on game night, with 2 to 32 players who each
+have a terminal. Everyone types a short family story, and secretly marks three of its words as
+*heirlooms*. Each story then travels along its own *route* of up to four other players. Each of them
+sees only the version just before theirs, and retells it in fewer words. You score by keeping heirlooms
+alive without knowing which they are. Once every story is *home*, at the end of its route, the *reveal*
+shows who lost or invented each detail.
+
+## Running a game
+Build the server and start it:
 
     stet build
     tmp/main --listen 127.0.0.1:7777
 
-Each player connects with a plain TCP client, as in `nc 127.0.0.1 7777`. To play across the house,
+Each player then connects with a plain TCP client, as in `nc 127.0.0.1 7777`. To play across the house,
 listen on `0.0.0.0:7777`. Nothing is encrypted, and games are kept only in memory.
 
-Each address gets 30 wrong party codes, and then one more every two seconds. Everyone behind one proxy
-shares that limit, so one guesser there holds up the others' `join`, though never their `rejoin`.
-A server that's nearly out of memory or connections keeps the rest for games that are under way.
-There's no limit on connections per address, so strangers with enough seats in games of their own can
-take the last places. A `rejoin` then gets `bye: The server is full.` until one is free.
+### A game for two
+A line that begins with `Ann>` or `Bob>` is what that player types, without the prefix. The other lines
+are what Ann sees, and Bob sees much the same. Your party will have its own code and keys.
+
+    hello: This is Family Story Whispers. Type: host NAME, or: join CODE NAME, or: help
+    Ann> host Ann
+    ok: Welcome, Ann. Your party's code is SBWQGF.
+      Others type: join SBWQGF NAME
+      If you get cut off, type: rejoin SBWQGF 0123456789abcdef0123456789abcdef
+    turn: Tell a family story in 7 to 100 words. Type: story TEXT
+    Bob> join SBWQGF Bob
+    news: Bob has joined.
+    Ann> story On Tuesday Grandpa traded our goat for a canoe
+    ok: I have your story.
+    turn: Secretly pick three of its words as heirlooms. Type: mark A B C
+    Ann> mark Grandpa goat canoe
+    ok: Your heirlooms are locked away.
+    news: Ann is ready.
+    Bob> story Mum hid the burnt turkey in the piano until Easter
+    Bob> mark turkey piano Easter
+    news: Bob is ready. If that's everyone, type: start
+    Ann> start
+    ok: Here we go.
+    news: Ann has started the game.
+    turn: Retell these 10 words in 3 to 6. Type: retell TEXT
+      Mum hid the burnt turkey in the piano until Easter
+    Bob> retell Grandpa traded our goat away
+    Ann> retell Mum hid turkey in piano Easter
+    ok: Passed on. That was your last.
+    news: Every story is home.
+    turn: For story 1 of 2, one of you type: next
+    Ann> next
+    reveal: Story 1 of 2, by Ann. Heirlooms: *Grandpa*, *goat*, *canoe*
+      Key: *heirloom*   +invented   ^brought back   ~moved   --- lost here
+
+      Ann  On Tuesday Grandpa traded our goat for a canoe
+      Bob  Grandpa traded our goat away
+
+      Ann  On  Tuesday *Grandpa* traded our *goat* for a   *canoe*
+      Bob  --- ---     *Grandpa* traded our *goat* --- --- ---     +away
+
+      Bob  lost: Tuesday, *canoe*
+           invented: away
+           scored: +1 kept *Grandpa* (word 1), +1 kept *goat* (word 4)
+    turn: For story 2 of 2, one of you type: next
+    Bob> next
+    reveal: Story 2 of 2, by Bob. Heirlooms: *turkey*, *piano*, *Easter*
+      Key: *heirloom*   +invented   ^brought back   ~moved   --- lost here
+
+      Bob  Mum hid the burnt turkey in the piano until Easter
+      Ann  Mum hid turkey in piano Easter
+
+      Bob  Mum hid the burnt *turkey* in the *piano* until *Easter*
+      Ann  Mum hid --- ---   *turkey* in --- *piano* ---   *Easter*
+
+      Ann  lost: burnt, until
+           scored: +1 kept *turkey* (word 3), +1 kept *piano* (word 5), +1 kept
+           *Easter* (word 6)
+    reveal: Final scores:
+      1.  Ann  3
+      2.  Bob  2
+    turn: That's all. Type: show NUMBER, or: scores NAME, or to play again: host NAME
 
 ## Playing
 | Type | To |
@@ -22,7 +86,7 @@ take the last places. A `rejoin` then gets `bye: The server is full.` until one 
 | `join CODE NAME` | join it |
 | `story TEXT` | tell a family story, in 7 to 100 words |
 | `mark A B C` | secretly pick three of its words as heirlooms |
-| `start` | start, once everyone is ready |
+| `start` | start, once everyone is ready. Nobody can join after that |
 | `retell TEXT` | retell the story that you've been handed, in about a third fewer words |
 | `bed` | drop out, so that the stories are routed around you |
 | `tuck NAME` | do that for someone who has disconnected, or kept you waiting three minutes. Before `start`, those only count while you're ready |
@@ -35,31 +99,25 @@ take the last places. A `rejoin` then gets `bye: The server is full.` until one 
 | `rejoin CODE KEY` | get your seat back, with the key that you were given when you joined |
 | `look`, `help`, `quit` | see who's doing what, list the commands, or hang up |
 
-Words that are run together count as one, so the game doesn't suit languages that are written without
-spaces, such as Chinese, Japanese or Thai.
+The host has no special powers, so anyone may `start`, `tuck` or `next`. There are no rounds or timers.
+You have one story at a time, and aren't told whose it is. Words that are run together count as one, so
+the game doesn't suit languages that are written without spaces, such as Chinese, Japanese or Thai.
 
-When you get up, you get back what you can of the turns that you began with. One that went to another
-player comes back until they're that story's next teller. One that was skipped goes on the end of the
-story's route, if it isn't home and has words enough for one more teller. A story that you'd already
-been sent doesn't come back.
+### Points
+You get 1 point for each heirloom in your retelling, however often you repeat it, or 3 if it had been
+lost before the story reached you. Your own story scores you nothing. The scores count only the stories
+that have been revealed, and a tie shares its place.
 
-You get 1 point for each heirloom in your retelling, or 3 if it had been lost before the story
-reached you. Here's part of a reveal:
+### Going to bed and getting up
+Your place on a story's route is your *stop*. When you go to bed, each of your stops goes to another
+player, or is skipped. When you get up, you get back what you can of the stops that you began with. One
+that went to another player comes back until they're that story's next teller. One that was skipped goes
+on the end of the story's route, if it isn't home and has words enough for one more teller. A story that
+you'd already been sent doesn't come back.
 
-    Ann      On *Tuesday* Grandpa   traded our              *goat* for a
-    Bob                   Grandpa   ---    --- +swapped ~a  *goat* ---
-    Zoë                   Grandpa's            ---      --- *goat*
-
-    Ann               *canoe*
-    Bob               ---      ~on ~*Tuesday*
-    Zoë      +paddled ^*canoe* --- ---
-
-    Zoë      lost: swapped, *Tuesday*
-             invented: paddled
-             brought back: *canoe*
-             scored: +1 kept *goat* (word 2), +3 restored *canoe* (word 4)
-
-A page ends with the words that came close, and any that have been allowed:
+### Close calls
+"Goats" doesn't keep the heirloom "goat" alive, unless the family allows it. So a story's page ends with
+any words that have been allowed, and those that came close:
 
     Allowed for *goat*: goats (Ann)
     Close to *canoe*: canoes
@@ -69,6 +127,20 @@ The story's author rules on those, or on any other retold word, even after the f
 the author is away or in bed, the others may too, but they can't raise their own score or take back
 the author's rulings. An allowed word is that heirloom in every version of the story, so it can also
 turn a later teller's 3 into 1.
+
+## Limits on a busy server
+Each address gets 30 wrong party codes, and then one more every two seconds. Everyone behind one proxy
+shares that limit, so one guesser there holds up the others' `join`, though never their `rejoin`.
+
+A server that's nearly out of memory or connections keeps the rest for games that are under way.
+There's no limit on connections per address, so strangers with enough seats in games of their own can
+take the last places. A `rejoin` then gets `bye: The server is full.` until one is free.
+
+While a player is more than 256 KiB behind in reading, commands that make news at their party wait
+until they've read back down to that. That includes `join`, `rejoin` and `next`, but not `retell`. If
+the player stops reading for five seconds meanwhile, they're disconnected. A player who reads very
+slowly is kept, and may slow their own party's news. This slows down a flood, and an ordinary game never
+meets it.
 
 ## The protocol
 A command is one line of UTF-8, of up to 4,096 bytes. Each message from the server begins with a
@@ -80,12 +152,6 @@ tag, and its later lines are indented by two spaces. Messages can arrive at any 
 | `ok:`, `sorry:` | your command was carried out, or was sent back and changed nothing |
 | `turn:` | the game is waiting for you |
 | `news:`, `reveal:` | something happened at the party. To `bed`, `tuck`, `wake`, `next`, `show`, `allow` and `disallow`, this is the reply |
-
-**While a player is more than 256 KiB behind in reading, commands that make news at their party wait
-until they've read back down to that.** That includes `join`, `rejoin` and `next`, but not `retell`. If
-the player stops reading for five seconds meanwhile, they're disconnected. This slows down a flood, and
-an ordinary game never meets it. A player who reads very slowly is kept, and may slow their own party's
-news.
 
 ## What's proved
 The proofs start from text that's already split into words, and say nothing of a command that crashes.
