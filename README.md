@@ -153,124 +153,135 @@ tag, and its later lines are indented by two spaces. Messages can arrive at any 
 | `turn:` | the game is waiting for you |
 | `news:`, `reveal:` | something happened at the party. To `bed`, `tuck`, `wake`, `next`, `show`, `allow` and `disallow`, this is the reply |
 
-## What's proved
-The proofs start from text that's already split into words, and say nothing of a command that crashes.
+## What's proved, and what's only tested
+A proof covers every possible game, and a test covers only the games that it plays. The proofs start
+from text that's already split into words, and say nothing of a command that crashes. Splitting text
+into words, comparing words and names, and wiring the proved parts together are only tested.
 
-**The game**
-- A story's heirlooms are three different words of it, and `mark` takes any three such words. A new
-  game has one story for each player, which is the one that they entered, with its heirlooms.
-- No route has anyone on it twice, counting the author, even after repairs and getting up. As planned,
-  any two routes differ at every stop.
-- Someone who goes to bed with a story that they've been sent is never on its route again.
-- Until every story is home, the game gives out only a story's latest version, and only for the
-  player who retells it next. Nobody else's retelling or bedtime swaps it while they're reading.
+### Passing stories on
+Proved:
+- Each player's own story goes into the game, with three different words of it as heirlooms. `mark`
+  takes any three such words.
+- Nobody is on a route twice, counting its author, whoever goes to bed or gets up. At the start, no two
+  routes have the same player in the same place.
+- The game hands out only a story's latest version, and only to its next teller. Nobody else's
+  retelling or bedtime swaps it while they're reading.
 - A retelling is accepted exactly when it fits the limits in NOTES.md, and otherwise changes nothing.
-  Some length always fits, and each version has fewer words than the one before.
-- No story waits for someone in bed, and going to bed loses no story or retelling. Until the game is
-  over, someone who's awake has a story to retell. Each retelling leaves one fewer to come, and a
-  bedtime adds none. Getting up can bring some back, but no story ever has more than four retellers.
-- Any sleeper can get up, and nobody else. Getting up takes no story from its next teller, changes
-  nothing that was told, and wakes nobody else. The sleeper's stops, or turns on a route, come back
-  exactly as NOTES.md says.
-- These proofs go by the game's records of who began with each stop, and who has been sent each story.
-  That those records are right is only tested. So is that each retelling, bedtime and `wake` reaches
-  game.stet unchanged, and that a sleeper's stop is offered to the others at all.
+  Some length always fits, and each version is shorter than the one before.
+- The game can always finish. Until it does, someone who's awake has a story to retell. Each retelling
+  leaves one fewer to come, a bedtime adds none, and no story ever has more than four retellers.
+- Whenever a command gives a connected player a new story, a `turn:` is written for them.
 
-**Being told** (party.stet)
-- Whenever a command leaves a connected player with a new story to retell, whoever typed it, the party
-  writes them a `turn:` for that story.
-- `wake` works for any sleeper while stories are out, and otherwise it's refused and changes nothing.
-  It writes the news to every connected player, and another `turn:` to just those whose range of words
-  has changed. It restarts nobody's three minutes.
-- That a `turn:` prints the story and its range rightly is only tested. So are delivering it, and
-  telling someone who was away when they rejoin.
+Only tested: that each retelling reaches the game unchanged, that a `turn:` is printed and delivered
+rightly, and that a player who was away is told when they rejoin.
 
-**A busy server**
-- Adding a message to an open outbox keeps all that's in it, and closes it only if that message is a
-  goodbye. When a client is dropped, and when a command waits, are only tested.
-- In a lobby, a player's command that isn't checked for room stores no story or heirloom, and starts no
-  game. Making that check, and how much memory anything takes, are only tested.
+### Going to bed and getting up
+Proved:
+- No story waits for someone in bed, and going to bed loses no story or retelling.
+- Someone who goes to bed with a story that they've been sent never gets it again.
+- `wake` works for any sleeper while stories are out, and otherwise changes nothing. The sleeper's stops
+  come back exactly as this page and NOTES.md say.
+- Getting up takes no story from its next teller, changes nothing that was told, wakes nobody else and
+  restarts nobody's three minutes. Its news is written for every connected player, with another `turn:`
+  for just those whose range of words has changed.
 
-**Secrets** (privacy.stet)
-- Until every story is home, nothing that a party sends a player depends on anyone's heirlooms, or on
-  any version but the one that's for them to retell. That covers joining, rejoining, disconnecting
-  and every command in a party, with their refusals. Only a refused `mark` also depends on the
-  player's own story, and others can tell whether a line was accepted.
-- That proof supposes that the routes give no secret away, which is only tested. There's one exception:
-  after a `wake`, `look` can show that a story had too few words left for a skipped stop to come back.
-- That proof covers the messages that a party writes, and not their delivery. It says nothing of timing, of
-  players' keys or of whose story someone has.
-- No connection has two seats in a party. That rests on a check at run time, at each `join` and
-  `rejoin`, that the connection has none yet.
+Only tested: the records that those proofs go by, of who began with each stop and who was sent each
+story. So is that each bedtime and `wake` reaches the game unchanged, that a sleeper's stop is offered to
+the others at all, and who may `tuck`.
 
-**Rulings** (hearing.stet and showing.stet)
-- Setting aside who asks, a word can be allowed exactly when it was retold and is neither an heirloom
-  nor allowed already, and the heirloom was marked. Only the author can take back the author's rulings.
+### Secrets
+Proved:
+- Until every story is home, nothing that the party writes for you depends on anyone's heirlooms, or on
+  any version but the one that's yours to retell. That covers every command in a party, and every coming
+  and going. Only a refused `mark` also depends on your own story, and others can tell whether your line
+  was accepted.
+- No connection has two seats in a party. That rule is checked on every `join` and `rejoin`.
+
+Only tested: that the routes give no secret away, which the proof supposes, and that delivering the
+messages doesn't either. So is that nobody is sent another's key, that the seats are shuffled, and that
+no message gives the seating away in a game where nobody goes to bed.
+
+A few things aren't secret. If you watch when each story arrives, and compare that with `look`, you can
+work out who passed it to you. A `wake` can show whose story you have, and `look` can then show that a
+story had too few words left for a skipped stop to come back.
+
+### Points and the reveal
+Proved:
+- Each heirloom in a retelling scores exactly once, and no other word scores. It's worth 3 if the
+  version before lacked it, and otherwise 1. Nobody scores from a story that they didn't retell.
+- `scores NAME` has a line for each word that scored, which begins with its points, and its total is
+  their sum. The scoreboard has one row for each player, with that same total, and a tie shares its place.
+- A chart has every word of every version, in order, and loses none where it's broken to fit the page.
+  A word is marked as an heirloom, invented or brought back exactly when that's so.
+- The lists under a chart have each lost, invented or brought back word once, and no other word. They
+  leave out filler such as "the".
+
+Only tested: that every story reaches the reveal, that its rulings are applied to its page and the
+scores, and that only revealed stories count. So is which words line up or are marked as moved, and all
+the rest of the printing, such as sorting the scoreboard and putting words beside the right names.
+
+### Rulings on close calls
+Proved:
+- Whoever may rule, a word can be allowed just when it was retold, is neither an heirloom nor allowed
+  already, and is allowed for an heirloom that was marked.
 - An allowed word counts as its heirloom in every version, and every other word as itself. A ruling
-  changes nobody's words, no other word's ruling and no other story.
-- Making a ruling and taking it back leaves the story's record exactly as it was. That this holds
-  with other rulings in between, down to the pages and ledgers, is only tested.
-- No ruling raises the score of the player who makes it or takes it back. That rule is checked on
-  every call.
+  changes nobody's words, no other ruling and no other story.
+- Nobody else rules while the author is connected and out of bed, and only the author can take back the
+  author's rulings.
+- No ruling raises the score of the player who makes it or takes it back. That rule is checked on every
+  call.
+- Making a ruling and taking it straight back leaves the story's record exactly as it was.
 - A ruling on a story that hasn't been revealed always gets the same refusal. No ruling's answer or
   scoreboard depends on what's in such a story.
-- Nobody else rules while the author is connected and isn't in bed.
-- These proofs take as given who is connected, who is in bed, who typed a ruling and which words they
-  typed. Passing those on rightly is only tested. So are that no other ruling is refused, who hears the
-  news, the close words and the end of a page.
 
-**Points**
+Only tested: that those rules are told rightly who is connected, who is in bed and who typed what. So is
+that no other ruling is refused, who hears the news, the lines that end a page, and that taking a ruling
+back restores the pages and scores when others were made in between.
 
-Here and in the reveal, the proofs are about the story that they're given. That every story reaches
-the reveal, and that its rulings are applied to its page and to the scores, are only tested.
-- Each award is for one heirloom word in one retelling, and each heirloom in a retelling gets exactly
-  one. It's worth 3 if the version before lacked that word, and otherwise 1. Nobody gets an award
-  from a story that they didn't retell.
-- `scores NAME` has one line for each of that player's awards, which begins with its points, and the
-  total above them is their sum. The scoreboard has one row for each player, with that same total,
-  and a tie shares its place. Printing and sorting the scoreboard, the rest of a ledger's line, and
-  counting only the revealed stories are only tested.
+### A busy server
+Proved:
+- Adding a message to those that a client has yet to read loses none of them, and doesn't end the
+  connection unless the message is a goodbye.
+- In a lobby, the commands that a full server still takes from a player store no story or heirloom, and
+  start no game.
 
-**The reveal**
-- A chart's columns hold every word of every version, in order. Each word's cell has its text, and
-  is marked as an heirloom, invented or brought back exactly when that's so. Breaking the columns
-  into blocks drops none. Which words are marked as moved is only tested.
-- A version's lists of lost, invented and brought back words have each such word once, apart from
-  filler, and no other word.
-- These proofs stop at the cells and the lists. Padding and joining them into a page, beside the
-  right names, is only tested.
-
-## What's only tested
-- Splitting text into words, comparing words and names, and which words share a column.
-- That the hub and the connections leak nothing either. secrets.tests plays each evening through the
-  hub twice, with different secrets, and compares every byte that a player is sent. It also checks
-  that nobody is sent another's key, that the seats are shuffled, and that no message gives the
-  seating away in a game where nobody goes to bed. Players who watch when each story arrives, and
-  compare that with `look`, can still work out who passed it to them, and a `wake` can show whose it is.
-- That the parts are wired together. rules.tests plays whole games, with hang-ups, bedtimes and
-  wakings, and checks the stories that are handed out, the revealed versions and the ledgers against
-  what was typed. It also checks each ruling against a plain model, as game.tests does for the stops
-  that come back. chart.tests reads printed charts back, and checks that a teller who kept the order
-  has no word marked as moved.
-- The rest of what happens on a connection: parsing, the lobby, who may `tuck` and `rejoin`, players
-  acting at once, the quotas on parties, and the limit on guessing codes.
-- Reading speeds. talk.tests floods a party in six ways, and checks that a player who reads 200 KB or
-  20 KB a second misses nothing, and that one who stops is dropped. It also has players type while
-  memory is short.
-- On the built server:
-  - test/run.stet plays the largest games, in one of which 31 players keep going to bed and getting up.
-  - test/memory.stet fills its memory, and checks that it refuses new games, and that every game it has
-    started can be played to its end with the longest retellings. It also checks that the largest page
-    cuts nobody off, and that every retold word can be allowed while the server is full.
-  - test/stalls.stet checks that a player who reads gets the whole reveal, while the others stop reading
-    in five different ways.
-  - test/floods.stet sends thousands of commands, or a whole reveal, at a player who reads 200 KB a
-    second.
-  - test/crowds.stet has a family finish while strangers fill the server with stories, marks, idle
-    connections or pages that they read slowly.
+Only tested: everything else about connections. That's reading commands, the rest of the lobby, keys,
+players who act at once, the limits on parties and guesses, when a command waits or a slow reader is
+dropped, and what happens as memory runs out.
 
 ## Where things are
-In src/, talk.stet handles a connection, protocol.stet parses its lines, and hub.stet holds the
-parties and delivers their mail, which waits in outbox.stet. party.stet runs one evening, game.stet its stories, and showing.stet
-and chart.stet its reveal. hearing.stet keeps the rulings on a story. privacy.stet is only a proof.
-NOTES.md has the finer rules.
+`stet test` runs the tests, `stet test --scripts` adds the scripts, and `stet prove` checks the proofs,
+which are the `claim` lines in the code. NOTES.md has the rules that must always hold and the finer
+rules, and AGENTS.md says where each kind of test goes.
+
+| In src/ | What it does |
+|-|-|
+| main.stet | starts the server |
+| talk.stet | handles one connection |
+| protocol.stet, refusal.stet | parse a line, and say why one is sent back |
+| capacity.stet | decides what stops when memory or connections run short |
+| guesses.stet | limits wrong party codes |
+| hub.stet | holds all the parties, and delivers their messages |
+| mail.stet, outbox.stet | hold the messages that a command wrote, and those that a client has yet to be sent |
+| party.stet | runs one evening, with its parts in party/: lobby, seating, turns, bedtime, reveal and look |
+| game.stet, routes.stet | keep all the stories of one game, and plan their routes |
+| story.stet | keeps one story, with its versions, its heirlooms and its limits on words |
+| words.stet | splits text into words, and compares them |
+| showing.stet | runs the reveal, with its pages and scoreboards |
+| hearing.stet | keeps the rulings on one story |
+| scoring.stet | works out the points |
+| alignment.stet, chart.stet | line a story's versions up, and draw them |
+| party/privacy.stet, spoilers.stet | only prove that secrets are kept, and never run |
+
+The scripts in test/ run the built server on real sockets.
+
+| In test/ | What it does |
+|-|-|
+| run.stet | plays the largest games, in one of which 31 players keep going to bed and getting up |
+| memory.stet | fills the memory, and checks that every game that has started can still be finished and ruled on |
+| stalls.stet | checks that a player who reads gets the whole reveal, while the others stop reading |
+| floods.stet | sends thousands of commands, or a whole reveal, at a player who reads 200 KB a second |
+| crowds.stet | has a family finish while strangers fill the server, and checks who is let in |
+| clients.stet, parties.stet | are the helpers, which start a server, connect to it and seat a party |
+
+proofs/ holds the longer proofs that `stet prove` has saved.
