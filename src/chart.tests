@@ -135,7 +135,7 @@ table Token | word: Str {
 type Version = List<Token> where 1 <= it.size <= 12
 type Versions = List<Version> where 2 <= it.size <= 5
 
-// Lists a teller's changes as NOTES.md describes them, without the chart's helpers.
+// Lists a teller's changes as README.md and NOTES.md describe them, without the chart's helpers.
 fn expected_blame(versions: [Version], at: Size) -> List<Text> {
   (given, told) = (versions[at - 1], versions[at])
   earlier = versions[..at].flat_map(version => version[..])

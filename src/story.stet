@@ -256,7 +256,7 @@ pub fn Story.give_back(edit self, riser: Seat) {
     if @awaits(seat) { (old self).awaits(seat) or seat == riser }
   }
 
-  // **The stop comes back exactly when NOTES.md says so.**
+  // **The stop comes back exactly when README.md and NOTES.md say so.**
   claim @route == (old self).route_with(riser)
 
   if not @is_new_to(riser) { return }
