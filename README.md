@@ -169,7 +169,8 @@ Proved:
 - A retelling is accepted exactly when it fits the limits in NOTES.md, and otherwise changes nothing.
   Some length always fits, and each version is shorter than the one before.
 - The game can always finish. Until it does, someone who's awake has a story to retell. Each retelling
-  leaves one fewer to come, a bedtime adds none, and no story ever has more than four retellers.
+  leaves one fewer to come, and a bedtime adds none. Getting up can bring some back, but no story ever
+  has more than four retellers.
 - Whenever a command gives a connected player a new story, a `turn:` is written for them.
 
 Only tested: that each retelling reaches the game unchanged, that a `turn:` is printed and delivered
@@ -206,7 +207,7 @@ work out who passed it to you. A `wake` can show whose story you have, and `look
 story had too few words left for a skipped stop to come back.
 
 ### Points and the reveal
-Proved:
+Proved, of whichever stories reach the reveal:
 - Each heirloom in a retelling scores exactly once, and no other word scores. It's worth 3 if the
   version before lacked it, and otherwise 1. Nobody scores from a story that they didn't retell.
 - `scores NAME` has a line for each word that scored, which begins with its points, and its total is
@@ -222,8 +223,8 @@ the rest of the printing, such as sorting the scoreboard and putting words besid
 
 ### Rulings on close calls
 Proved:
-- Whoever may rule, a word can be allowed just when it was retold, is neither an heirloom nor allowed
-  already, and is allowed for an heirloom that was marked.
+- Setting aside who asks, a word can be allowed exactly when it was retold and is neither an heirloom
+  nor allowed already, and the heirloom was marked.
 - An allowed word counts as its heirloom in every version, and every other word as itself. A ruling
   changes nobody's words, no other ruling and no other story.
 - Nobody else rules while the author is connected and out of bed, and only the author can take back the
